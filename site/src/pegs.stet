@@ -80,7 +80,9 @@ fn lips(face: Face) -> [Peg; 7] {
 fn chin(face: Face) -> [Peg; 6] {
   jut = face.chin_jut * 7 / 10
   rise = face.chin_height * 2 / 5
-  throat: Int = face.throat
+
+  // There's more room for a full throat than for a lean one.
+  throat = face.throat + max(face.throat, 0) * 4 / 5
   [
     peg(114 - jut, 762 - rise),
     peg(124 - jut, 810 - rise),

@@ -19,7 +19,7 @@ test "the nose's dials move its tip forward and upward" {
 
 test "a profile runs from the throat up to the top of the forehead" {
   profile = profile_of(Face { throat: 30, forehead: -20 })
-  expect profile.point(0).back.is_near(250.0, 2.0)
+  expect profile.point(0).back.is_near(226.0, 2.0)
   expect profile.point(row_count - 1).back.is_near(295.0, 2.0)
 }
 

@@ -1,0 +1,61 @@
+// Works out whether a solid stack of rings stands steadily on its lowest one.
+import ./ring { Ring }
+
+// A steady vase can lean this far and still fall back on its foot. A foot that fits on a sheet of
+// paper can manage that for the tallest vase, wherever its weight is.
+pub const steady_degrees = 23
+
+// That angle's tangent, rounded up.
+pub const steady_slope_percent = 43
+
+// A ring's weight is in proportion to its area.
+fn weight(ring: Ring) -> Int { Int(ring.first) * ring.second }
+
+pub spec fn total_weight(rings: [Ring]) -> Int { rings.sum(weight) }
+
+// Each ring's weight times the height of its middle, which is counted in half levels.
+pub spec fn total_moment(rings: [Ring]) -> Int {
+  if rings.is_empty() { return 0 }
+  top = rings.size - 1
+  total_moment(rings[..top]) + weight(rings[top]) * (2 * top + 1)
+}
+
+// The center of gravity is still over the foot when the stack leans across the foot's narrow way.
+pub spec fn stands_steadily(rings: [Ring], level_height: Int) -> Bool {
+  rings.size > 0
+    and steady_slope_percent * total_moment(rings) * level_height
+      <= 100 * min(rings[0].first, rings[0].second) * 2 * total_weight(rings)
+}
+
+// How many levels up the center of gravity is. Rounding it up errs on the safe side.
+fn center_level(rings: [Ring]) -> Int {
+  claim 0 <= result <= rings.size
+  claim 0 <= total_weight(rings) and total_moment(rings) <= 2 * result * total_weight(rings)
+
+  var total = 0, moment = 0
+  for level, ring in rings {
+    invariant total == total_weight(rings[..level]) and moment == total_moment(rings[..level])
+    invariant 0 <= total and 0 <= moment <= 2 * level * total
+
+    total += weight(ring)
+    moment += weight(ring) * (2 * level + 1)
+  }
+
+  if total == 0 { 0 } else { moment.ceil_div(2 * total) }
+}
+
+pub fn is_steady(rings: [Ring], level_height: Size) -> Bool {
+  require rings.size > 0
+  claim if result { stands_steadily(rings, level_height) }
+
+  // A foot that's wide enough is steady wherever the weight is.
+  claim if 100 * rings[0].narrowest() >= steady_slope_percent * rings.size * level_height { result }
+
+  100 * rings[0].narrowest() >= steady_slope_percent * center_level(rings) * level_height
+}
+
+// How far the stack can lean before it topples, in whole degrees.
+pub fn tipping_degrees(rings: [Ring], level_height: Size) -> Int {
+  center_height = center_level(rings) * level_height
+  F64(rings[0].narrowest()).atan2(F64(center_height)).to_degrees().floor().to_int_clamped(0, 90)
+}

@@ -1,0 +1,100 @@
+// Builds the vase from two profiles. From the bottom up, it has a foot, the faces and a rim.
+import ./balance { is_steady, stands_steadily }
+import ./lengths { Radius, max_radius, mm }
+import ./outline { Outline, Proportions, level_count, min_neck_width, outline_of }
+import ./profile { Profile, row_count }
+import ./ring { Ring }
+
+pub const foot_levels = 34
+pub const rim_levels = level_count - foot_levels - row_count
+
+// The lowest part of the foot has straight sides.
+const sole_levels = 16
+
+pub type Vase {
+  pub readonly proportions: Proportions,
+  // There's a ring for each level, from the bottom up.
+  pub readonly rings: List<Ring>,
+  // How far the faces of each pair stepped back to leave a solid neck.
+  pub readonly first_shift: Radius,
+  pub readonly second_shift: Radius,
+}
+  claim @rings.size == level_count
+  claim every ring in @rings { is_solid(ring) }
+  claim stands_steadily(@rings, @proportions.level_height())
+
+pub spec fn is_solid(ring: Ring) -> Bool {
+  2 * ring.first >= min_neck_width and 2 * ring.second >= min_neck_width
+}
+
+pub fn Vase.new(first: Profile, second: Profile, proportions: Proportions) -> Vase {
+  claim result.proportions == proportions
+
+  // Each profile is in the vase, row for row, whatever the other one and the foot are like.
+  claim every row in 0..row_count {
+    ring = result.rings[foot_levels + row]
+    ring.first == proportions.asked_radius(first.depths[row]) + result.first_shift
+      and ring.second == proportions.asked_radius(second.depths[row]) + result.second_shift
+  }
+
+  (one, other) = (outline_of(first, proportions), outline_of(second, proportions))
+  rings = on_steady_foot(body(one, other), proportions)
+  Vase { proportions, rings, first_shift: one.shift, second_shift: other.shift }
+}
+
+// The rings above the foot. The rim goes straight up from the tops of the foreheads.
+fn body(first: Outline, second: Outline) -> List<Ring> {
+  List.filled_by(row_count + rim_levels, level => {
+    row = min(level, row_count - 1)
+    Ring { first: first.radii[row], second: second.radii[row] }
+  })
+}
+
+// Widens the foot, a millimeter at a time, until the vase is steady.
+fn on_steady_foot(body: [Ring], proportions: Proportions) -> List<Ring> {
+  proved require body.size == level_count - foot_levels and every ring in body { is_solid(ring) }
+  claim result.size == level_count and result[foot_levels..] == body
+  claim every ring in result { is_solid(ring) }
+  claim stands_steadily(result, proportions.level_height())
+  claim terminates
+
+  var sole = body[0].narrowest()
+  loop {
+    rings = foot(body[0], sole) + body
+    if is_steady(rings, proportions.level_height()) { return rings }
+    sole = min(sole + mm / 2, max_radius)
+  }
+}
+
+// The foot spreads out from the throats in whichever direction they're narrower than `sole`.
+fn foot(throats: Ring, sole: Radius) -> List<Ring> {
+  List.filled_by(foot_levels, level => {
+    Ring { first: spread(throats.first, sole, level), second: spread(throats.second, sole, level) }
+  })
+}
+
+fn spread(throat: Radius, sole: Radius, level: Int) -> Radius {
+  claim result >= throat
+  claim if level == 0 { result == max(throat, sole) }
+
+  slope_levels = foot_levels - sole_levels
+  drop = (foot_levels - level).clamp(0, slope_levels)
+  throat + max(sole - throat, 0) * drop * drop / (slope_levels * slope_levels)
+}
+
+pub fn Vase.neck_width(self) -> Int {
+  2 * (@rings.map(ring => ring.narrowest()).min() else panic("a vase has rings"))
+}
+
+pub fn Vase.width(self) -> Int {
+  2 * (@rings.map(ring => ring.widest()).max() else panic("a vase has rings"))
+}
+
+// How much wider the foot is, across its narrow way, than the throats above it.
+pub fn Vase.foot_widening(self) -> Int {
+  2 * (Int(@rings[0].narrowest()) - @rings[foot_levels].narrowest())
+}
+
+pub fn Vase.tipping_degrees(self) -> Int {
+  balance.tipping_degrees(@rings, @proportions.level_height())
+}
