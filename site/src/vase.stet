@@ -98,3 +98,9 @@ pub fn Vase.foot_widening(self) -> Int {
 pub fn Vase.tipping_degrees(self) -> Int {
   balance.tipping_degrees(@rings, @proportions.level_height())
 }
+
+pub fn Vase.ring_at(self, height: Int) -> Ring {
+  require 0 <= height < @proportions.height()
+
+  @rings[height / @proportions.level_height()]
+}

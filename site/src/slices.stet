@@ -1,0 +1,60 @@
+// Cuts the vase into layers of cardboard.
+import ./lengths { mm }
+import ./ring { Ring }
+import ./vase { Vase, is_solid }
+
+pub const min_thickness = 1 * mm
+pub const max_thickness = 6 * mm
+
+pub type Thickness = Int where min_thickness <= it <= max_thickness
+
+// The slices are threaded on a dowel, through a hole in the middle of each.
+pub const dowel_radius = 3 * mm
+
+// An alignment mark is a line along a ring's first radius. Its ends are measured from the middle.
+pub data Mark { from: Int, to: Int }
+
+// A slice fills the heights from `bottom` up to, but not including, `top`.
+pub data Slice { key number: Int, bottom: Int, top: Int, ring: Ring, mark: Mark }
+
+pub fn slices_of(vase: Vase, thickness: Thickness) -> List<Slice> {
+  // The stack reaches the vase's height, with no slice to spare.
+  claim (result.size - 1) * thickness < vase.proportions.height() <= result.size * thickness
+  claim every i, slice in result {
+    slice.number == i + 1 and slice.bottom == i * thickness and slice.top == (i + 1) * thickness
+  }
+
+  // Each slice has the shape that the vase has somewhere in its layer.
+  claim every slice in result {
+    any height in slice.bottom..min(slice.top, vase.proportions.height()) {
+      slice.ring == vase.ring_at(height)
+    }
+  }
+
+  // Each mark runs from the hole to the edge, and is long enough to see.
+  claim every slice in result {
+    slice.mark == Mark { from: dowel_radius, to: slice.ring.first }
+      and slice.mark.to - slice.mark.from >= 7 * mm
+  }
+
+  claim every slice in result { is_solid(slice.ring) }
+
+  count = vase.proportions.height().ceil_div(thickness)
+  List.filled_by(count, layer => slice_for(vase, thickness, layer))
+}
+
+fn slice_for(vase: Vase, thickness: Thickness, layer: Int) -> Slice {
+  (bottom, top) = (layer * thickness, (layer + 1) * thickness)
+
+  // The last slice may stand a little above the rim.
+  ring = vase.ring_at((bottom + min(top, vase.proportions.height())) / 2)
+  Slice { number: layer + 1, bottom, top, ring, mark: Mark { from: dowel_radius, to: ring.first } }
+}
+
+pub proof fn every_height_has_one_slice(vase: Vase, thickness: Thickness, height: Int) {
+  require 0 <= height < vase.proportions.height()
+  claim height / thickness < slices_of(vase, thickness).size
+  claim every i, slice in slices_of(vase, thickness) {
+    (slice.bottom <= height < slice.top) == (i == height / thickness)
+  }
+}
