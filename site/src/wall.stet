@@ -1,0 +1,67 @@
+// Smooths the vase's levels into one wall, and works out which way that faces.
+import ./camera { Camera }
+import ./lengths { max_radius }
+import ./lighting { Light, Lighting }
+import ./outline { level_count }
+import ./ring { Ring }
+import ./vase { Vase }
+
+// The ring at any height, counted in levels. Each of the vase's own rings is halfway up its level.
+pub fn ring_between(vase: Vase, level: F64) -> Ring {
+  below = (level - 0.5).to_int_clamped(0, level_count - 2)
+  share = (level - 0.5 - F64(below)).clamp(0.0, 1.0)
+  (low, high) = (vase.rings[below], vase.rings[below + 1])
+  Ring {
+    first: between(low.first, high.first, share),
+    second: between(low.second, high.second, share),
+  }
+}
+
+fn between(from: Int, to: Int, share: F64) -> Int {
+  (F64(from) + F64(to - from) * share).to_int_clamped(0, max_radius)
+}
+
+data Rotation { cos: F64, sin: F64 }
+
+fn rotation(angle: F64) -> Rotation { Rotation { cos: angle.cos(), sin: angle.sin() } }
+
+// The wall round one ring. A flare is how fast that radius grows with height.
+pub type Wall {
+  first: F64,
+  second: F64,
+  first_flare: F64,
+  second_flare: F64,
+  rightmost: Rotation,
+  turn: Rotation,
+  tilt: Rotation,
+}
+
+pub fn wall_at(vase: Vase, level: F64, camera: Camera) -> Wall {
+  ring = ring_between(vase, level)
+  (below, above) = (ring_between(vase, level - 1.0), ring_between(vase, level + 1.0))
+  rise = F64(2 * vase.proportions.level_height())
+  Wall {
+    first: F64(ring.first),
+    second: F64(ring.second),
+    first_flare: (F64(above.first) - F64(below.first)) / rise,
+    second_flare: (F64(above.second) - F64(below.second)) / rise,
+    rightmost: rotation(camera.rightmost_angle(ring)),
+    turn: rotation(camera.turn),
+    tilt: rotation(camera.tilt),
+  }
+}
+
+// The light on a point of the wall, which is given as it is for an Oval.
+pub fn Wall.light(self, lighting: Lighting, right: F64, near: F64) -> Light {
+  cos = right * @rightmost.cos - near * @rightmost.sin
+  sin = right * @rightmost.sin + near * @rightmost.cos
+
+  // This is the normal, along the two radii and the axis.
+  (first, second) = (cos * @second, sin * @first)
+  up = -(@first_flare * cos * first + @second_flare * sin * second)
+  length = (first * first + second * second + up * up).sqrt()
+
+  seen_right = first * @turn.cos + second * @turn.sin
+  seen_up = up * @tilt.cos - (second * @turn.cos - first * @turn.sin) * @tilt.sin
+  lighting.facing(seen_right / length, seen_up / length)
+}
