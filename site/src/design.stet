@@ -1,0 +1,42 @@
+// Everything that a couple chooses.
+import ./face { Face }
+import ./glaze { Glaze }
+import ./lengths { mm }
+import ./outline { Proportions }
+import ./presets { Preset }
+import ./profile { profile_of }
+import ./sheets { Paper }
+import ./slices { Thickness }
+import ./vase { Vase }
+
+pub table Side | label: Str {
+  first        | "First face"
+  second       | "Second face"
+}
+
+pub data Person { name: Text = "", face: Face }
+
+pub data Design {
+  first: Person = Person { face: Preset.roman.face() },
+  second: Person = Person { face: Preset.button.face() },
+  proportions: Proportions = Proportions {},
+  glaze: Glaze = :cobalt,
+  thickness: Thickness = 3 * mm,
+  paper: Paper = :a4,
+}
+
+pub fn Design.person(self, side: Side) -> edit Person {
+  match side {
+    :first => @first
+    :second => @second
+  }
+}
+
+pub fn Design.name(self, side: Side) -> Text {
+  name = @person(side).name.trim()
+  if name.is_empty() { side.label } else { name }
+}
+
+pub fn Design.vase(self) -> Vase {
+  Vase(profile_of(@first.face), profile_of(@second.face), @proportions)
+}

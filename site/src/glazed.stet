@@ -1,0 +1,38 @@
+// Puts the kiln's picture of the vase on a canvas.
+import browser
+import ./camera { Camera }
+import ./glaze { Glaze }
+import ./kiln { Kiln, Shot }
+import ./vase { Vase }
+
+// The vase is painted at up to twice its size, which smooths its edges. This limit, in pixels,
+// keeps a frame quick on a large screen.
+const tallest_painting = 1000.0
+
+var kiln = Kiln()
+
+pub fn draw_glazed(pen: CanvasRenderingContext2D, camera: Camera, vase: Vase, glaze: Glaze) {
+  height = F64(vase.proportions.height()) * camera.scale
+  half_width = (F64(vase.width()) / 2.0 * camera.scale + 1.0).ceil()
+  overhang = (half_width * camera.tilt.sin() + 2.0).ceil()
+  zoom = min(2.0, tallest_painting / height)
+  shot = Shot {
+    camera: Camera {
+      ..camera,
+      x: half_width * zoom,
+      y: (height + overhang) * zoom,
+      scale: camera.scale * zoom,
+    },
+    width: (2.0 * half_width * zoom).to_int_clamped(1, 4096),
+    height: ((height + 2.0 * overhang) * zoom).to_int_clamped(1, 4096),
+  }
+
+  image = ImageData(shot.width, shot.height)
+  painter = @kiln
+  image.data.update(pixels => painter.paint(edit pixels, shot, vase, glaze))
+  painting = OffscreenCanvas(shot.width, shot.height)
+  brush = painting.get_context("2d") else panic("a new canvas has a 2D context")
+  brush.put_image_data(image, 0, 0)
+  (left, top) = (camera.x - half_width, camera.y - height - overhang)
+  pen.draw_image(painting, left, top, F64(shot.width) / zoom, F64(shot.height) / zoom)
+}

@@ -1,0 +1,50 @@
+// Draws a head that looks to the left, in the units of a face's frame.
+import browser
+import ./face { Face }
+import ./pegs { pegs_of }
+import ./profile { profile_of, row_count }
+
+// Adds the profile to the pen's path, from the throat up.
+pub fn trace_profile(pen: CanvasRenderingContext2D, face: Face) {
+  profile = profile_of(face)
+  for row in 0..row_count {
+    point = profile.point(row)
+    pen.line_to(point.back, point.down)
+  }
+}
+
+// Only the profile is anyone's own, so the crown and the neck fade away.
+pub fn draw_head(pen: CanvasRenderingContext2D, face: Face) {
+  pegs = pegs_of(face)
+  (top, throat) = (pegs[0].back, pegs[pegs.size - 1].back)
+  pen.begin_path()
+  pen.move_to(throat + 45, 1100)
+  trace_profile(pen, face)
+  pen.bezier_curve_to(top + 130, -80, 620, -110, 900, -30)
+  pen.line_to(900, 1100)
+
+  skin = pen.create_radial_gradient(110, 460, 0, 110, 460, 640)
+  for stop in 0..=20 {
+    out = F64(stop) / 20.0
+    (green, blue) = (238.0 - 44.0 * out * out, 220.0 - 66.0 * out * out)
+    skin.add_color_stop(out, "rgb(250 {green} {blue} / {(1.0 - out.powi(6)).powi(2)})")
+  }
+
+  pen.fill_style = skin
+  pen.fill()
+  draw_eye(pen, face)
+}
+
+// A closed eye and an eyebrow are enough to make anyone see a face.
+fn draw_eye(pen: CanvasRenderingContext2D, face: Face) {
+  (x, y) = (196 - face.nose_root / 4, 372 - face.brow_height / 2)
+  pen.stroke_style = "rgb(122 84 60 / 0.75)"
+  pen.line_cap = :round
+  pen.line_width = 5
+  pen.begin_path()
+  pen.move_to(x, y)
+  pen.quadratic_curve_to(x + 30, y + 22, x + 72, y + 2)
+  pen.move_to(x - 22, y - 62)
+  pen.quadratic_curve_to(x + 36, y - 90, x + 104, y - 52)
+  pen.stroke()
+}

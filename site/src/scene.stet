@@ -1,0 +1,88 @@
+// Draws the room that the vase stands in, and the faces in the space beside it.
+import browser
+import math { tau }
+import ./camera { Camera }
+import ./design { Side }
+import ./face { Face }
+import ./head { draw_head }
+import ./profile { row_count, row_height }
+import ./surface { Surface }
+import ./vase { Vase, foot_levels }
+
+// Frames the vase so that it fills about the same part of any picture.
+pub fn camera_for(surface: Surface, vase: Vase, turn: F64, tilt: F64) -> Camera {
+  height = min(0.7 * surface.height, 0.8 * surface.width)
+  Camera {
+    x: surface.width / 2.0,
+    y: 0.47 * surface.height + height / 2.0,
+    scale: height / F64(vase.proportions.height()),
+    turn,
+    tilt,
+  }
+}
+
+pub fn draw_room(surface: Surface) {
+  Surface { pen, width, height } = surface
+  glow = pen.create_radial_gradient(
+    width / 2.0,
+    height * 0.45,
+    0,
+    width / 2.0,
+    height * 0.45,
+    0.75 * max(width, height),
+  )
+  glow.add_color_stop(0, "#574a45")
+  glow.add_color_stop(1, "#171314")
+  pen.fill_style = glow
+  pen.fill_rect(0, 0, width, height)
+}
+
+// The potter's wheel has a dot at each of the four marked angles.
+pub fn draw_wheel(pen: CanvasRenderingContext2D, camera: Camera, vase: Vase) {
+  radius = F64(vase.rings[0].widest()) * 1.16
+  across = radius * camera.scale
+  (deep, thickness) = (across * camera.tilt.sin(), across * 0.07)
+  pen.fill_style = "#54392a"
+  pen.begin_path()
+  pen.ellipse(camera.x, camera.y + thickness, across, deep, 0, 0, tau / 2.0)
+  pen.ellipse(camera.x, camera.y, across, deep, 0, tau / 2.0, tau)
+  pen.fill()
+  pen.fill_style = "#7a5840"
+  pen.begin_path()
+  pen.ellipse(camera.x, camera.y, across, deep, 0, 0, tau)
+  pen.fill()
+
+  pen.fill_style = "#e8b84f"
+  for mark in 0..4 {
+    angle = camera.turn - F64(mark) * tau / 4.0
+    if angle.cos() < 0.1 { continue }
+    (x, y) = (camera.x + across * angle.sin(), camera.y + thickness / 2.0 + deep * angle.cos())
+    pen.begin_path()
+    pen.ellipse(x, y, thickness / 4.0 * angle.cos(), thickness / 4.0, 0, 0, tau)
+    pen.fill()
+  }
+}
+
+// Draws a pair of faces from their own profile, so that they'd show any fault in the vase's
+// outline.
+pub fn draw_faces(
+  pen: CanvasRenderingContext2D,
+  camera: Camera,
+  vase: Vase,
+  side: Side,
+  face: Face,
+  opacity: F64,
+) {
+  shift = if side == :first { vase.first_shift } else { vase.second_shift }
+  front = F64(vase.proportions.asked_radius(0) + shift) * camera.scale
+  level = F64(vase.proportions.level_height()) * camera.scale
+  unit = level / F64(row_height)
+  for direction in [-1.0, 1.0] {
+    pen.save()
+    pen.global_alpha = opacity
+    pen.translate(camera.x + direction * front, camera.y - F64(foot_levels + row_count) * level)
+    pen.scale(direction * unit, unit)
+    draw_head(pen, face)
+    pen.restore()
+  }
+}
