@@ -2,26 +2,41 @@
 import browser
 import math { tau }
 import ./camera { Camera }
-import ./design { Side }
-import ./face { Face }
+import ./design { Design, Side }
+import ./glazed { draw_glazed }
 import ./head { draw_head }
 import ./profile { row_count, row_height }
 import ./surface { Surface }
+import ./turntable { Turntable }
 import ./vase { Vase, foot_levels }
 
+pub fn draw_fired(
+  surface: Surface,
+  design: Design,
+  vase: Vase,
+  wheel: Turntable,
+  shows_faces: Bool,
+) {
+  camera = camera_for(surface, vase, wheel)
+  draw_room(surface)
+  if shows_faces { draw_faces(surface.pen, camera, design, vase, wheel) }
+  draw_wheel(surface.pen, camera, vase)
+  draw_glazed(surface.pen, camera, vase, design.glaze)
+}
+
 // Frames the vase so that it fills about the same part of any picture.
-pub fn camera_for(surface: Surface, vase: Vase, turn: F64, tilt: F64) -> Camera {
+fn camera_for(surface: Surface, vase: Vase, wheel: Turntable) -> Camera {
   height = min(0.7 * surface.height, 0.8 * surface.width)
   Camera {
     x: surface.width / 2.0,
     y: 0.47 * surface.height + height / 2.0,
     scale: height / F64(vase.proportions.height()),
-    turn,
-    tilt,
+    turn: wheel.angle.to_radians(),
+    tilt: wheel.tilt().to_radians(),
   }
 }
 
-pub fn draw_room(surface: Surface) {
+fn draw_room(surface: Surface) {
   Surface { pen, width, height } = surface
   glow = pen.create_radial_gradient(
     width / 2.0,
@@ -38,7 +53,7 @@ pub fn draw_room(surface: Surface) {
 }
 
 // The potter's wheel has a dot at each of the four marked angles.
-pub fn draw_wheel(pen: CanvasRenderingContext2D, camera: Camera, vase: Vase) {
+fn draw_wheel(pen: CanvasRenderingContext2D, camera: Camera, vase: Vase) {
   radius = F64(vase.rings[0].widest()) * 1.16
   across = radius * camera.scale
   (deep, thickness) = (across * camera.tilt.sin(), across * 0.07)
@@ -65,14 +80,15 @@ pub fn draw_wheel(pen: CanvasRenderingContext2D, camera: Camera, vase: Vase) {
 
 // Draws a pair of faces from their own profile, so that they'd show any fault in the vase's
 // outline.
-pub fn draw_faces(
+fn draw_faces(
   pen: CanvasRenderingContext2D,
   camera: Camera,
+  design: Design,
   vase: Vase,
-  side: Side,
-  face: Face,
-  opacity: F64,
+  wheel: Turntable,
 ) {
+  (side, opacity) = (wheel.nearest_side(), wheel.face_opacity())
+  if opacity == 0.0 { return }
   shift = if side == :first { vase.first_shift } else { vase.second_shift }
   front = F64(vase.proportions.asked_radius(0) + shift) * camera.scale
   level = F64(vase.proportions.level_height()) * camera.scale
@@ -82,7 +98,7 @@ pub fn draw_faces(
     pen.global_alpha = opacity
     pen.translate(camera.x + direction * front, camera.y - F64(foot_levels + row_count) * level)
     pen.scale(direction * unit, unit)
-    draw_head(pen, face)
+    draw_head(pen, design.person(side).face)
     pen.restore()
   }
 }

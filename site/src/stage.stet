@@ -1,37 +1,104 @@
-// The large picture of the vase.
+// The large picture of the vase, and the controls that turn it.
 import browser
-import ./glazed { draw_glazed }
+import icons { Icon }
+import extra/gestures
+import ./design { Side }
 import ./scene
 import ./surface
+import ./viewing
 import ./workshop
+
+const degrees_per_pixel = 0.5
 
 pub view Stage() {
   var size = (0, 0)
+  var pointers = gestures.Pointers.new()
+  live angle = viewing.wheel.angle
 
   task repaint {
-    restart on @size, workshop.design
+    restart on @size, @angle, workshop.design, viewing.shows_faces
 
     await next_draw()
     paint(document.element("canvas#stage"))
   }
 
-  <div class="stage">
+  fn let_go(event: PointerEvent) {
+    if @pointers.count() == 0 { return }
+    @pointers.cancel(event)
+    if not viewing.wheel.is_spinning { viewing.let_go() }
+  }
+
+  <div class="stage dark">
     <canvas
       id="stage"
       role="img"
       aria-label="The vase"
       on.mount={ResizeObserver(_ => @size = (element.client_width, element.client_height))
         .observe(element)}
+      on.pointerdown={@pointers.press(event)}
+      on.pointermove={
+        if @pointers.move(event) is some(motion) { viewing.turn_by(motion.dx * degrees_per_pixel) }
+      }
+      on.pointerup={let_go(event)}
+      on.pointercancel={let_go(event)}
     ></canvas>
+    <Views/>
+    <Turning/>
+  </div>
+}
+
+view Views() {
+  live facing = if viewing.wheel.tilt() == 0.0 { some(viewing.wheel.nearest_side()) } else { none }
+
+  <div class="bar views">
+    for side in Side.all {
+      name = workshop.design.name(side)
+      <button
+        class="plain"
+        aria-label="Turn to {name}"
+        aria-pressed={@facing == side}
+        on.click={viewing.show(side)}
+      >
+        <span>{name}</span>
+      </button>
+    }
+    <button class="plain end" on.click={viewing.toggle_faces()}>
+      if viewing.shows_faces {
+        <Icon name={icons.eye_off}/> "Hide faces"
+      } else {
+        <Icon name={icons.eye}/> "Show faces"
+      }
+    </button>
+  </div>
+}
+
+view Turning() {
+  live degrees = viewing.wheel.angle.round().to_int_clamped(0, 359)
+
+  <div class="bar turning">
+    <button class="plain" on.click={viewing.toggle_spin()}>
+      if viewing.wheel.is_spinning {
+        <Icon name={icons.pause}/> "Pause"
+      } else {
+        <Icon name={icons.play}/> "Spin"
+      }
+    </button>
+    <div class="angle">
+      for mark in 0..4 { <span class="mark" style.left="{mark * 25}%"></span> }
+      <input
+        type="range"
+        aria-label="Angle"
+        min="0"
+        max="359"
+        value={@degrees}
+        on.input={viewing.stop_at(F64(value))}
+      />
+    </div>
+    <span class="degrees">"{@degrees}°"</span>
   </div>
 }
 
 fn paint(canvas: HTMLCanvasElement) {
   picture = surface.prepare(canvas) else return
-  (design, vase) = (workshop.design, workshop.vase)
-  camera = scene.camera_for(picture, vase, 0.0, 0.0)
-  scene.draw_room(picture)
-  scene.draw_faces(picture.pen, camera, vase, :first, design.first.face, 1.0)
-  scene.draw_wheel(picture.pen, camera, vase)
-  draw_glazed(picture.pen, camera, vase, design.glaze)
+  scene.draw_fired(picture, workshop.design, workshop.vase, viewing.wheel, viewing.shows_faces)
 }

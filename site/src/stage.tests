@@ -1,4 +1,4 @@
-import test_tabs { BrowserTab, css, open_tab }
+import test_tabs { BrowserTab, css, open_blank_tab, open_tab, wait }
 import ./face { Face }
 import ./presets { Preset }
 import ./profile { profile_of }
@@ -38,4 +38,49 @@ test "the picture follows the size of the window" {
   tab = open_tab("/")
   tab.resize(500, 900)
   expect shows_profile(tab, Preset.roman.face())
+}
+
+test "the vase turns by itself to the second pair of faces, until it's paused" {
+  tab = open_tab("/")
+  tab.set_frame_rate(5)
+  wait(6.5s)
+  expect tab.texts(css(".degrees")) == ["90°"] and shows_profile(tab, Preset.button.face())
+  expect tab.attribute("Turn to Second face", "aria-pressed") == "true"
+  tab.click("Pause")
+  wait(5s)
+  expect tab.value("Angle") == "90"
+  tab.click("Spin")
+  wait(4.5s)
+  expect tab.value("Angle") == "180" and shows_profile(tab, Preset.roman.face())
+}
+
+test "dragging turns the vase, and it settles on a mark that's near" {
+  tab = open_tab("/")
+  tab.set_frame_rate(5)
+  tab.point_at(canvas, 100.0, 300.0)
+  tab.pointer_down()
+  tab.point_at(canvas, 264.0, 300.0)
+  expect tab.value("Angle") == "82"
+  tab.pointer_up()
+  wait(1.5s)
+  tab.point_at(canvas, 400.0, 300.0)
+  expect tab.value("Angle") == "90"
+}
+
+test "hiding the faces leaves the space beside the vase empty" {
+  tab = open_tab("/")
+  expect tab.color_at(canvas, 170.0, 340.0).r > 200
+  tab.click("Hide faces")
+  expect tab.color_at(canvas, 170.0, 340.0).r < 100
+}
+
+test "the vase keeps still for someone who prefers less motion" {
+  tab = open_blank_tab()
+  tab.set_reduced_motion(true)
+  tab.visit("/")
+  wait(5s)
+  expect tab.value("Angle") == "0"
+  tab.type("Angle", "200")
+  tab.click("Turn to Second face")
+  expect tab.value("Angle") == "270" and shows_profile(tab, Preset.button.face())
 }

@@ -1,0 +1,38 @@
+// How the vase is being looked at. None of this is part of the design.
+import ./design { Side }
+import ./turntable { Turntable }
+
+pub var wheel = Turntable(not prefers_stillness())
+pub var shows_faces = true
+
+fn prefers_stillness() -> Bool { Window.matches_media("(prefers-reduced-motion: reduce)") }
+
+task turn {
+  run while @wheel.is_moving()
+
+  var last_frame = await Window.next_frame()
+  loop {
+    now = await Window.next_frame()
+
+    // A hidden tab gets no frames, so a long gap counts as a short one.
+    @wheel.advance(min(now - last_frame, 250.0) / 1000.0)
+    last_frame = now
+  }
+}
+
+pub fn show(side: Side) {
+  @wheel.show(side)
+  if prefers_stillness() { @wheel.skip_glide() }
+}
+
+pub fn stop_at(angle: F64) { @wheel.stop_at(angle) }
+
+pub fn turn_by(degrees: F64) { @wheel.stop_at(@wheel.angle + degrees) }
+
+pub fn let_go() { @wheel.let_go() }
+
+pub fn toggle_spin() {
+  if @wheel.is_spinning { @wheel.stop_at(@wheel.angle) } else { @wheel.spin() }
+}
+
+pub fn toggle_faces() { @shows_faces = not @shows_faces }
