@@ -13,19 +13,22 @@ pub table Glaze | label: Str  | thin: Int | even: Int | thick: Int {
   porcelain     | "Porcelain" | 0xa99f92  | 0xf1ede4  | 0x4f7fc0
 }
 
-// Each part runs from 0 to 255.
-pub data Color { red: F64, green: F64, blue: F64 }
+pub data Color { red: u8, green: u8, blue: u8 }
 
 pub fn color_of(hex: Int) -> Color {
-  Color { red: F64((hex >> 16) & 255), green: F64((hex >> 8) & 255), blue: F64(hex & 255) }
+  Color { red: u8.wrap(hex >> 16), green: u8.wrap(hex >> 8), blue: u8.wrap(hex) }
 }
 
-fn Color.toward(self, other: Color, share: F64) -> Color {
+pub fn Color.toward(self, other: Color, share: F64) -> Color {
   Color {
-    red: @red + (other.red - @red) * share,
-    green: @green + (other.green - @green) * share,
-    blue: @blue + (other.blue - @blue) * share,
+    red: mix(@red, other.red, share),
+    green: mix(@green, other.green, share),
+    blue: mix(@blue, other.blue, share),
   }
+}
+
+fn mix(from: u8, to: u8, share: F64) -> u8 {
+  u8((F64(from) + (F64(to) - F64(from)) * share).to_int_clamped(0, 255))
 }
 
 // The glaze's color at each of the 256 thicknesses.

@@ -4,18 +4,26 @@ import ./camera { Camera }
 import ./glaze { Glaze }
 import ./kiln { Kiln, Shot }
 import ./vase { Vase }
+import ./wall { Form }
 
-// The vase is painted at up to twice its size, which smooths its edges. This limit, in pixels,
-// keeps a frame quick on a large screen.
-const tallest_painting = 1000.0
+// The vase is painted at up to twice its size, which smooths its edges. These limits on its height,
+// in pixels, keep a frame quick.
+const tallest_painting = 1200.0
+const tallest_while_turning = 680.0
 
-var kiln = Kiln()
-
-pub fn draw_glazed(pen: CanvasRenderingContext2D, camera: Camera, vase: Vase, glaze: Glaze) {
+pub fn draw_glazed(
+  pen: CanvasRenderingContext2D,
+  kiln: Kiln,
+  camera: Camera,
+  vase: Vase,
+  glaze: Glaze,
+  is_turning: Bool,
+) {
   height = F64(vase.proportions.height()) * camera.scale
   half_width = (F64(vase.width()) / 2.0 * camera.scale + 1.0).ceil()
   overhang = (half_width * camera.tilt.sin() + 2.0).ceil()
-  zoom = min(2.0, tallest_painting / height)
+  tallest = if is_turning { tallest_while_turning } else { tallest_painting }
+  zoom = min(2.0, tallest / height)
   shot = Shot {
     camera: Camera {
       ..camera,
@@ -27,9 +35,8 @@ pub fn draw_glazed(pen: CanvasRenderingContext2D, camera: Camera, vase: Vase, gl
     height: ((height + 2.0 * overhang) * zoom).to_int_clamped(1, 4096),
   }
 
-  image = ImageData(shot.width, shot.height)
-  painter = @kiln
-  image.data.update(pixels => painter.paint(edit pixels, shot, vase, glaze))
+  form = Form { rings: vase.rings, level_height: vase.proportions.level_height() }
+  image = ImageData(kiln.paint(shot, form, glaze), shot.width, sh: shot.height)
   painting = OffscreenCanvas(shot.width, shot.height)
   brush = painting.get_context("2d") else panic("a new canvas has a 2D context")
   brush.put_image_data(image, 0, 0)

@@ -6,10 +6,10 @@ import ./glaze { Color, Glaze, coat_columns, color_of }
 import ./lighting { Light, Lighting }
 import ./outline { level_count }
 
-import ./vase { Vase }
-import ./wall { ring_between, wall_at }
+import ./wall { Form, ring_between, wall_at }
 
 const gold = color_of(0xe8b84f)
+const black = color_of(0)
 
 // The rim and the foot each have a gilded band of this many levels.
 const gilded_levels = 5
@@ -17,9 +17,10 @@ const gilded_levels = 5
 const arc_steps = 1024
 
 // `arcs` says how many of the coat's columns round from the right edge each point across a ring is.
-pub type Kiln { lighting: Lighting, coat: List<u8>, arcs: List<Int> }
+// Being unique keeps these tables inside the Wasm module, so they aren't copied at each frame.
+pub unique type Kiln { lighting: Lighting, coat: List<u8>, arcs: List<Int> }
 
-pub fn Kiln.new() -> Kiln {
+export fn Kiln.new() -> Kiln {
   arcs = List.filled_by(2 * arc_steps + 1, i => columns_in((F64(i) / F64(arc_steps) - 1.0).acos()))
   Kiln { lighting: Lighting(), coat: glaze.coat(), arcs }
 }
@@ -31,24 +32,27 @@ fn columns_in(angle: F64) -> Int {
 // A picture of `width` by `height` pixels, and the camera that takes it.
 pub data Shot { camera: Camera, width: Int, height: Int }
 
-// `pixels` starts out clear, and has four bytes for each pixel, as a canvas does.
-pub fn Kiln.paint(self, edit pixels: [u8], shot: Shot, vase: Vase, finish: Glaze) {
+// Gives four bytes for each pixel, as a canvas has. Those beside the vase are clear.
+export fn Kiln.paint(self, shot: Shot, form: Form, finish: Glaze) -> List<u8> {
+  var pixels = List.filled(4 * shot.width * shot.height, u8(0))
   colors = finish.colors()
-  @paint_mouth(edit pixels, shot, vase, colors[200])
+  @paint_mouth(edit pixels, shot, form, colors[200])
 
   // With a ring for each row of pixels, there are no gaps between them.
-  count = (F64(vase.proportions.height()) * shot.camera.scale).ceil().to_int_clamped(1, 100_000)
+  count = (F64(form.height()) * shot.camera.scale).ceil().to_int_clamped(1, 100_000)
   for i in reverse 0..count {
-    @paint_ring(edit pixels, shot, vase, colors, (F64(i) + 0.5) / F64(count) * F64(level_count))
+    @paint_ring(edit pixels, shot, form, colors, (F64(i) + 0.5) / F64(count) * F64(level_count))
   }
+
+  pixels
 }
 
-fn Kiln.paint_ring(self, edit pixels: [u8], shot: Shot, vase: Vase, colors: [Color], level: F64) {
+fn Kiln.paint_ring(self, edit pixels: [u8], shot: Shot, form: Form, colors: [Color], level: F64) {
   camera = shot.camera
-  ring = ring_between(vase, level)
+  ring = ring_between(form, level)
   oval = camera.oval(ring)
-  wall = wall_at(vase, level, camera)
-  middle = camera.y_at(level * F64(vase.proportions.level_height()))
+  wall = wall_at(form, level, camera)
+  middle = camera.y_at(level * F64(form.level_height))
   row = level.to_int_clamped(0, level_count - 1)
   is_gilded = row < gilded_levels or row >= level_count - gilded_levels
   rightmost = columns_in(camera.rightmost_angle(ring)) + coat_columns
@@ -76,10 +80,10 @@ fn Kiln.thickness(self, level: Int, column: Int) -> u8 {
 }
 
 // The mouth is a gilded lip round the far inside wall, which darkens as it goes down.
-fn Kiln.paint_mouth(self, edit pixels: [u8], shot: Shot, vase: Vase, lining: Color) {
-  oval = shot.camera.oval(vase.rings[level_count - 1])
+fn Kiln.paint_mouth(self, edit pixels: [u8], shot: Shot, form: Form, lining: Color) {
+  oval = shot.camera.oval(form.rings[level_count - 1])
   if oval.bulge < 1.0 { return }
-  top = shot.camera.y_at(F64(vase.proportions.height()))
+  top = shot.camera.y_at(F64(form.height()))
   for x in shot.column(-oval.half_width)..shot.column(oval.half_width) {
     right = (F64(x) + 0.5 - shot.camera.x) / oval.half_width
     edge = max(1.0 - right * right, 0.0).sqrt()
@@ -88,13 +92,9 @@ fn Kiln.paint_mouth(self, edit pixels: [u8], shot: Shot, vase: Vase, lining: Col
     for y in shot.row(middle - edge * oval.bulge)..=shot.row(middle + edge * oval.bulge) {
       near = (F64(y) + 0.5 - middle) / oval.bulge
       if right * right + near * near > 0.87 {
-        shot.fill(edit pixels, x, y, y, gold, Light { shade: 0.95 - 0.15 * right, gleam: 0.12 })
+        shot.fill(edit pixels, x, y, y, gold, Light(0.95 - 0.15 * right, 0.12))
       } else {
-        glow = 0.8 - 0.3 * (near + edge)
-        shot.fill(edit pixels, x, y, y, lining, Light {
-          shade: inside.shade * glow,
-          gleam: inside.gleam * glow,
-        })
+        shot.fill(edit pixels, x, y, y, lining.toward(black, 0.2 + 0.3 * (near + edge)), inside)
       }
     }
   }
@@ -114,14 +114,10 @@ fn Shot.fill(self, edit pixels: [u8], x: Int, from: Int, to: Int, color: Color, 
   var y = from
   while @is_clear(pixels, x, y) {
     at = 4 * (y * @width + x)
-    pixels[at] = lit(color.red, light)
-    pixels[at + 1] = lit(color.green, light)
-    pixels[at + 2] = lit(color.blue, light)
+    pixels[at] = light.on(color.red)
+    pixels[at + 1] = light.on(color.green)
+    pixels[at + 2] = light.on(color.blue)
     pixels[at + 3] = 255
     if y < to { y += 1 } else if y > to { y -= 1 }
   }
-}
-
-fn lit(part: F64, light: Light) -> u8 {
-  u8((part * light.shade * (1.0 - light.gleam) + 300.0 * light.gleam).to_int_clamped(0, 255))
 }

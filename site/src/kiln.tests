@@ -1,6 +1,7 @@
 import ./face { Face }
 import ./outline { Proportions }
 import ./profile { profile_of }
+import ./vase { Vase }
 
 const width = 440
 const height = 640
@@ -13,9 +14,8 @@ const snub = profile_of(Face { nose_length: -50, mouth_height: 50, chin_jut: 50 
 fn picture(degrees: F64, tilt: F64) -> List<u8> {
   vase = Vase(beaky, snub, Proportions { height_mm: 200, spacing: 60 })
   camera = Camera { x: 220.0, y: F64(base), scale: 1.0 / 400.0, turn: degrees.to_radians(), tilt }
-  var pixels = List.filled(4 * width * height, u8(0))
-  Kiln().paint(edit pixels, Shot { camera, width, height }, vase, :cobalt)
-  pixels
+  Kiln()
+    .paint(Shot { camera, width, height }, Form { rings: vase.rings, level_height: 400 }, :cobalt)
 }
 
 fn painted_columns(pixels: [u8], y: Int) -> List<Int> {

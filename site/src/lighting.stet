@@ -1,7 +1,17 @@
 // The room's light, worked out once for every direction that a surface can face.
 
-// A surface shows its own color times `shade`, plus white times `gleam`.
-pub data Light { shade: F64, gleam: F64 }
+// A surface shows its own color times `shade`, plus white times `gleam`. Both are in 256ths, since
+// whole numbers are quicker for work that's done at every pixel.
+pub type Light { shade: u16, gleam: u16 }
+
+pub fn Light.new(shade: F64, gleam: F64) -> Light {
+  Light {
+    shade: u16((256.0 * shade * (1.0 - gleam)).to_int_clamped(0, 512)),
+    gleam: u16((300.0 * gleam).to_int_clamped(0, 512)),
+  }
+}
+
+pub fn Light.on(self, part: u8) -> u8 { u8(min(((Int(part) * @shade) >> 8) + @gleam, 255)) }
 
 const steps = 160
 const side = 2 * steps + 1
@@ -36,10 +46,9 @@ fn light_on(right: F64, up: F64) -> Light {
   elevation = (2.0 * near * up).clamp(-1.0, 1.0).asin()
   panes = (band(bearing, -1.15, -0.88) + band(bearing, -0.78, -0.55)) * band(elevation, -0.75, 0.95)
   lamp = band(bearing, 1.75, 2.15) * band(elevation, -0.9, 0.9)
-  Light {
-    shade: 0.26 + 0.72 * daylight + 0.16 * from_table,
-    gleam: 0.5 * panes + 0.3 * lamp + 0.1 * daylight.powi(14) + 0.22 * (1.0 - near).powi(3),
-  }
+  shade = 0.3 + 0.72 * daylight + 0.22 * from_table
+  gleam = 0.5 * panes + 0.24 * lamp + 0.1 * daylight.powi(14) + 0.22 * (1.0 - near).powi(3)
+  Light(shade, gleam)
 }
 
 // This is 1 between the two angles and 0 outside them, with soft edges.

@@ -5,6 +5,7 @@ import ./camera { Camera }
 import ./design { Design, Side }
 import ./glazed { draw_glazed }
 import ./head { draw_head }
+import ./kiln { Kiln }
 import ./profile { row_count, row_height }
 import ./surface { Surface }
 import ./turntable { Turntable }
@@ -12,6 +13,7 @@ import ./vase { Vase, foot_levels }
 
 pub fn draw_fired(
   surface: Surface,
+  kiln: Kiln,
   design: Design,
   vase: Vase,
   wheel: Turntable,
@@ -21,7 +23,7 @@ pub fn draw_fired(
   draw_room(surface)
   if shows_faces { draw_faces(surface.pen, camera, design, vase, wheel) }
   draw_wheel(surface.pen, camera, vase)
-  draw_glazed(surface.pen, camera, vase, design.glaze)
+  draw_glazed(surface.pen, kiln, camera, vase, design.glaze, wheel.is_turning())
 }
 
 // Frames the vase so that it fills about the same part of any picture.

@@ -3,6 +3,7 @@ import browser
 import icons { Icon }
 import extra/gestures
 import ./design { Side }
+import ./kiln { Kiln }
 import ./scene
 import ./surface
 import ./viewing
@@ -13,13 +14,17 @@ const degrees_per_pixel = 0.5
 pub view Stage() {
   var size = (0, 0)
   var pointers = gestures.Pointers.new()
-  live angle = viewing.wheel.angle
+  live pose = (viewing.wheel.angle, viewing.wheel.is_turning())
+  live subject = (@size, @pose, viewing.shows_faces, workshop.design)
 
   task repaint {
-    restart on @size, @angle, workshop.design, viewing.shows_faces
-
-    await next_draw()
-    paint(document.element("canvas#stage"))
+    kiln = Kiln()
+    loop {
+      await next_draw()
+      painted = @subject
+      paint(document.element("canvas#stage"), kiln)
+      await until @subject != painted
+    }
   }
 
   fn let_go(event: PointerEvent) {
@@ -98,7 +103,9 @@ view Turning() {
   </div>
 }
 
-fn paint(canvas: HTMLCanvasElement) {
+fn paint(canvas: HTMLCanvasElement, kiln: Kiln) {
   picture = surface.prepare(canvas) else return
-  scene.draw_fired(picture, workshop.design, workshop.vase, viewing.wheel, viewing.shows_faces)
+  scene.draw_fired(
+    picture, kiln, workshop.design, workshop.vase, viewing.wheel, viewing.shows_faces,
+  )
 }

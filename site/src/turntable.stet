@@ -26,7 +26,10 @@ pub fn Turntable.new(is_spinning: Bool) -> Turntable {
   wheel
 }
 
-pub fn Turntable.is_moving(self) -> Bool { @motion != :still }
+pub fn Turntable.is_stopped(self) -> Bool { @motion == :still }
+
+// This is false during a rest at a mark.
+pub fn Turntable.is_turning(self) -> Bool { @motion is :gliding(_) }
 
 pub fn Turntable.advance(edit self, seconds: F64) {
   match @motion {

@@ -32,7 +32,7 @@ test "showing a side takes the short way to one of its marks" {
   wheel.spin()
   wheel.show(side)
   wheel.run(10)
-  expect wheel.angle == to and wheel.nearest_side() == side and not wheel.is_moving()
+  expect wheel.angle == to and wheel.nearest_side() == side and wheel.is_stopped()
 }
 
 test "asking for the same side at every frame doesn't hold the vase back" {

@@ -8,7 +8,7 @@ pub var shows_faces = true
 fn prefers_stillness() -> Bool { Window.matches_media("(prefers-reduced-motion: reduce)") }
 
 task turn {
-  run while @wheel.is_moving()
+  run while not @wheel.is_stopped()
 
   var last_frame = await Window.next_frame()
   loop {

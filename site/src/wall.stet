@@ -4,13 +4,17 @@ import ./lengths { max_radius }
 import ./lighting { Light, Lighting }
 import ./outline { level_count }
 import ./ring { Ring }
-import ./vase { Vase }
+
+// A vase's shape as plain data, which can be passed to Wasm.
+pub data Form { rings: List<Ring>, level_height: Int }
+
+pub fn Form.height(self) -> Int { @rings.size * @level_height }
 
 // The ring at any height, counted in levels. Each of the vase's own rings is halfway up its level.
-pub fn ring_between(vase: Vase, level: F64) -> Ring {
+pub fn ring_between(form: Form, level: F64) -> Ring {
   below = (level - 0.5).to_int_clamped(0, level_count - 2)
   share = (level - 0.5 - F64(below)).clamp(0.0, 1.0)
-  (low, high) = (vase.rings[below], vase.rings[below + 1])
+  (low, high) = (form.rings[below], form.rings[below + 1])
   Ring {
     first: between(low.first, high.first, share),
     second: between(low.second, high.second, share),
@@ -36,10 +40,10 @@ pub type Wall {
   tilt: Rotation,
 }
 
-pub fn wall_at(vase: Vase, level: F64, camera: Camera) -> Wall {
-  ring = ring_between(vase, level)
-  (below, above) = (ring_between(vase, level - 1.0), ring_between(vase, level + 1.0))
-  rise = F64(2 * vase.proportions.level_height())
+pub fn wall_at(form: Form, level: F64, camera: Camera) -> Wall {
+  ring = ring_between(form, level)
+  (below, above) = (ring_between(form, level - 1.0), ring_between(form, level + 1.0))
+  rise = F64(2 * form.level_height)
   Wall {
     first: F64(ring.first),
     second: F64(ring.second),
