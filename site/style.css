@@ -41,6 +41,25 @@ h1 {
   gap: 0.75rem;
 }
 
+.bench {
+  display: grid;
+  grid-template: auto minmax(0, 1fr) / minmax(0, 1fr);
+}
+
+.bench [role="tab"] { flex: 1 1 0; min-width: 0; justify-content: center }
+.bench [role="tab"] span { overflow: hidden; text-overflow: ellipsis }
+
+/* The side padding leaves room for focus rings. */
+.bench [role="tabpanel"] { overflow-y: auto; margin: 0 -0.4rem; padding: 1rem 0.4rem 0.25rem }
+
+h2 {
+  margin-bottom: 0.2rem;
+  color: var(--primary-text);
+  font-size: 1.1rem;
+  font-weight: 600;
+  letter-spacing: 0;
+}
+
 @media (max-width: 62rem) {
   .studio {
     grid-template: none / minmax(0, 1fr);

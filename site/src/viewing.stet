@@ -2,6 +2,9 @@
 import ./design { Side }
 import ./turntable { Turntable }
 
+pub type Step = | face(Side)
+
+pub var step = Step.face(:first)
 pub var wheel = Turntable(not prefers_stillness())
 pub var shows_faces = true
 
@@ -17,6 +20,13 @@ task turn {
     // A hidden tab gets no frames, so a long gap counts as a short one.
     @wheel.advance(min(now - last_frame, 250.0) / 1000.0)
     last_frame = now
+  }
+}
+
+pub fn open(chosen: Step) {
+  @step = chosen
+  match chosen {
+    :face(side) => show(side)
   }
 }
 

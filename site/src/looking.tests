@@ -1,0 +1,34 @@
+// Helpers for tests that look at the large picture.
+import test_tabs { BrowserTab, css, open_tab }
+import ./face { Face }
+import ./profile { profile_of }
+
+pub const canvas = css("#stage")
+
+// Reads the canvas just inside and just outside each profile, from the throat to the nose, where a
+// cobalt vase is plainly blue. `front` is the distance from the axis to the face's frame, in
+// thousandths of the vase's height.
+pub fn shows_profile(tab: BrowserTab, face: Face, front: F64 = 55.0) -> Bool {
+  box = tab.bounding_box(canvas)
+  unit = min(0.7 * box.height, 0.8 * box.width) / 1000.0
+  profile = profile_of(face)
+  for row in [10, 65, 95, 118, 146, 162, 198, 240] {
+    point = profile.point(row)
+    y = 0.47 * box.height + (point.down - 468.0) * unit
+    edge = (front + point.back) * unit
+    for direction in [-1.0, 1.0] {
+      inside = tab.color_at(canvas, box.width / 2.0 + direction * (edge - 2.5), y)
+      outside = tab.color_at(canvas, box.width / 2.0 + direction * (edge + 2.5), y)
+      if inside.b <= inside.r or outside.b >= outside.r { return false }
+    }
+  }
+
+  true
+}
+
+// Every frame paints the vase, so fewer of them make a test quicker.
+pub fn open_page(address: Str = "/") -> BrowserTab {
+  tab = open_tab(address)
+  tab.set_frame_rate(5)
+  tab
+}

@@ -1,0 +1,13 @@
+import icons { Icon }
+import ./workshop
+
+pub view Toolbar() {
+  <div class="row">
+    <button class="ghost" disabled={not workshop.can_undo} on.click={workshop.step_back()}>
+      <Icon name={icons.undo_2}/>"Undo"
+    </button>
+    <button class="ghost" disabled={not workshop.can_redo} on.click={workshop.step_forward()}>
+      <Icon name={icons.redo_2}/>"Redo"
+    </button>
+  </div>
+}
