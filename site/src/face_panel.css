@@ -44,3 +44,7 @@
   --label-width: 5.5rem;
   --reading-width: 1.7rem;
 }
+
+@media (max-width: 34rem) {
+  .face-panel { grid-template-columns: minmax(0, 1fr) minmax(0, 1.15fr); column-gap: 0.75rem }
+}

@@ -1,6 +1,7 @@
 // The controls for one person's face.
 import ./design { Side }
 import ./face { Dial, Feature, max_setting }
+import ./portrait { Portrait }
 import ./presets { Preset }
 import ./profile { profile_of, row_count }
 import ./slider { Slider }
@@ -25,6 +26,7 @@ pub view FacePanel(side: Side) {
         for preset in Preset.all { <PresetButton side={side} preset={preset}/> }
       </div>
     </div>
+    <Portrait side={side}/>
     <div class="dials">
       for feature in Feature.all {
         <div role="group" aria-label={feature.label}>

@@ -13,8 +13,7 @@ pub fn trace_profile(pen: CanvasRenderingContext2D, face: Face) {
   }
 }
 
-// Only the profile is anyone's own, so the crown and the neck fade away.
-pub fn draw_head(pen: CanvasRenderingContext2D, face: Face) {
+fn trace_head(pen: CanvasRenderingContext2D, face: Face) {
   pegs = pegs_of(face)
   (top, throat) = (pegs[0].back, pegs[pegs.size - 1].back)
   pen.begin_path()
@@ -22,7 +21,18 @@ pub fn draw_head(pen: CanvasRenderingContext2D, face: Face) {
   trace_profile(pen, face)
   pen.bezier_curve_to(top + 130, -80, 620, -110, 900, -30)
   pen.line_to(900, 1100)
+}
 
+pub fn draw_silhouette(pen: CanvasRenderingContext2D, face: Face) {
+  trace_head(pen, face)
+  pen.fill_style = "#2e2320"
+  pen.fill()
+  draw_eye(pen, face)
+}
+
+// Only the profile is anyone's own, so the crown and the neck fade away.
+pub fn draw_head(pen: CanvasRenderingContext2D, face: Face) {
+  trace_head(pen, face)
   skin = pen.create_radial_gradient(110, 460, 0, 110, 460, 640)
   for stop in 0..=20 {
     out = F64(stop) / 20.0

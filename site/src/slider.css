@@ -6,6 +6,13 @@
   font-weight: 400;
 }
 
-input { width: 100%; min-width: 0; max-width: none }
+.slider > * { grid-column: auto }
+
+input { width: 100%; min-width: 0; max-width: none; height: 1.7rem; min-height: 0 }
 
 .reading { text-align: end; font-variant-numeric: tabular-nums }
+
+@media (max-width: 34rem) {
+  .slider { grid-template-columns: 1fr auto; gap: 0 }
+  .slider > input { grid-area: 2 / 1 / 3 / 3 }
+}

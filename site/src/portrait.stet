@@ -1,0 +1,108 @@
+// One person's silhouette, with dots to drag.
+import browser
+import math { tau }
+import ./design { Side }
+import ./face { Face }
+import ./grips { Grip, grip_near }
+import ./head
+import ./profile { Point }
+import ./surface
+import ./viewing
+import ./workshop
+
+// The portrait shows this much, in the units of a face's frame. portrait.css has the same shape.
+const width = 600.0
+const height = 1060.0
+const corner = Point { back: -90.0, down: -70.0 }
+
+const reach_pixels = 22.0
+
+// `offset` runs from the pointer to the grip, so that the grip doesn't jump when it's taken.
+data Drag { pointer: Int, grip: Grip, offset: Point }
+
+pub view Portrait(side: Side) {
+  var shown_width = 0
+  var drag: Drag? = none
+  var hovered: Grip? = none
+  live face = workshop.design.person(side).face
+
+  task repaint {
+    restart on @shown_width, @face, @hovered
+
+    await next_draw()
+    paint(document.element("canvas#portrait"), @face, @hovered)
+  }
+
+  fn press(event: PointerEvent) {
+    if event.button != 0 or @drag is not none { return }
+    @hovered = grip_under(event, @face)
+    grip = @hovered else return
+    (place, point) = (grip.place_on(@face), point_of(event))
+    offset = Point { back: place.back - point.back, down: place.down - point.down }
+    @drag = Drag { pointer: event.id, grip, offset }
+    viewing.show(side)
+  }
+
+  fn move(event: PointerEvent) {
+    Drag { pointer, grip, offset } = @drag else {
+      @hovered = grip_under(event, @face)
+      return
+    }
+
+    if event.id != pointer { return }
+    point = point_of(event)
+    target = Point { back: point.back + offset.back, down: point.down + offset.down }
+    pulled = grip.pulled_to(@face, target)
+    workshop.adjust("portrait", it => it.person(side).face = pulled)
+  }
+
+  fn let_go(event: PointerEvent) {
+    if @drag?.pointer != event.id { return }
+    @drag = none
+    workshop.end_gesture()
+  }
+
+  <div class="portrait">
+    <canvas
+      id="portrait"
+      role="img"
+      aria-label="The silhouette of {workshop.design.name(side)}"
+      class.gripping={@hovered is not none}
+      on.mount={ResizeObserver(_ => @shown_width = element.client_width).observe(element)}
+      on.pointerdown={press(event)}
+      on.pointermove={move(event)}
+      on.pointerup={let_go(event)}
+      on.pointercancel={let_go(event)}
+      on.pointerleave={@hovered = none}
+    ></canvas>
+    <small class="muted">"Drag the dots, or use the dials."</small>
+  </div>
+}
+
+fn point_of(event: PointerEvent) -> Point {
+  unit = width / event.width
+  Point { back: corner.back + event.x * unit, down: corner.down + event.y * unit }
+}
+
+fn grip_under(event: PointerEvent, face: Face) -> Grip? {
+  grip_near(face, point_of(event), reach_pixels * width / event.width)
+}
+
+fn paint(canvas: HTMLCanvasElement, face: Face, hovered: Grip?) {
+  picture = surface.prepare(canvas) else return
+  pen = picture.pen
+  pen.scale(picture.width / width, picture.height / height)
+  pen.translate(-corner.back, -corner.down)
+  head.draw_silhouette(pen, face)
+  for grip in Grip.all { draw_grip(pen, grip.place_on(face), grip == hovered) }
+}
+
+fn draw_grip(pen: CanvasRenderingContext2D, place: Point, is_hovered: Bool) {
+  pen.begin_path()
+  pen.arc(place.back, place.down, if is_hovered { 17 } else { 10 }, 0, tau)
+  pen.fill_style = "#d9622b"
+  pen.fill()
+  pen.line_width = 4
+  pen.stroke_style = "white"
+  pen.stroke()
+}
