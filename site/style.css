@@ -52,6 +52,9 @@ h1 {
 /* The side padding leaves room for focus rings. */
 .bench [role="tabpanel"] { overflow-y: auto; margin: 0 -0.4rem; padding: 1rem 0.4rem 0.25rem }
 
+.sections { display: grid; grid-template-columns: minmax(0, 1fr); gap: 1.6rem }
+.sections section { display: grid; grid-template-columns: minmax(0, 1fr); gap: 0.5rem }
+
 h2 {
   margin-bottom: 0.2rem;
   color: var(--primary-text);

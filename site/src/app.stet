@@ -2,6 +2,7 @@
 import site
 import widgets/shortcuts
 import ./bench { Bench }
+import ./checks { Checks }
 import ./stage { Stage }
 import ./toolbar { Toolbar }
 import ./workshop
@@ -37,6 +38,7 @@ view Page() {
     </header>
     <div class="display">
       <Stage/>
+      <Checks/>
     </div>
     <Bench/>
   </main>

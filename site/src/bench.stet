@@ -2,10 +2,11 @@
 import widgets/tabs
 import ./design { Side }
 import ./face_panel { FacePanel }
+import ./vase_panel { VasePanel }
 import ./viewing { Step }
 import ./workshop
 
-const steps = [Step.face(:first), Step.face(:second)]
+const steps = [Step.face(:first), Step.face(:second), Step.vase]
 
 pub view Bench() {
   <div class="bench">
@@ -19,12 +20,14 @@ pub view Bench() {
       view label(step) {
         match step {
           :face(side) => <span>{workshop.design.name(side)}</span>
+          :vase => "Vase"
         }
       }
     </tabs.Tabs>
     <tabs.Panel id="steps">
       match viewing.step {
         :face(side) => <FacePanel key={side} side={side}/>
+        :vase => <VasePanel/>
       }
     </tabs.Panel>
   </div>

@@ -14,6 +14,11 @@ pub table Side | label: Str {
   second       | "Second face"
 }
 
+// How far each of this side's two faces stepped back to leave a solid neck.
+pub fn Side.shift_in(self, vase: Vase) -> Int {
+  if self == :first { vase.first_shift } else { vase.second_shift }
+}
+
 pub data Person { name: Text = "", face: Face }
 
 pub data Design {
@@ -35,6 +40,10 @@ pub fn Design.person(self, side: Side) -> edit Person {
 pub fn Design.name(self, side: Side) -> Text {
   name = @person(side).name.trim()
   if name.is_empty() { side.label } else { name }
+}
+
+pub fn Design.pair_name(self, side: Side) -> Text {
+  if @person(side).name.is_blank() { "The {side.name} pair" } else { "{@name(side)}’s faces" }
 }
 
 pub fn Design.vase(self) -> Vase {

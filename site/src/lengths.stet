@@ -8,3 +8,11 @@ pub const max_radius = 95 * mm
 pub type Radius = Int where 0 <= it <= max_radius
 
 pub fn in_mm(microns: Int) -> F64 { F64(microns) / F64(mm) }
+
+// Rounds up to a tenth of a millimeter, so that a small move isn't reported as none.
+pub fn mm_text(microns: Size) -> Text {
+  tenths = microns.ceil_div(mm / 10)
+  if tenths % 10 == 0 { "{tenths / 10} mm" } else { "{tenths / 10}.{tenths % 10} mm" }
+}
+
+expect mm_text(20_000) == "20 mm" and mm_text(1500) == "1.5 mm" and mm_text(2) == "0.1 mm"

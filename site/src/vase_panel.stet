@@ -1,0 +1,69 @@
+// The controls for the vase as a whole.
+import ./glaze { Glaze, color_of }
+import ./lengths { mm_text }
+import ./outline { max_height_mm, max_spacing, min_height_mm, min_neck_width }
+import ./balance { steady_degrees }
+import ./slider { Slider }
+import ./workshop
+
+pub view VasePanel() {
+  <div class="sections">
+    <section>
+      <h2>"Glaze"</h2>
+      <div class="glazes" role="group" aria-label="Glaze">
+        for glaze in Glaze.all { <Swatch glaze={glaze}/> }
+      </div>
+    </section>
+    <Dimensions/>
+  </div>
+}
+
+view Swatch(glaze: Glaze) {
+  (even, thick) = (color_of(glaze.even), color_of(glaze.thick))
+
+  <button
+    class="plain swatch"
+    aria-pressed={workshop.design.glaze == glaze}
+    on.click={workshop.change(it => it.glaze = glaze)}
+  >
+    <svg viewBox="0 0 40 40" aria-hidden="true">
+      <rect width="40" height="40" fill="rgb({even.red} {even.green} {even.blue})"/>
+      <path
+        d="M0 0 H40 V11 q-4 0 -4 5 t-5 0 t-5 4 t-5 -3 t-5 -2 t-5 2 t-5 -1 t-6 -4 Z"
+        fill="rgb({thick.red} {thick.green} {thick.blue})"
+      />
+    </svg>
+    {glaze.label}
+  </button>
+}
+
+view Dimensions() {
+  live proportions = workshop.design.proportions
+
+  <section>
+    <h2>"Size"</h2>
+    <Slider
+      label="Height"
+      amount={@proportions.height_mm}
+      low={min_height_mm}
+      high={max_height_mm}
+      reading="{@proportions.height_mm} mm"
+      on.slide={workshop.adjust("height", it => it.proportions.height_mm = value)}
+    />
+    <Slider
+      label="Space between faces"
+      amount={@proportions.spacing}
+      low={0}
+      high={max_spacing}
+      reading="{@proportions.spacing}%"
+      on.slide={workshop.adjust("spacing", it => it.proportions.spacing = value)}
+    />
+    <p id="size">
+      "The vase is {@proportions.height_mm} mm tall and {mm_text(workshop.vase.width())} wide."
+    </p>
+    <p class="muted">
+      "If the noses would leave a neck under {mm_text(min_neck_width)}, the faces move apart and keep their shape. "
+      "If the vase couldn’t lean {steady_degrees}°, its foot is made wider."
+    </p>
+  </section>
+}

@@ -1,0 +1,60 @@
+import test_tabs { BrowserTab, css, role, wait }
+import ./face { Face }
+import ./looking { canvas, open_page, shows_profile }
+
+with test_tabs
+
+// Both faces are average, but for these dials. At 200 mm tall, a unit of a face is 0.2 mm.
+fn open_twins(dials: [(Str, Str)], spacing: Str) -> BrowserTab {
+  tab = open_page()
+  for name in ["First face", "Second face"] {
+    tab.click(role(:tab, name))
+    tab.click("Even")
+    for (dial, setting) in dials { tab.type(dial, setting) }
+  }
+
+  tab.click(role(:tab, "Vase"))
+  tab.type("Height", "200")
+  tab.type("Space between faces", spacing)
+  tab
+}
+
+// An average nose comes within 38.6 units of its frame's front, and the throat is 279.8 back. The
+// figures here were worked out with a separate model, which subdivides the pegs' polygon.
+test "the page reports the size of a vase that needs no help" {
+  tab = open_twins([], "50")
+  expect tab.texts(css("#neck p")) == ["35.5 mm across at its narrowest."]
+  expect tab.texts(css("#size")) == ["The vase is 200 mm tall and 132 mm wide."]
+  expect tab.texts(css("#foot p")) == ["It can lean 34° without toppling."]
+}
+
+test "faces that are pushed together move apart, keep their shape, and say so" {
+  tab = open_twins([], "0")
+  expect tab.texts(css("#neck p")) == [
+    "20 mm across at its narrowest. The first pair moved 4.6 mm apart. The second pair moved 4.6 mm apart.",
+  ]
+  tab.click(role(:tab, "Second face"))
+  tab.type("Name", "Bo")
+  tab.type("Nose length", "50")
+  wait(1s)
+  expect tab.has_text(
+    css("#neck p"),
+    "The first pair moved 4.6 mm apart. Bo’s faces moved 18.4 mm apart.",
+  )
+  expect shows_profile(tab, Face { nose_length: 50 }, front: 45.7)
+}
+
+// 24 mm would only just do, and the check rounds the center of gravity up to a whole level.
+test "a top-heavy vase is given a wider foot" {
+  tab = open_twins([("Forehead", "-50"), ("Chin jut", "50"), ("Throat", "50")], "0")
+  expect tab.texts(css("#foot p"))
+    == ["It can lean 23° without toppling. The foot was made 25 mm wider."]
+}
+
+test "the vase takes the glaze that's chosen" {
+  tab = open_page()
+  tab.click(role(:tab, "Vase"))
+  tab.click("Oxblood")
+  color = tab.color_at(canvas, 325.0, 270.0)
+  expect color.r > 2 * color.b and color.r > 2 * color.g
+}
