@@ -74,3 +74,18 @@ h2 {
     grid-template-rows: min(110vw, 70vh) auto;
   }
 }
+
+.printout { display: none }
+
+@page a4 { size: A4; margin: 0 }
+@page letter { size: letter; margin: 0 }
+
+@media print {
+  body { background: none }
+  .studio:has(.printout) { display: block; height: auto; min-height: 0; margin: 0; padding: 0 }
+  .studio:has(.printout) > :not(.printout) { display: none }
+  .printout { display: block }
+  .printout.a4 { page: a4 }
+  .printout.letter { page: letter }
+  .printout svg { max-width: none; break-inside: avoid }
+}

@@ -3,8 +3,10 @@ import site
 import widgets/shortcuts
 import ./bench { Bench }
 import ./checks { Checks }
+import ./slices_panel { Printout }
 import ./stage { Stage }
 import ./toolbar { Toolbar }
+import ./viewing
 import ./workshop
 
 // The kiln shades every pixel of every frame, and as JavaScript it can't keep up.
@@ -41,5 +43,6 @@ view Page() {
       <Checks/>
     </div>
     <Bench/>
+    if viewing.step == :slices { <Printout/> }
   </main>
 }

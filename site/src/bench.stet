@@ -2,11 +2,12 @@
 import widgets/tabs
 import ./design { Side }
 import ./face_panel { FacePanel }
+import ./slices_panel { SlicesPanel }
 import ./vase_panel { VasePanel }
 import ./viewing { Step }
 import ./workshop
 
-const steps = [Step.face(:first), Step.face(:second), Step.vase]
+const steps = [Step.face(:first), Step.face(:second), Step.vase, Step.slices]
 
 pub view Bench() {
   <div class="bench">
@@ -21,6 +22,7 @@ pub view Bench() {
         match step {
           :face(side) => <span>{workshop.design.name(side)}</span>
           :vase => "Vase"
+          :slices => "Slices"
         }
       }
     </tabs.Tabs>
@@ -28,6 +30,7 @@ pub view Bench() {
       match viewing.step {
         :face(side) => <FacePanel key={side} side={side}/>
         :vase => <VasePanel/>
+        :slices => <SlicesPanel/>
       }
     </tabs.Panel>
   </div>

@@ -2,7 +2,7 @@
 import ./design { Side }
 import ./turntable { Turntable }
 
-pub type Step = face(Side) | vase
+pub type Step = face(Side) | vase | slices
 
 pub var step = Step.face(:first)
 pub var wheel = Turntable(not prefers_stillness())
@@ -27,7 +27,7 @@ pub fn open(chosen: Step) {
   @step = chosen
   match chosen {
     :face(side) => show(side)
-    :vase => if not prefers_stillness() and not @wheel.is_spinning { @wheel.spin() }
+    :vase | :slices => if not prefers_stillness() and not @wheel.is_spinning { @wheel.spin() }
   }
 }
 

@@ -1,6 +1,9 @@
 // The design that's being worked on, and what follows from it.
 import extra/undo
+import ./cutouts { sheets_of }
 import ./design { Design }
+import ./sheets { lay_out }
+import ./slices { slices_of }
 
 pub var design = Design {}
 
@@ -10,6 +13,9 @@ var history = undo.History<Design>.new(200)
 var gesture: Text? = none
 
 pub live vase = @design.vase()
+pub live slices = slices_of(@vase, @design.thickness)
+pub live placements = lay_out(@slices, @design.paper)
+pub live sheets = sheets_of(@placements, @design.paper)
 pub live can_undo = @history.can_undo()
 pub live can_redo = @history.can_redo()
 

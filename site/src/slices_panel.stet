@@ -1,0 +1,110 @@
+// The outlines to cut from cardboard, and how to stack them.
+import icons { Icon }
+import extra/zoomable { Zoomable }
+import ./lengths { mm_text }
+import ./sheet_view { SheetView }
+import ./sheets { Paper }
+import ./slices { dowel_radius, max_thickness, min_thickness }
+import ./slider { Slider }
+import ./workshop
+
+pub view SlicesPanel() {
+  var sheet_number = 1
+
+  <div class="slices-panel">
+    <section class="sliders">
+      <Slider
+        label="Cardboard thickness"
+        amount={workshop.design.thickness}
+        low={min_thickness}
+        high={max_thickness}
+        step={100}
+        reading={mm_text(workshop.design.thickness)}
+        on.slide={workshop.adjust("thickness", it => it.thickness = value)}
+      />
+    </section>
+    <Preview number={min(@sheet_number, workshop.sheets.size)} on.turn={@sheet_number = value}/>
+    <div class="sections">
+      <Outlines/>
+      <Instructions/>
+    </div>
+  </div>
+}
+
+view Preview(number: Int, on.turn: Int) {
+  live count = workshop.sheets.size
+
+  <div class="preview">
+    <Zoomable
+      class="paper"
+      label="Sheets"
+      index={number - 1}
+      count={@count}
+      on.swipe={on.turn(value + 1)}
+    >
+      if workshop.sheets.get(number - 1) is some(sheet) { <SheetView sheet={sheet}/> }
+    </Zoomable>
+    <button
+      class="ghost icon"
+      aria-label="Previous sheet"
+      disabled={number == 1}
+      on.click={on.turn(number - 1)}
+    >
+      <Icon name={icons.chevron_left}/>
+    </button>
+    <span id="sheet-number">"Sheet {number} of {@count}"</span>
+    <button
+      class="ghost icon"
+      aria-label="Next sheet"
+      disabled={number == @count}
+      on.click={on.turn(number + 1)}
+    >
+      <Icon name={icons.chevron_right}/>
+    </button>
+  </div>
+}
+
+view Outlines() {
+  live count = workshop.slices.size
+
+  <section>
+    <h2>"Outlines"</h2>
+    <p id="totals">
+      "{@count} slices make a stack {mm_text(@count * workshop.design.thickness)} tall."
+    </p>
+    <div class="segmented" role="group" aria-label="Paper">
+      for paper in Paper.all {
+        <button
+          aria-pressed={workshop.design.paper == paper}
+          on.click={workshop.change(it => it.paper = paper)}
+        >
+          {paper.label}
+        </button>
+      }
+    </div>
+    <button class="primary" on.click={Window.print()}>
+      <Icon name={icons.printer}/>"Print the sheets"
+    </button>
+  </section>
+}
+
+view Instructions() {
+  <section>
+    <h2>"To build it"</h2>
+    <ol>
+      <li>"Print at 100%, and measure the ruler."</li>
+      <li>"Paste the sheets on cardboard. Cut out each slice and its hole."</li>
+      <li>"Carry each arrow over the cut edge with a pencil."</li>
+      <li>
+        "Thread them on a {mm_text(2 * dowel_radius)} dowel, with 1 at the bottom. Line up the pencil marks, and glue."
+      </li>
+    </ol>
+  </section>
+}
+
+// This takes the page's place on paper.
+pub view Printout() {
+  <div class="printout {workshop.design.paper.name}">
+    for sheet in workshop.sheets { <SheetView sheet={sheet}/> }
+  </div>
+}

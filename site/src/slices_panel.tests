@@ -1,0 +1,58 @@
+import test_tabs { BrowserTab, css, role }
+import ./looking { open_page }
+
+with test_tabs
+
+fn open_slices() -> BrowserTab {
+  tab = open_page()
+  tab.click(role(:tab, "Slices"))
+  tab
+}
+
+fn measure(tab: BrowserTab, selector: Str, name: Str) -> F64 {
+  (tab.attribute(css(selector), name) else "").to_float() else panic("that isn't a number")
+}
+
+test "the printout has every slice once, in order, with a hole and a mark" {
+  tab = open_slices()
+  expect tab.texts(css("#totals")) == ["60 slices make a stack 180 mm tall."]
+  tab.type("Cardboard thickness", "3500")
+  expect tab.texts(css("#totals")) == ["52 slices make a stack 182 mm tall."]
+  tab.set_printing(true)
+  expect not tab.is_visible("Print the sheets")
+  expect tab.texts(css(".printout .cutout text")) == List.filled_by(52, i => "{i + 1}")
+  for part in ["ellipse", "circle", "path"] {
+    expect tab.count(css(".printout .cutout {part}")) == 52
+  }
+}
+
+// At 180 mm, a unit is 0.18 mm. The frames are 55 units out, and the throats 279.8 and 289.8 more.
+test "the first slice is the foot, and its mark runs along the first face's radius" {
+  tab = open_slices()
+  first = ".preview .cutout:first-of-type"
+  radius = measure(tab, "{first} ellipse", "rx")
+  expect radius.is_near(60.26, 0.02) and measure(tab, "{first} ellipse", "ry").is_near(62.06, 0.02)
+  words = (tab.attribute(css("{first} path"), "d") else "").split(' ').list()
+  expect words[1].to_float() == (13.0 + radius).round_to(3)
+  expect words[3] == "H" and words[4].to_float() == (10.0 + 2.0 * radius).round_to(3)
+}
+
+test "a printed sheet is the size of its paper, and its ruler is 50 mm" {
+  (paper, width) = each(("A4", 210.0), ("US Letter", 215.9))
+  tab = open_slices()
+  tab.click(paper)
+  tab.set_printing(true)
+  pixels_per_mm = 96.0 / 25.4
+  expect tab.bounding_box(css(".printout svg:first-child")).width
+    .is_near(width * pixels_per_mm, 0.1)
+  expect tab.bounding_box(css(".printout svg:first-child .ruler")).width
+    .is_near(50.0 * pixels_per_mm, 0.1)
+}
+
+test "the preview stays on a sheet when thicker cardboard leaves fewer of them" {
+  tab = open_slices()
+  expect tab.is_disabled("Previous sheet")
+  while tab.is_enabled("Next sheet") { tab.click("Next sheet") }
+  tab.type("Cardboard thickness", "6000")
+  expect tab.is_disabled("Next sheet") and tab.texts(css(".preview .cutout text")).last() == "30"
+}
