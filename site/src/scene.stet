@@ -7,9 +7,13 @@ import ./glazed { draw_glazed }
 import ./head { draw_head }
 import ./kiln { Kiln }
 import ./profile { row_count, row_height }
+import ./slices { Slice }
+import ./stack { draw_dowel, draw_stack }
 import ./surface { Surface }
 import ./turntable { Turntable }
 import ./vase { Vase, foot_levels }
+
+const building_tilt = 0.27
 
 pub fn draw_fired(
   surface: Surface,
@@ -24,6 +28,26 @@ pub fn draw_fired(
   if shows_faces { draw_faces(surface.pen, camera, design, vase, wheel) }
   draw_wheel(surface.pen, camera, vase)
   draw_glazed(surface.pen, kiln, camera, vase, design.glaze, wheel.is_turning())
+}
+
+// Draws the lowest `count` slices. Until they're all there, it looks down on the latest one.
+pub fn draw_cardboard(
+  surface: Surface,
+  design: Design,
+  vase: Vase,
+  wheel: Turntable,
+  shows_faces: Bool,
+  slices: [Slice],
+  count: Int,
+) {
+  var camera = camera_for(surface, vase, wheel)
+  is_whole = count == slices.size
+  if not is_whole { camera.tilt = building_tilt }
+  draw_room(surface)
+  if shows_faces and is_whole { draw_faces(surface.pen, camera, design, vase, wheel) }
+  draw_wheel(surface.pen, camera, vase)
+  draw_stack(surface.pen, camera, slices[..count])
+  draw_dowel(surface.pen, camera, slices[count - 1].top, slices[slices.size - 1].top)
 }
 
 // Frames the vase so that it fills about the same part of any picture.

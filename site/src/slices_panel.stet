@@ -6,6 +6,7 @@ import ./sheet_view { SheetView }
 import ./sheets { Paper }
 import ./slices { dowel_radius, max_thickness, min_thickness }
 import ./slider { Slider }
+import ./viewing
 import ./workshop
 
 pub view SlicesPanel() {
@@ -21,6 +22,17 @@ pub view SlicesPanel() {
         step={100}
         reading={mm_text(workshop.design.thickness)}
         on.slide={workshop.adjust("thickness", it => it.thickness = value)}
+      />
+      <Slider
+        label="Stack up to slice"
+        amount={viewing.stacked}
+        low={1}
+        high={workshop.slices.size}
+        reading="{viewing.stacked}"
+        on.slide={
+          viewing.stack_up_to(value)
+          @sheet_number = workshop.placements[value - 1].sheet
+        }
       />
     </section>
     <Preview number={min(@sheet_number, workshop.sheets.size)} on.turn={@sheet_number = value}/>
@@ -42,7 +54,9 @@ view Preview(number: Int, on.turn: Int) {
       count={@count}
       on.swipe={on.turn(value + 1)}
     >
-      if workshop.sheets.get(number - 1) is some(sheet) { <SheetView sheet={sheet}/> }
+      if workshop.sheets.get(number - 1) is some(sheet) {
+        <SheetView sheet={sheet} chosen={viewing.stacked}/>
+      }
     </Zoomable>
     <button
       class="ghost icon"

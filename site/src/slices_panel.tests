@@ -1,5 +1,5 @@
 import test_tabs { BrowserTab, css, role }
-import ./looking { open_page }
+import ./looking { canvas, open_page }
 
 with test_tabs
 
@@ -55,4 +55,23 @@ test "the preview stays on a sheet when thicker cardboard leaves fewer of them" 
   while tab.is_enabled("Next sheet") { tab.click("Next sheet") }
   tab.type("Cardboard thickness", "6000")
   expect tab.is_disabled("Next sheet") and tab.texts(css(".preview .cutout text")).last() == "30"
+}
+
+test "stacking up to a slice shows that much cardboard, and finds the slice on its sheet" {
+  tab = open_slices()
+  box = tab.bounding_box(canvas)
+  (x, high, low) = (box.width / 2.0 - 25.0, 0.3 * box.height, 0.75 * box.height)
+  expect tab.color_at(canvas, x, high).r > 120
+  tab.type("Stack up to slice", "23")
+  expect tab.color_at(canvas, x, high).r < 100 and tab.color_at(canvas, x, low).r > 120
+  expect tab.texts(css(".preview .chosen text")) == ["23"]
+}
+
+test "the stack keeps within its slices as the cardboard changes" {
+  tab = open_slices()
+  tab.type("Cardboard thickness", "2000")
+  expect tab.value("Stack up to slice") == "90"
+  tab.type("Stack up to slice", "80")
+  tab.type("Cardboard thickness", "6000")
+  expect tab.value("Stack up to slice") == "30"
 }

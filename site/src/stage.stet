@@ -15,7 +15,8 @@ pub view Stage() {
   var size = (0, 0)
   var pointers = gestures.Pointers.new()
   live pose = (viewing.wheel.angle, viewing.wheel.is_turning())
-  live subject = (@size, @pose, viewing.shows_faces, workshop.design)
+  live slices_shown = if viewing.step == :slices { some(viewing.stacked) } else { none }
+  live subject = (@size, @pose, @slices_shown, viewing.shows_faces, workshop.design)
 
   task repaint {
     kiln = Kiln()
@@ -105,7 +106,13 @@ view Turning() {
 
 fn paint(canvas: HTMLCanvasElement, kiln: Kiln) {
   picture = surface.prepare(canvas) else return
-  scene.draw_fired(
-    picture, kiln, workshop.design, workshop.vase, viewing.wheel, viewing.shows_faces,
-  )
+  (design, vase) = (workshop.design, workshop.vase)
+  (wheel, shows_faces) = (viewing.wheel, viewing.shows_faces)
+  if viewing.step == :slices {
+    scene.draw_cardboard(
+      picture, design, vase, wheel, shows_faces, workshop.slices, viewing.stacked,
+    )
+  } else {
+    scene.draw_fired(picture, kiln, design, vase, wheel, shows_faces)
+  }
 }

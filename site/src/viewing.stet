@@ -1,12 +1,18 @@
 // How the vase is being looked at. None of this is part of the design.
 import ./design { Side }
 import ./turntable { Turntable }
+import ./workshop
 
 pub type Step = face(Side) | vase | slices
 
 pub var step = Step.face(:first)
 pub var wheel = Turntable(not prefers_stillness())
 pub var shows_faces = true
+
+// How many slices are on the dowel, if not all of them.
+var stack_limit: Int? = none
+
+pub live stacked = min(@stack_limit else workshop.slices.size, workshop.slices.size)
 
 fn prefers_stillness() -> Bool { Window.matches_media("(prefers-reduced-motion: reduce)") }
 
@@ -47,3 +53,7 @@ pub fn toggle_spin() {
 }
 
 pub fn toggle_faces() { @shows_faces = not @shows_faces }
+
+pub fn stack_up_to(count: Int) {
+  @stack_limit = if count < workshop.slices.size { count } else { none }
+}
