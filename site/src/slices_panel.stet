@@ -1,6 +1,7 @@
 // The outlines to cut from cardboard, and how to stack them.
 import icons { Icon }
 import extra/zoomable { Zoomable }
+import ./cutting_file { svg_of }
 import ./lengths { mm_text }
 import ./sheet_view { SheetView }
 import ./sheets { Paper }
@@ -99,7 +100,13 @@ view Outlines() {
     <button class="primary" on.click={Window.print()}>
       <Icon name={icons.printer}/>"Print the sheets"
     </button>
+    <button on.click={download()}><Icon name={icons.download}/>"Save as SVG"</button>
   </section>
+}
+
+fn download() {
+  drawing = svg_of(workshop.sheets)
+  Files.download(Files.from_bytes("vase-slices.svg", "image/svg+xml", drawing))
 }
 
 view Instructions() {

@@ -75,3 +75,28 @@ test "the stack keeps within its slices as the cardboard changes" {
   tab.type("Cardboard thickness", "6000")
   expect tab.value("Stack up to slice") == "30"
 }
+
+test "the SVG file has the same slices as the sheets, each once" {
+  tab = open_slices()
+  tab.click("Save as SVG")
+  [file] = tab.downloads() else panic("one file was asked for")
+  drawing = file.text()
+  expect tab.texts(css("#sheet-number")) == ["Sheet 1 of 13"]
+  expect file.name == "vase-slices.svg" and drawing.contains(`width="210mm" height="3861mm"`)
+  expect drawing.contains(`viewBox="0 0 210 3861"`) and drawing.contains("translate(0 3564)")
+  expect drawing.contains("For 3 mm cardboard · Sheet 13 of 13")
+
+  cutouts = drawing.split_text("<ellipse").list()[1..]
+  expect cutouts.size == 60
+  for i, cutout in cutouts {
+    expect cutout.contains("<circle")
+      and cutout.contains(" H ")
+      and cutout.contains(">{i + 1}</text>")
+  }
+
+  for name in ["cx", "cy", "rx", "ry"] {
+    expect cutouts[0].contains(
+      "{name}=\"{measure(tab, ".preview .cutout:first-of-type ellipse", name)}\""
+    )
+  }
+}
