@@ -1,6 +1,7 @@
 // A vase whose outline shows one pair of faces, and then another as it turns.
 import site
 import widgets/shortcuts
+import widgets/toasts
 import ./bench { Bench }
 import ./checks { Checks }
 import ./slices_panel { Printout }
@@ -44,5 +45,6 @@ view Page() {
     </div>
     <Bench/>
     if viewing.step == :slices { <Printout/> }
+    <toasts.ToastList/>
   </main>
 }

@@ -1,4 +1,5 @@
 // Everything that a couple chooses.
+import json { Json }
 import ./face { Face }
 import ./glaze { Glaze }
 import ./lengths { mm }
@@ -19,9 +20,13 @@ pub fn Side.shift_in(self, vase: Vase) -> Int {
   if self == :first { vase.first_shift } else { vase.second_shift }
 }
 
-pub data Person { name: Text = "", face: Face }
+pub const max_name_bytes = 96
 
-pub data Design {
+pub type Name = Text where it.size <= max_name_bytes
+
+pub data Person is Json { name: Name = "", face: Face }
+
+pub data Design is Json {
   first: Person = Person { face: Preset.roman.face() },
   second: Person = Person { face: Preset.button.face() },
   proportions: Proportions = Proportions {},

@@ -1,10 +1,11 @@
 // A face is a handful of dials, each of which moves one feature away from an average profile.
+import json { Json }
 
 pub const max_setting = 50
 
 pub type Setting = Int where -max_setting <= it <= max_setting
 
-pub data Face {
+pub data Face is Json {
   forehead: Setting = 0,
   brow_ridge: Setting = 0,
   brow_height: Setting = 0,

@@ -1,5 +1,5 @@
 // The controls for one person's face.
-import ./design { Side }
+import ./design { Side, max_name_bytes }
 import ./face { Dial, Feature, max_setting }
 import ./portrait { Portrait }
 import ./presets { Preset }
@@ -18,7 +18,10 @@ pub view FacePanel(side: Side) {
           autocomplete="off"
           placeholder="Whose face is this?"
           value={workshop.design.person(side).name}
-          on.input={workshop.adjust("name", it => it.person(side).name = copy value)}
+          on.input={workshop.adjust(
+            "name",
+            it => it.person(side).name = value.first_bytes(max_name_bytes),
+          )}
           on.change={workshop.end_gesture()}
         />
       </label>

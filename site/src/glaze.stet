@@ -1,5 +1,6 @@
 // The glazes, and the pattern in which one runs down the vase. The pattern turns with the vase,
 // which is how the eye can tell that it's turning and not just changing shape.
+import json { Json }
 import math { tau }
 import random
 import ./outline { level_count }
@@ -12,6 +13,8 @@ pub table Glaze | label: Str  | thin: Int | even: Int | thick: Int {
   honey         | "Honey"     | 0x4a2208  | 0xc27a1c  | 0xfbe6a8
   porcelain     | "Porcelain" | 0xa99f92  | 0xf1ede4  | 0x4f7fc0
 }
+
+Glaze is Json
 
 pub data Color { red: u8, green: u8, blue: u8 }
 

@@ -1,4 +1,5 @@
 // Stands a face opposite its mirror image. The space between them is one outline of the vase.
+import json { Json }
 import ./lengths { Radius, mm }
 import ./profile { Depth, Profile, depths_per_unit, row_count, row_height }
 
@@ -17,7 +18,7 @@ pub type HeightMm = Int where min_height_mm <= it <= max_height_mm
 // How far the front of a face's frame is from the axis, in thousandths of the vase's height.
 pub type Spacing = Int where 0 <= it <= max_spacing
 
-pub data Proportions { height_mm: HeightMm = 180, spacing: Spacing = 55 }
+pub data Proportions is Json { height_mm: HeightMm = 180, spacing: Spacing = 55 }
 
 pub fn Proportions.height(self) -> Int { @height_mm * mm }
 

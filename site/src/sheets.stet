@@ -1,4 +1,5 @@
 // Lays the slices out on sheets of paper, at full size.
+import json { Json }
 import ./lengths { mm }
 import ./slices { Slice }
 
@@ -6,6 +7,8 @@ pub table Paper | label: Str  | width: Int | height: Int {
   a4            | "A4"        | 210_000    | 297_000
   letter        | "US Letter" | 215_900    | 279_400
 }
+
+Paper is Json
 
 pub const margin = 10 * mm
 

@@ -1,13 +1,33 @@
+// The buttons that apply to the whole design.
+import browser
 import icons { Icon }
+import widgets/toasts
+import ./links
 import ./workshop
+
+action copy_link() {
+  skip if running
+
+  link = "{window.origin}{window.location.pathname}#{links.fragment_for(workshop.design)}"
+  if await Clipboard.write(link) {
+    toasts.show("Copied a link to this vase.", kind: :success)
+  } else {
+    toasts.show("This browser wouldn’t copy the link.", kind: :error)
+  }
+}
 
 pub view Toolbar() {
   <div class="row">
+    if workshop.is_shared {
+      <span class="badge warning">"A shared vase"</span>
+      <button class="ghost" on.click={workshop.leave_shared()}>"Back to mine"</button>
+    }
     <button class="ghost" disabled={not workshop.can_undo} on.click={workshop.step_back()}>
       <Icon name={icons.undo_2}/>"Undo"
     </button>
     <button class="ghost" disabled={not workshop.can_redo} on.click={workshop.step_forward()}>
       <Icon name={icons.redo_2}/>"Redo"
     </button>
+    <button on.click={copy_link()}><Icon name={icons.link}/>"Copy link"</button>
   </div>
 }
