@@ -54,6 +54,7 @@ h1 {
 
 .sections { display: grid; grid-template-columns: minmax(0, 1fr); gap: 1.6rem }
 .sections section { display: grid; grid-template-columns: minmax(0, 1fr); gap: 0.5rem }
+.sections p { margin: 0 }
 
 h2 {
   margin-bottom: 0.2rem;

@@ -127,3 +127,12 @@ fn draw_faces(
     pen.restore()
   }
 }
+
+// Writes the name under the vase, if these faces have been given one.
+pub fn draw_name(surface: Surface, design: Design, wheel: Turntable) {
+  Surface { pen, width, height } = surface
+  pen.font = "italic {0.06 * height}px Palatino, Georgia, serif"
+  pen.text_align = :center
+  pen.fill_style = "rgb(243 231 215 / {wheel.face_opacity()})"
+  pen.fill_text(design.person(wheel.nearest_side()).name, width / 2.0, 0.94 * height, 0.9 * width)
+}

@@ -1,8 +1,9 @@
 // The controls for the vase as a whole.
+import ./balance { steady_degrees }
 import ./glaze { Glaze, color_of }
+import ./keepsake { Keepsake }
 import ./lengths { mm_text }
 import ./outline { max_height_mm, max_spacing, min_height_mm, min_neck_width }
-import ./balance { steady_degrees }
 import ./slider { Slider }
 import ./workshop
 
@@ -15,6 +16,7 @@ pub view VasePanel() {
       </div>
     </section>
     <Dimensions/>
+    <Keepsake/>
   </div>
 }
 
