@@ -2,6 +2,7 @@
 import browser
 import icons { Icon }
 import widgets/toasts
+import ./film { FilmButton }
 import ./kiln { Kiln }
 import ./scene
 import ./surface { Surface }
@@ -41,6 +42,7 @@ pub view Keepsake() {
         <button class="primary" on.click={await save_picture()}>
           <Icon name={icons.image}/>"Save picture"
         </button>
+        <FilmButton/>
       </div>
     </div>
   </section>
