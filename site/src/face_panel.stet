@@ -1,6 +1,7 @@
 // The controls for one person's face.
 import ./design { Side, max_name_bytes }
 import ./face { Dial, Feature, max_setting }
+import ./photo_controls { PhotoDials }
 import ./portrait { Portrait }
 import ./presets { Preset }
 import ./profile { profile_of, row_count }
@@ -31,6 +32,7 @@ pub view FacePanel(side: Side) {
     </div>
     <Portrait side={side}/>
     <div class="dials">
+      <PhotoDials side={side}/>
       for feature in Feature.all {
         <div role="group" aria-label={feature.label}>
           <h2>{feature.label}</h2>

@@ -5,7 +5,7 @@ import ./pegs { pegs_of }
 import ./profile { profile_of, row_count }
 
 // Adds the profile to the pen's path, from the throat up.
-pub fn trace_profile(pen: CanvasRenderingContext2D, face: Face) {
+fn trace_profile(pen: CanvasRenderingContext2D, face: Face) {
   profile = profile_of(face)
   for row in 0..row_count {
     point = profile.point(row)
@@ -27,6 +27,19 @@ pub fn draw_silhouette(pen: CanvasRenderingContext2D, face: Face) {
   trace_head(pen, face)
   pen.fill_style = "#2e2320"
   pen.fill()
+  draw_eye(pen, face)
+}
+
+// A pale line inside a dark one shows up on any photo.
+pub fn draw_outline(pen: CanvasRenderingContext2D, face: Face) {
+  pen.begin_path()
+  trace_profile(pen, face)
+  for (color, width) in [("rgb(0 0 0 / 0.55)", 8), ("white", 4)] {
+    pen.stroke_style = color
+    pen.line_width = width
+    pen.stroke()
+  }
+
   draw_eye(pen, face)
 }
 

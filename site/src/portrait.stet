@@ -5,6 +5,8 @@ import ./design { Side }
 import ./face { Face }
 import ./grips { Grip, grip_near }
 import ./head
+import ./photo_controls { PhotoButton }
+import ./photos
 import ./profile { Point }
 import ./surface
 import ./viewing
@@ -17,8 +19,9 @@ const corner = Point { back: -90.0, down: -70.0 }
 
 const reach_pixels = 22.0
 
-// `offset` runs from the pointer to the grip, so that the grip doesn't jump when it's taken.
-data Drag { pointer: Int, grip: Grip, offset: Point }
+// A drag holds a grip, or else the photo. `offset` runs from the pointer to what's held, so that it
+// doesn't jump when it's taken.
+data Drag { pointer: Int, grip: Grip?, offset: Point }
 
 pub view Portrait(side: Side) {
   var shown_width = 0
@@ -27,19 +30,19 @@ pub view Portrait(side: Side) {
   live face = workshop.design.person(side).face
 
   task repaint {
-    restart on @shown_width, @face, @hovered
+    restart on @shown_width, @face, @hovered, photos.version
 
     await next_draw()
-    paint(document.element("canvas#portrait"), @face, @hovered)
+    paint(document.element("canvas#portrait"), side, @hovered)
   }
 
   fn press(event: PointerEvent) {
     if event.button != 0 or @drag is not none { return }
     @hovered = grip_under(event, @face)
-    grip = @hovered else return
-    (place, point) = (grip.place_on(@face), point_of(event))
+    place = @hovered?.place_on(@face) else photos.by_side.get(side)?.middle else return
+    point = point_of(event)
     offset = Point { back: place.back - point.back, down: place.down - point.down }
-    @drag = Drag { pointer: event.id, grip, offset }
+    @drag = Drag { pointer: event.id, grip: @hovered, offset }
     viewing.show(side)
   }
 
@@ -52,8 +55,11 @@ pub view Portrait(side: Side) {
     if event.id != pointer { return }
     point = point_of(event)
     target = Point { back: point.back + offset.back, down: point.down + offset.down }
-    pulled = grip.pulled_to(@face, target)
-    workshop.adjust("portrait", it => it.person(side).face = pulled)
+    if grip?.pulled_to(@face, target) is some(pulled) {
+      workshop.adjust("portrait", it => it.person(side).face = pulled)
+    } else {
+      photos.change(side, it => it.middle = target)
+    }
   }
 
   fn let_go(event: PointerEvent) {
@@ -76,6 +82,7 @@ pub view Portrait(side: Side) {
       on.pointerleave={@hovered = none}
     ></canvas>
     <small class="muted">"Drag the dots, or use the dials."</small>
+    <PhotoButton side={side}/>
   </div>
 }
 
@@ -88,12 +95,18 @@ fn grip_under(event: PointerEvent, face: Face) -> Grip? {
   grip_near(face, point_of(event), reach_pixels * width / event.width)
 }
 
-fn paint(canvas: HTMLCanvasElement, face: Face, hovered: Grip?) {
+fn paint(canvas: HTMLCanvasElement, side: Side, hovered: Grip?) {
   picture = surface.prepare(canvas) else return
-  pen = picture.pen
+  (pen, face) = (picture.pen, workshop.design.person(side).face)
   pen.scale(picture.width / width, picture.height / height)
   pen.translate(-corner.back, -corner.down)
-  head.draw_silhouette(pen, face)
+  if photos.by_side.get(side) is some(photo) {
+    photo.draw(pen)
+    head.draw_outline(pen, face)
+  } else {
+    head.draw_silhouette(pen, face)
+  }
+
   for grip in Grip.all { draw_grip(pen, grip.place_on(face), grip == hovered) }
 }
 

@@ -1,0 +1,54 @@
+import codec
+import test_tabs { BrowserTab, TestColor, css, role }
+import ./looking { open_page }
+
+with test_tabs
+
+const portrait = css("#portrait")
+const red = TestColor { r: 255, a: 255 }
+const green = TestColor { g: 255, a: 255 }
+
+// This PNG is a square that's red on the left and green on the right.
+const flag = "iVBORw0KGgoAAAANSUhEUgAAABAAAAAQCAIAAACQkWg2AAAAGUlEQVR42mP4"
+  + "z8CAFTH8JxGNahjVMPQ1AAARef8B2ZEaYQAAAABJRU5ErkJggg=="
+
+fn open_with_photo(contents: [u8]) -> BrowserTab {
+  tab = open_page()
+  tab.add_file("me.png", "image/png", contents)
+  tab.type(css("input[type=file]"), "me.png")
+  tab
+}
+
+fn open_with_flag() -> BrowserTab {
+  open_with_photo(codec.from_base64(flag) else panic("it's base64"))
+}
+
+test "a photo can be dragged, flipped and zoomed, without changing the face" {
+  tab = open_with_flag()
+  expect tab.color_at(portrait, 175.0, 260.0) == green
+  tab.point_at(portrait, 175.0, 260.0)
+  tab.pointer_down()
+  tab.point_at(portrait, 255.0, 260.0)
+  tab.pointer_up()
+  expect tab.color_at(portrait, 175.0, 260.0) == red
+  tab.click("Flip it to face left")
+  expect tab.color_at(portrait, 175.0, 100.0) == green
+  tab.type("Zoom", "50")
+  expect tab.color_at(portrait, 175.0, 100.0).a == 0 and tab.is_disabled("Undo")
+}
+
+test "a photo belongs to one face, until it's removed" {
+  tab = open_with_flag()
+  tab.click(role(:tab, "Second face"))
+  expect tab.color_at(portrait, 20.0, 20.0).a == 0
+  tab.click(role(:tab, "First face"))
+  expect tab.color_at(portrait, 20.0, 20.0) == red
+  tab.click("Remove the photo")
+  expect tab.color_at(portrait, 20.0, 20.0).a == 0
+}
+
+test "a file that isn't a picture is refused" {
+  tab = open_with_photo("not a picture")
+  expect tab.is_visible("That file couldn’t be read as a picture.")
+    and tab.is_visible("Trace a photo")
+}
