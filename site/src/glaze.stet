@@ -5,13 +5,14 @@ import math { tau }
 import random
 import ./outline { level_count }
 
-// A glaze has three colors, for where it lies thin, where it's even and where it has run.
-pub table Glaze | label: Str  | thin: Int | even: Int | thick: Int {
-  celadon       | "Celadon"   | 0x2f5f55  | 0x7fb8a2  | 0xe9f3dc
-  cobalt        | "Cobalt"    | 0x0b1648  | 0x2349b4  | 0xb5dcf5
-  oxblood       | "Oxblood"   | 0x3a0610  | 0xa81d26  | 0xf0c9b8
-  honey         | "Honey"     | 0x4a2208  | 0xc27a1c  | 0xfbe6a8
-  porcelain     | "Porcelain" | 0xa99f92  | 0xf1ede4  | 0x4f7fc0
+// A glaze has three colors, for where it lies thin, where it's even and where it has run. The faces
+// beside it get a fourth, which stands out against those.
+pub table Glaze | label: Str  | thin: Int | even: Int | thick: Int | faces: Int {
+  celadon       | "Celadon"   | 0x2f5f55  | 0x7fb8a2  | 0xe9f3dc   | 0xfaeedc
+  cobalt        | "Cobalt"    | 0x0b1648  | 0x2349b4  | 0xb5dcf5   | 0xfaeedc
+  oxblood       | "Oxblood"   | 0x3a0610  | 0xa81d26  | 0xf0c9b8   | 0xfaeedc
+  honey         | "Honey"     | 0x4a2208  | 0xc27a1c  | 0xfbe6a8   | 0xfaeedc
+  porcelain     | "Porcelain" | 0xa99f92  | 0xf1ede4  | 0x4f7fc0   | 0xd98a5c
 }
 
 Glaze is Json

@@ -1,8 +1,11 @@
 // Draws a head that looks to the left, in the units of a face's frame.
 import browser
 import ./face { Face }
+import ./glaze { Color, color_of }
 import ./pegs { pegs_of }
 import ./profile { profile_of, row_count }
+
+const afterglow = color_of(0xf0b48a)
 
 // Adds the profile to the pen's path, from the throat up.
 fn trace_profile(pen: CanvasRenderingContext2D, face: Face) {
@@ -44,13 +47,13 @@ pub fn draw_outline(pen: CanvasRenderingContext2D, face: Face) {
 }
 
 // Only the profile is anyone's own, so the crown and the neck fade away.
-pub fn draw_head(pen: CanvasRenderingContext2D, face: Face) {
+pub fn draw_head(pen: CanvasRenderingContext2D, face: Face, color: Color) {
   trace_head(pen, face)
   skin = pen.create_radial_gradient(110, 460, 0, 110, 460, 640)
   for stop in 0..=20 {
     out = F64(stop) / 20.0
-    (green, blue) = (238.0 - 44.0 * out * out, 220.0 - 66.0 * out * out)
-    skin.add_color_stop(out, "rgb(250 {green} {blue} / {(1.0 - out.powi(6)).powi(2)})")
+    Color { red, green, blue } = color.toward(afterglow, out * out)
+    skin.add_color_stop(out, "rgb({red} {green} {blue} / {(1.0 - out.powi(6)).powi(2)})")
   }
 
   pen.fill_style = skin

@@ -3,6 +3,7 @@ import browser
 import math { tau }
 import ./camera { Camera }
 import ./design { Design, Side }
+import ./glaze { color_of }
 import ./glazed { draw_glazed }
 import ./head { draw_head }
 import ./kiln { Kiln }
@@ -123,7 +124,7 @@ fn draw_faces(
     pen.global_alpha = opacity
     pen.translate(camera.x + direction * front, camera.y - F64(foot_levels + row_count) * level)
     pen.scale(direction * unit, unit)
-    draw_head(pen, design.person(side).face)
+    draw_head(pen, design.person(side).face, color_of(design.glaze.faces))
     pen.restore()
   }
 }
