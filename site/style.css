@@ -46,7 +46,7 @@ h1 {
   grid-template: auto minmax(0, 1fr) / minmax(0, 1fr);
 }
 
-.bench [role="tab"] { flex: 1 1 0; min-width: 0; justify-content: center }
+.bench [role="tab"] { flex: 1 1 auto; min-width: 4rem; justify-content: center }
 .bench [role="tab"] span { overflow: hidden; text-overflow: ellipsis }
 
 /* The side padding leaves room for focus rings. */
@@ -72,8 +72,11 @@ h2 {
   }
 
   .display {
-    grid-template-rows: min(110vw, 70vh) auto;
+    grid-template-rows: clamp(26rem, 125vw, 70vh) auto;
   }
+
+  /* The page scrolls in the panel's place, and the silhouette stays beside its dials. */
+  .bench [role="tabpanel"] { overflow: visible }
 }
 
 .printout { display: none }
