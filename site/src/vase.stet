@@ -37,6 +37,10 @@ pub fn Vase.new(first: Profile, second: Profile, proportions: Proportions) -> Va
       and ring.second == proportions.asked_radius(second.depths[row]) + result.second_shift
   }
 
+  // A pair only moves if it has to, and no further.
+  claim result.first_shift == outline_of(first, proportions).shift
+  claim result.second_shift == outline_of(second, proportions).shift
+
   (one, other) = (outline_of(first, proportions), outline_of(second, proportions))
   rings = on_steady_foot(body(one, other), proportions)
   Vase { proportions, rings, first_shift: one.shift, second_shift: other.shift }
@@ -103,4 +107,34 @@ pub fn Vase.ring_at(self, height: Int) -> Ring {
   require 0 <= height < @proportions.height()
 
   @rings[height / @proportions.level_height()]
+}
+
+// The harm would be a face that its owner doesn't recognize. So this says, without the formula for
+// a radius, that any two rows of a profile are as far in front of each other on the vase as they
+// were on the face. That's to within a micron, at the scale that makes a row one level high.
+pub proof fn faces_keep_their_shape(
+  first: Profile,
+  second: Profile,
+  proportions: Proportions,
+  row: Size,
+  other_row: Size,
+) {
+  require row < row_count, other_row < row_count
+
+  spec rings = Vase(first, second, proportions).rings[foot_levels..]
+  claim is_to_scale(
+    rings[row].first - rings[other_row].first,
+    first.depths[row] - first.depths[other_row],
+    proportions,
+  )
+  claim is_to_scale(
+    rings[row].second - rings[other_row].second,
+    second.depths[row] - second.depths[other_row],
+    proportions,
+  )
+}
+
+// The whole vase is 1,000 of a face's units tall, which is 100,000 of a Depth's.
+spec fn is_to_scale(microns: Int, depth: Int, proportions: Proportions) -> Bool {
+  -100_000 < microns * 100_000 - depth * proportions.height_mm * 1000 < 100_000
 }
