@@ -20,7 +20,7 @@ fn trace_head(pen: CanvasRenderingContext2D, face: Face) {
   pegs = pegs_of(face)
   (top, throat) = (pegs[0].back, pegs[pegs.size - 1].back)
   pen.begin_path()
-  pen.move_to(throat + 45, 1100)
+  pen.move_to(throat - 2, 1100)
   trace_profile(pen, face)
   pen.bezier_curve_to(top + 130, -80, 620, -110, 900, -30)
   pen.line_to(900, 1100)
