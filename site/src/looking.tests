@@ -6,8 +6,8 @@ import ./profile { profile_of }
 pub const canvas = css("#stage")
 
 // Reads the canvas just inside and just outside each profile, from the throat to the nose, where a
-// cobalt vase is plainly blue. `front` is the distance from the axis to the face's frame, in
-// thousandths of the vase's height.
+// cobalt vase is plainly blue and a face is pale. `front` is the distance from the axis to the
+// face's frame, in thousandths of the vase's height.
 pub fn shows_profile(tab: BrowserTab, face: Face, front: F64 = 55.0) -> Bool {
   box = tab.bounding_box(canvas)
   unit = min(0.7 * box.height, 0.8 * box.width) / 1000.0
@@ -19,7 +19,7 @@ pub fn shows_profile(tab: BrowserTab, face: Face, front: F64 = 55.0) -> Bool {
     for direction in [-1.0, 1.0] {
       inside = tab.color_at(canvas, box.width / 2.0 + direction * (edge - 2.5), y)
       outside = tab.color_at(canvas, box.width / 2.0 + direction * (edge + 2.5), y)
-      if inside.b <= inside.r or outside.b >= outside.r { return false }
+      if inside.b <= inside.r or outside.b >= outside.r or outside.r < 180 { return false }
     }
   }
 

@@ -52,3 +52,10 @@ test "a file that isn't a picture is refused" {
   expect tab.is_visible("That file couldn’t be read as a picture.")
     and tab.is_visible("Trace a photo")
 }
+
+test "straightening a photo turns it about its middle" {
+  tab = open_with_flag()
+  expect tab.color_at(portrait, 200.0, 60.0) == green
+  tab.type("Straighten", "30")
+  expect tab.color_at(portrait, 200.0, 60.0) == red
+}

@@ -100,3 +100,16 @@ test "the SVG file has the same slices as the sheets, each once" {
     )
   }
 }
+
+// In thousandths of the vase's height, the first faces are 77 from the axis at the nose, which is
+// 441 up, and the foot reaches 335.
+test "the stack has the outline of the faces that it's turned to" {
+  tab = open_slices()
+  tab.click("Hide faces")
+  box = tab.bounding_box(canvas)
+  unit = 0.7 * box.height / 1000.0
+  for (out, up) in [(77.0, 441.0), (335.0, 25.0)] {
+    (x, y) = (box.width / 2.0 - out * unit, 0.82 * box.height - up * unit)
+    expect tab.color_at(canvas, x + 3.0, y).r > 120 and tab.color_at(canvas, x - 3.0, y).r < 100
+  }
+}

@@ -42,6 +42,13 @@ test "faces that are pushed together move apart, keep their shape, and say so" {
     "The first pair moved 4.6 mm apart. Bo’s faces moved 18.4 mm apart.",
   )
   expect shows_profile(tab, Face { nose_length: 50 }, front: 45.7)
+
+  // The face beside the vase has moved too, as its eyelash shows. That ends 268 units back.
+  box = tab.bounding_box(canvas)
+  unit = 0.7 * box.height / 1000.0
+  lash =
+    tab.color_at(canvas, box.width / 2.0 + (45.7 + 260.0) * unit, 0.47 * box.height - 90.6 * unit)
+  expect lash.r < 220
 }
 
 // 24 mm would only just do, and the check rounds the center of gravity up to a whole level.
