@@ -1,4 +1,4 @@
-import test_tabs { css, role }
+import test_tabs { becomes_true, css, role }
 import ./looking { open_page }
 
 with test_tabs
@@ -20,6 +20,9 @@ test "the saved picture is a large PNG" {
   tab = open_page()
   tab.click(role(:tab, "Vase"))
   tab.click("Save picture")
+
+  // The browser encodes the picture in the background, so it may come after the click is over.
+  expect becomes_true(30s, () => not tab.downloads().is_empty())
   [file] = tab.downloads() else panic("one file was asked for")
   expect file.name == "vase.png" and file.body[1..4] == "PNG".bytes
   expect file.body.be32(16) == 2400 and file.body.be32(20) == 1200 and file.body.size > 200_000
