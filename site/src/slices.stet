@@ -1,5 +1,6 @@
 // Cuts the vase into layers of cardboard.
 import ./lengths { mm }
+import ./outline { level_count }
 import ./ring { Ring }
 import ./vase { Vase, is_solid }
 
@@ -31,6 +32,14 @@ pub fn slices_of(vase: Vase, thickness: Thickness) -> List<Slice> {
     }
   }
 
+  // That's at the middle of as much of the layer as the vase fills, so no feature slips up or down.
+  claim every slice in result {
+    filled = min(thickness, vase.proportions.height() - slice.bottom)
+    every level, ring in vase.rings {
+      if is_in_level(slice.bottom + filled / 2, level, vase) { slice.ring == ring }
+    }
+  }
+
   // Each mark runs from the hole to the edge, and is long enough to see.
   claim every slice in result {
     slice.mark == Mark { from: dowel_radius, to: slice.ring.first }
@@ -41,6 +50,12 @@ pub fn slices_of(vase: Vase, thickness: Thickness) -> List<Slice> {
 
   count = vase.proportions.height().ceil_div(thickness)
   List.filled_by(count, layer => slice_for(vase, thickness, layer))
+}
+
+// The levels share the vase's height equally. This says so without `ring_at`, which the code uses.
+spec fn is_in_level(height: Int, level: Int, vase: Vase) -> Bool {
+  whole = vase.proportions.height_mm * mm
+  level * whole <= height * level_count < (level + 1) * whole
 }
 
 fn slice_for(vase: Vase, thickness: Thickness, layer: Int) -> Slice {

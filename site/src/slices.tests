@@ -12,6 +12,7 @@ test "a slice takes its shape from the middle of its layer" {
   slices = slices_of(vase, 4 * mm)
   expect slices.size == 50
   expect slices[22].number == 23 and slices[22].ring == vase.rings[225]
+  for i, slice in slices { expect slice.ring == vase.rings[10 * i + 5] }
   expect slices[22].mark == Mark { from: 3 * mm, to: vase.rings[225].first }
 }
 
