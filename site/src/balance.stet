@@ -27,10 +27,12 @@ pub spec fn stands_steadily(rings: [Ring], level_height: Int) -> Bool {
       <= 100 * min(rings[0].first, rings[0].second) * 2 * total_weight(rings)
 }
 
-// How many levels up the center of gravity is. Rounding it up errs on the safe side.
-fn center_level(rings: [Ring]) -> Int {
-  claim 0 <= result <= rings.size
-  claim 0 <= total_weight(rings) and total_moment(rings) <= 2 * result * total_weight(rings)
+// The center of gravity is `moment / weight` half levels up.
+data Load { weight: Int, moment: Int }
+
+fn load_of(rings: [Ring]) -> Load {
+  claim result.weight == total_weight(rings) and result.moment == total_moment(rings)
+  claim 0 <= result.weight and 0 <= result.moment <= 2 * rings.size * result.weight
 
   var total = 0, moment = 0
   for level, ring in rings {
@@ -41,21 +43,25 @@ fn center_level(rings: [Ring]) -> Int {
     moment += weight(ring) * (2 * level + 1)
   }
 
-  if total == 0 { 0 } else { moment.ceil_div(2 * total) }
+  Load { weight: total, moment }
 }
 
+// Nothing is rounded here, since that would widen a foot that only just stands.
 pub fn is_steady(rings: [Ring], level_height: Size) -> Bool {
   require rings.size > 0
-  claim if result { stands_steadily(rings, level_height) }
+  claim result == stands_steadily(rings, level_height)
 
   // A foot that's wide enough is steady wherever the weight is.
   claim if 100 * rings[0].narrowest() >= steady_slope_percent * rings.size * level_height { result }
 
-  100 * rings[0].narrowest() >= steady_slope_percent * center_level(rings) * level_height
+  load = load_of(rings)
+  i128(load.moment) * steady_slope_percent * level_height
+    <= i128(load.weight) * 2 * 100 * rings[0].narrowest()
 }
 
 // How far the stack can lean before it topples, in whole degrees.
 pub fn tipping_degrees(rings: [Ring], level_height: Size) -> Int {
-  center_height = center_level(rings) * level_height
-  F64(rings[0].narrowest()).atan2(F64(center_height)).to_degrees().floor().to_int_clamped(0, 90)
+  load = load_of(rings)
+  center_height = F64(load.moment) / F64(load.weight) * F64(level_height) / 2.0
+  F64(rings[0].narrowest()).atan2(center_height).to_degrees().floor().to_int_clamped(0, 90)
 }

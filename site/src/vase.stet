@@ -41,12 +41,41 @@ pub fn Vase.new(first: Profile, second: Profile, proportions: Proportions) -> Va
   claim result.first_shift == outline_of(first, proportions).shift
   claim result.second_shift == outline_of(second, proportions).shift
 
+  // The rim goes straight up from the tops of the foreheads.
+  claim every level in foot_levels + row_count..level_count {
+    result.rings[level] == result.rings[foot_levels + row_count - 1]
+  }
+
+  // The foot is only widened if it has to be, and by the fewest whole millimeters that will do.
+  claim has_least_foot(result.rings, proportions)
+
+  // It only spreads in a direction that's too narrow, and never overhangs.
+  spec throats = result.rings[foot_levels]
+  spec sole = result.rings[0]
+  claim sole.first == max(throats.first, sole.narrowest())
+    and sole.second == max(throats.second, sole.narrowest())
+  claim every level in 0..foot_levels { covers(result.rings[level], result.rings[level + 1]) }
+
   (one, other) = (outline_of(first, proportions), outline_of(second, proportions))
   rings = on_steady_foot(body(one, other), proportions)
   Vase { proportions, rings, first_shift: one.shift, second_shift: other.shift }
 }
 
-// The rings above the foot. The rim goes straight up from the tops of the foreheads.
+spec fn covers(ring: Ring, other: Ring) -> Bool {
+  ring.first >= other.first and ring.second >= other.second
+}
+
+// Any narrower foot would be unsteady, down to one that isn't widened at all.
+spec fn has_least_foot(rings: [Ring], proportions: Proportions) -> Bool {
+  require rings.size == level_count
+
+  throats = rings[foot_levels]
+  every sole in throats.narrowest()..rings[0].narrowest() by mm / 2 {
+    not stands_steadily(foot(throats, sole) + rings[foot_levels..], proportions.level_height())
+  }
+}
+
+// The rings above the foot.
 fn body(first: Outline, second: Outline) -> List<Ring> {
   List.filled_by(row_count + rim_levels, level => {
     row = min(level, row_count - 1)
@@ -60,10 +89,18 @@ fn on_steady_foot(body: [Ring], proportions: Proportions) -> List<Ring> {
   claim result.size == level_count and result[foot_levels..] == body
   claim every ring in result { is_solid(ring) }
   claim stands_steadily(result, proportions.level_height())
+  claim result[..foot_levels] == foot(body[0], result[0].narrowest())
+  claim has_least_foot(result, proportions)
   claim terminates
 
   var sole = body[0].narrowest()
   loop {
+    invariant sole >= body[0].narrowest()
+    invariant sole == max_radius or (sole - body[0].narrowest()) % (mm / 2) == 0
+    invariant every tried in body[0].narrowest()..sole by mm / 2 {
+      not stands_steadily(foot(body[0], tried) + body, proportions.level_height())
+    }
+
     rings = foot(body[0], sole) + body
     if is_steady(rings, proportions.level_height()) { return rings }
     sole = min(sole + mm / 2, max_radius)

@@ -51,11 +51,11 @@ test "faces that are pushed together move apart, keep their shape, and say so" {
   expect lash.r < 220
 }
 
-// 24 mm would only just do, and the check rounds the center of gravity up to a whole level.
+// 24 mm only just does.
 test "a top-heavy vase is given a wider foot" {
   tab = open_twins([("Forehead", "-50"), ("Chin jut", "50"), ("Throat", "50")], "0")
   expect tab.texts(css("#foot p"))
-    == ["It can lean 23° without toppling. The foot was made 25 mm wider."]
+    == ["It can lean 23° without toppling. The foot was made 24 mm wider."]
 }
 
 test "the vase takes the glaze that's chosen" {
