@@ -1,4 +1,5 @@
 // Works out whether a solid stack of rings stands steadily on its lowest one.
+import ./lengths { max_radius }
 import ./ring { Ring }
 
 // A steady vase can lean this far and still fall back on its foot. A foot that fits on a sheet of
@@ -27,6 +28,10 @@ pub spec fn stands_steadily(rings: [Ring], level_height: Int) -> Bool {
       <= 100 * min(rings[0].first, rings[0].second) * 2 * total_weight(rings)
 }
 
+spec fn has_widest_foot(rings: [Ring]) -> Bool {
+  rings.size > 1 and rings[0] == Ring { first: max_radius, second: max_radius }
+}
+
 // The center of gravity is `moment / weight` half levels up.
 data Load { weight: Int, moment: Int }
 
@@ -34,10 +39,15 @@ fn load_of(rings: [Ring]) -> Load {
   claim result.weight == total_weight(rings) and result.moment == total_moment(rings)
   claim 0 <= result.weight and 0 <= result.moment <= 2 * rings.size * result.weight
 
+  // On the widest foot, it's below the top ring.
+  claim if has_widest_foot(rings) { result.moment <= 2 * (rings.size - 1) * result.weight }
+
   var total = 0, moment = 0
   for level, ring in rings {
     invariant total == total_weight(rings[..level]) and moment == total_moment(rings[..level])
     invariant 0 <= total and 0 <= moment <= 2 * level * total
+    invariant level == 0 or total >= weight(rings[0])
+    invariant if level > 1 and has_widest_foot(rings) { moment <= 2 * (level - 1) * total }
 
     total += weight(ring)
     moment += weight(ring) * (2 * level + 1)
@@ -53,6 +63,11 @@ pub fn is_steady(rings: [Ring], level_height: Size) -> Bool {
 
   // A foot that's wide enough is steady wherever the weight is.
   claim if 100 * rings[0].narrowest() >= steady_slope_percent * rings.size * level_height { result }
+
+  // The tallest stacks rise above the tallest vase, and need this closer bound.
+  claim if has_widest_foot(rings) {
+    result or 100 * max_radius < steady_slope_percent * (rings.size - 1) * level_height
+  }
 
   load = load_of(rings)
   i128(load.moment) * steady_slope_percent * level_height

@@ -2,12 +2,12 @@
 import json { Json }
 import ./face { Face }
 import ./glaze { Glaze }
+import ./layers { Thickness }
 import ./lengths { mm }
 import ./outline { Proportions }
 import ./presets { Preset }
 import ./profile { profile_of }
 import ./sheets { Paper }
-import ./slices { Thickness }
 import ./vase { Vase }
 
 pub table Side | label: Str {
@@ -52,5 +52,5 @@ pub fn Design.pair_name(self, side: Side) -> Text {
 }
 
 pub fn Design.vase(self) -> Vase {
-  Vase(profile_of(@first.face), profile_of(@second.face), @proportions)
+  Vase(profile_of(@first.face), profile_of(@second.face), @proportions, @thickness)
 }

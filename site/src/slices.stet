@@ -1,13 +1,10 @@
 // Cuts the vase into layers of cardboard.
+import ./balance { stands_steadily }
+import ./layers { Thickness }
 import ./lengths { mm }
 import ./outline { level_count }
 import ./ring { Ring }
 import ./vase { Vase, is_solid }
-
-pub const min_thickness = 1 * mm
-pub const max_thickness = 6 * mm
-
-pub type Thickness = Int where min_thickness <= it <= max_thickness
 
 // The slices are threaded on a dowel, through a hole in the middle of each.
 pub const dowel_radius = 3 * mm
@@ -18,7 +15,9 @@ pub data Mark { from: Int, to: Int }
 // A slice fills the heights from `bottom` up to, but not including, `top`.
 pub data Slice { key number: Int, bottom: Int, top: Int, ring: Ring, mark: Mark }
 
-pub fn slices_of(vase: Vase, thickness: Thickness) -> List<Slice> {
+pub fn slices_of(vase: Vase) -> List<Slice> {
+  spec thickness = vase.thickness
+
   // The stack reaches the vase's height, with no slice to spare.
   claim (result.size - 1) * thickness < vase.proportions.height() <= result.size * thickness
   claim every i, slice in result {
@@ -48,8 +47,11 @@ pub fn slices_of(vase: Vase, thickness: Thickness) -> List<Slice> {
 
   claim every slice in result { is_solid(slice.ring) }
 
-  count = vase.proportions.height().ceil_div(thickness)
-  List.filled_by(count, layer => slice_for(vase, thickness, layer))
+  // The stack is what gets built, so it has to be steady too.
+  claim stands_steadily(result.map(slice => slice.ring), thickness)
+
+  layers = vase.layers()
+  List.filled_by(layers.size, layer => slice_for(layers[layer], vase.thickness, layer))
 }
 
 // The levels share the vase's height equally. This says so without `ring_at`, which the code uses.
@@ -58,18 +60,15 @@ spec fn is_in_level(height: Int, level: Int, vase: Vase) -> Bool {
   level * whole <= height * level_count < (level + 1) * whole
 }
 
-fn slice_for(vase: Vase, thickness: Thickness, layer: Int) -> Slice {
+fn slice_for(ring: Ring, thickness: Thickness, layer: Int) -> Slice {
   (bottom, top) = (layer * thickness, (layer + 1) * thickness)
-
-  // The last slice may stand a little above the rim.
-  ring = vase.ring_at((bottom + min(top, vase.proportions.height())) / 2)
   Slice { number: layer + 1, bottom, top, ring, mark: Mark { from: dowel_radius, to: ring.first } }
 }
 
-pub proof fn every_height_has_one_slice(vase: Vase, thickness: Thickness, height: Int) {
+pub proof fn every_height_has_one_slice(vase: Vase, height: Int) {
   require 0 <= height < vase.proportions.height()
-  claim height / thickness < slices_of(vase, thickness).size
-  claim every i, slice in slices_of(vase, thickness) {
-    (slice.bottom <= height < slice.top) == (i == height / thickness)
+  claim height / vase.thickness < slices_of(vase).size
+  claim every i, slice in slices_of(vase) {
+    (slice.bottom <= height < slice.top) == (i == height / vase.thickness)
   }
 }

@@ -2,10 +2,11 @@
 import icons { Icon }
 import extra/zoomable { Zoomable }
 import ./cutting_file { svg_of }
+import ./layers { max_thickness, min_thickness }
 import ./lengths { mm_text }
 import ./sheet_view { SheetView }
 import ./sheets { Paper }
-import ./slices { dowel_radius, max_thickness, min_thickness }
+import ./slices { dowel_radius }
 import ./slider { Slider }
 import ./viewing
 import ./workshop

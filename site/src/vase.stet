@@ -1,5 +1,6 @@
 // Builds the vase from two profiles. From the bottom up, it has a foot, the faces and a rim.
 import ./balance { is_steady, stands_steadily }
+import ./layers { Thickness, layers_of }
 import ./lengths { Radius, max_radius, mm }
 import ./outline { Outline, Proportions, level_count, min_neck_width, outline_of }
 import ./profile { Profile, row_count }
@@ -13,6 +14,8 @@ const sole_levels = 16
 
 pub type Vase {
   pub readonly proportions: Proportions,
+  // The cardboard that it's to be built from.
+  pub readonly thickness: Thickness,
   // There's a ring for each level, from the bottom up.
   pub readonly rings: List<Ring>,
   // How far the faces of each pair stepped back to leave a solid neck.
@@ -21,14 +24,27 @@ pub type Vase {
 }
   claim @rings.size == level_count
   claim every ring in @rings { is_solid(ring) }
-  claim stands_steadily(@rings, @proportions.level_height())
+  claim stands_both_ways(@rings, @proportions, @thickness)
+
+// The smooth vase is steady, and so is its cardboard stack, whose weight may be higher.
+spec fn stands_both_ways(rings: [Ring], proportions: Proportions, thickness: Thickness) -> Bool {
+  require rings.size == level_count
+
+  stands_steadily(rings, proportions.level_height())
+    and stands_steadily(layers_of(rings, proportions, thickness), thickness)
+}
 
 pub spec fn is_solid(ring: Ring) -> Bool {
   2 * ring.first >= min_neck_width and 2 * ring.second >= min_neck_width
 }
 
-pub fn Vase.new(first: Profile, second: Profile, proportions: Proportions) -> Vase {
-  claim result.proportions == proportions
+pub fn Vase.new(
+  first: Profile,
+  second: Profile,
+  proportions: Proportions,
+  thickness: Thickness,
+) -> Vase {
+  claim result.proportions == proportions and result.thickness == thickness
 
   // Each profile is in the vase, row for row, whatever the other one and the foot are like.
   claim every row in 0..row_count {
@@ -47,7 +63,7 @@ pub fn Vase.new(first: Profile, second: Profile, proportions: Proportions) -> Va
   }
 
   // The foot is only widened if it has to be, and by the fewest whole millimeters that will do.
-  claim has_least_foot(result.rings, proportions)
+  claim has_least_foot(result.rings, proportions, thickness)
 
   // It only spreads in a direction that's too narrow, and never overhangs.
   spec throats = result.rings[foot_levels]
@@ -57,8 +73,8 @@ pub fn Vase.new(first: Profile, second: Profile, proportions: Proportions) -> Va
   claim every level in 0..foot_levels { covers(result.rings[level], result.rings[level + 1]) }
 
   (one, other) = (outline_of(first, proportions), outline_of(second, proportions))
-  rings = on_steady_foot(body(one, other), proportions)
-  Vase { proportions, rings, first_shift: one.shift, second_shift: other.shift }
+  rings = on_steady_foot(body(one, other), proportions, thickness)
+  Vase { proportions, thickness, rings, first_shift: one.shift, second_shift: other.shift }
 }
 
 spec fn covers(ring: Ring, other: Ring) -> Bool {
@@ -66,12 +82,12 @@ spec fn covers(ring: Ring, other: Ring) -> Bool {
 }
 
 // Any narrower foot would be unsteady, down to one that isn't widened at all.
-spec fn has_least_foot(rings: [Ring], proportions: Proportions) -> Bool {
+spec fn has_least_foot(rings: [Ring], proportions: Proportions, thickness: Thickness) -> Bool {
   require rings.size == level_count
 
   throats = rings[foot_levels]
   every sole in throats.narrowest()..rings[0].narrowest() by mm / 2 {
-    not stands_steadily(foot(throats, sole) + rings[foot_levels..], proportions.level_height())
+    not stands_both_ways(foot(throats, sole) + rings[foot_levels..], proportions, thickness)
   }
 }
 
@@ -83,26 +99,35 @@ fn body(first: Outline, second: Outline) -> List<Ring> {
   })
 }
 
-// Widens the foot, a millimeter at a time, until the vase is steady.
-fn on_steady_foot(body: [Ring], proportions: Proportions) -> List<Ring> {
+// Widens the foot, a millimeter at a time, until the vase and its stack are steady.
+fn on_steady_foot(body: [Ring], proportions: Proportions, thickness: Thickness) -> List<Ring> {
   proved require body.size == level_count - foot_levels and every ring in body { is_solid(ring) }
   claim result.size == level_count and result[foot_levels..] == body
   claim every ring in result { is_solid(ring) }
-  claim stands_steadily(result, proportions.level_height())
+  claim stands_both_ways(result, proportions, thickness)
   claim result[..foot_levels] == foot(body[0], result[0].narrowest())
-  claim has_least_foot(result, proportions)
+  claim has_least_foot(result, proportions, thickness)
   claim terminates
 
   var sole = body[0].narrowest()
   loop {
+    decreases max_radius - sole
     invariant sole >= body[0].narrowest()
     invariant sole == max_radius or (sole - body[0].narrowest()) % (mm / 2) == 0
     invariant every tried in body[0].narrowest()..sole by mm / 2 {
-      not stands_steadily(foot(body[0], tried) + body, proportions.level_height())
+      not stands_both_ways(foot(body[0], tried) + body, proportions, thickness)
     }
 
     rings = foot(body[0], sole) + body
-    if is_steady(rings, proportions.level_height()) { return rings }
+    layers = layers_of(rings, proportions, thickness)
+
+    // The widest foot always does, since the lowest layer is cut from the sole.
+    prove layers[0] == rings[0]
+    prove layers.size > 1 and (layers.size - 1) * thickness < proportions.height()
+    if is_steady(rings, proportions.level_height()) and is_steady(layers, thickness) {
+      return rings
+    }
+
     sole = min(sole + mm / 2, max_radius)
   }
 }
@@ -136,8 +161,12 @@ pub fn Vase.foot_widening(self) -> Int {
   2 * (Int(@rings[0].narrowest()) - @rings[foot_levels].narrowest())
 }
 
+pub fn Vase.layers(self) -> List<Ring> { layers_of(@rings, @proportions, @thickness) }
+
+// How far both the smooth vase and its stack can lean.
 pub fn Vase.tipping_degrees(self) -> Int {
-  balance.tipping_degrees(@rings, @proportions.level_height())
+  smooth = balance.tipping_degrees(@rings, @proportions.level_height())
+  min(smooth, balance.tipping_degrees(@layers(), @thickness))
 }
 
 pub fn Vase.ring_at(self, height: Int) -> Ring {
@@ -153,12 +182,13 @@ pub proof fn faces_keep_their_shape(
   first: Profile,
   second: Profile,
   proportions: Proportions,
+  thickness: Thickness,
   row: Size,
   other_row: Size,
 ) {
   require row < row_count, other_row < row_count
 
-  spec rings = Vase(first, second, proportions).rings[foot_levels..]
+  spec rings = Vase(first, second, proportions, thickness).rings[foot_levels..]
   claim is_to_scale(
     rings[row].first - rings[other_row].first,
     first.depths[row] - first.depths[other_row],

@@ -65,7 +65,7 @@ view Dimensions() {
     </p>
     <p class="muted">
       "If the noses would leave a neck under {mm_text(min_neck_width)}, the faces move apart and keep their shape. "
-      "If the vase couldn’t lean {steady_degrees}°, its foot is made wider."
+      "If the vase or its cardboard stack couldn’t lean {steady_degrees}°, its foot is made wider."
     </p>
   </section>
 }

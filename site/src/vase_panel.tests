@@ -51,9 +51,14 @@ test "faces that are pushed together move apart, keep their shape, and say so" {
   expect lash.r < 220
 }
 
-// 24 mm only just does.
+// 24 mm only just does for the smooth vase and for 2 mm slices. The usual 3 mm ones overshoot the
+// rim.
 test "a top-heavy vase is given a wider foot" {
   tab = open_twins([("Forehead", "-50"), ("Chin jut", "50"), ("Throat", "50")], "0")
+  expect tab.texts(css("#foot p"))
+    == ["It can lean 23° without toppling. The foot was made 25 mm wider."]
+  tab.click(role(:tab, "Slices"))
+  tab.type("Cardboard thickness", "2000")
   expect tab.texts(css("#foot p"))
     == ["It can lean 23° without toppling. The foot was made 24 mm wider."]
 }

@@ -23,7 +23,7 @@ var history = undo.History<Design>.new(200)
 var gesture: Text? = none
 
 pub live vase = @design.vase()
-pub live slices = slices_of(@vase, @design.thickness)
+pub live slices = slices_of(@vase)
 pub live placements = lay_out(@slices, @design.paper)
 pub live sheets = sheets_of(@placements, @design.paper)
 pub live can_undo = not @is_shared and @history.can_undo()
