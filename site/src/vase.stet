@@ -46,6 +46,10 @@ pub fn Vase.new(
 ) -> Vase {
   claim result.proportions == proportions and result.thickness == thickness
 
+  // Any two profiles make a vase.
+  claim never panics
+  claim terminates
+
   // Each profile is in the vase, row for row, whatever the other one and the foot are like.
   claim every row in 0..row_count {
     ring = result.rings[foot_levels + row]
