@@ -1,12 +1,25 @@
 import test_tabs { BrowserTab, css, role }
+import ./design { Design, Person }
+import ./face { Face }
+import ./links
 import ./looking { canvas, open_page }
+import ./outline { Proportions }
+import ./reading { Drawing, read_drawing }
 
 with test_tabs
 
-fn open_slices() -> BrowserTab {
-  tab = open_page()
+fn open_slices(address: Str = "/") -> BrowserTab {
+  tab = open_page(address)
   tab.click(role(:tab, "Slices"))
   tab
+}
+
+fn open_design(design: Design) -> BrowserTab { open_slices("/#{links.fragment_for(design)}") }
+
+fn saved_drawing(tab: BrowserTab) -> Drawing {
+  tab.click("Save as SVG")
+  [file] = tab.downloads() else panic("one file was asked for")
+  read_drawing(file.text())
 }
 
 fn measure(tab: BrowserTab, selector: Str, name: Str) -> F64 {
@@ -99,6 +112,57 @@ test "the SVG file has the same slices as the sheets, each once" {
       "{name}=\"{measure(tab, ".preview .cutout:first-of-type ellipse", name)}\""
     )
   }
+}
+
+// cutting_file.tests checks that what's in the file is right.
+test "every printed slice has the edge, hole, mark and number that it has in the SVG file" {
+  tab = open_design(Design { thickness: 6000, paper: :letter })
+  pages = saved_drawing(tab).pages
+  tab.set_printing(true)
+  expect tab.count(css(".printout svg")) == pages.size and tab.count(css(".printout .cutout")) == 30
+  for i, page in pages {
+    sheet = ".printout svg:nth-of-type({i + 1})"
+    expect tab.attribute(css(sheet), "viewBox") == "0 0 215.9 279.4"
+    expect tab.attribute(css(sheet), "height") == "279.4mm"
+    expect tab.texts(css("{sheet} text")) == page.pieces.map(it => it.number) + [page.caption]
+    for place, piece in page.pieces {
+      parts = [
+        (piece.edge, "cx cy rx ry"),
+        (piece.hole, "cx cy r"),
+        (piece.mark, "d"),
+        (piece.label, "x y font-size"),
+      ]
+      for (tag, names) in parts {
+        printed = css("{sheet} .cutout:nth-of-type({place + 1}) {tag.name}")
+        for name in names.split(' ') { expect tab.attribute(printed, name) == tag.get(name) }
+      }
+    }
+  }
+}
+
+test "each printed number fits beside its hole, even with three digits on the thinnest neck" {
+  person = Person { face: Face { nose_length: 50, nose_height: 50 } }
+  proportions = Proportions { height_mm: 220, spacing: 0 }
+  tab = open_design(Design { first: person, second: person, proportions, thickness: 1000 })
+  tab.set_printing(true)
+  edges = tab.bounding_boxes(css(".printout ellipse"))
+  holes = tab.bounding_boxes(css(".printout circle"))
+  numbers = tab.bounding_boxes(css(".printout .cutout text"))
+  expect numbers.size == 220 and edges[99..].any(edge => edge.width < 20.1 * 96.0 / 25.4)
+  for i, number in numbers {
+    expect edges[i].x < number.x and number.x + number.width < holes[i].x
+    expect (number.y + number.height / 2.0).is_near(holes[i].y + holes[i].height / 2.0, 1.0)
+  }
+}
+
+test "the slices that are saved for a top-heavy stack can lean as far as the page says" {
+  person = Person { face: Face { forehead: -50, chin_jut: 50, throat: 50 } }
+  proportions = Proportions { height_mm: 115, spacing: 0 }
+  tab = open_design(Design { first: person, second: person, proportions })
+  tab.type("Cardboard thickness", "6000")
+  expect tab.texts(css("#foot p"))
+    == ["It can lean 23° without toppling. The foot was made 10 mm wider."]
+  expect saved_drawing(tab).tipping_degrees(6.0, true).is_near(23.61, 0.01)
 }
 
 // In thousandths of the vase's height, the first faces are 77 from the axis at the nose, which is

@@ -1,0 +1,117 @@
+import ./cutouts { sheets_of }
+import ./design { Design, Person }
+import ./face { Face }
+import ./outline { Proportions }
+import ./profile { profile_of }
+import ./reading { Drawing, Piece, corners, length, read_drawing }
+import ./sheets { Paper, lay_out }
+import ./slices { slices_of }
+
+const micron = 0.001
+
+fn drawing_of(design: Design) -> Drawing {
+  read_drawing(svg_of(sheets_of(lay_out(slices_of(design.vase()), design.paper), design.paper)))
+}
+
+fn ellipse_of(piece: Piece) -> (F64, F64, F64, F64) {
+  edge = piece.edge
+  (length(edge, "cx"), length(edge, "cy"), length(edge, "rx"), length(edge, "ry"))
+}
+
+test "every layer has a piece, with a hole in its middle, a mark and its number" (design: Design) {
+  pieces = drawing_of(design).pieces()
+  expect pieces.size == (design.proportions.height_mm * 1000).ceil_div(design.thickness)
+  for i, piece in pieces {
+    Piece { edge, hole, mark, label, number } = piece
+    (x, y, radius_x, radius_y) = ellipse_of(piece)
+    expect (length(hole, "cx"), length(hole, "cy"), length(hole, "r")) == (x, y, 3.0)
+
+    // The mark is an arrow from the hole to the right-hand edge.
+    [start, tip, barb, point, other_barb] = corners(mark) else panic("a mark is an arrow")
+    expect start.0.is_near(x + 3.0, 1e-9) and start.1 == y
+    for end in [tip, point] {
+      expect end.0.is_near(x + radius_x, 1e-9) and end.1.is_near(y, 1e-9)
+    }
+
+    for (across, down) in [barb, other_barb] {
+      expect ((across - x) / radius_x).hypot((down - y) / radius_y) < 1.0
+    }
+
+    // The number is halfway from the hole to the left-hand edge.
+    expect number == "{i + 1}" and 3.5 <= length(label, "font-size") <= 9.0
+    expect length(label, "x").is_near(x - (3.0 + radius_x) / 2.0, micron)
+      and length(label, "y") == y
+    expect label.get("text-anchor") == "middle" and label.get("dominant-baseline") == "central"
+
+    // A machine cuts whatever is black.
+    expect edge.get("stroke") == "black" and hole.get("stroke") == "black"
+    expect mark.get("stroke") == "blue" and label.get("fill") == "blue"
+  }
+}
+
+// In thousandths of the vase's height, the faces start 68 up, and each of their rows takes 2.
+test "the pieces are as wide as the first face, and as tall as the second" (design: Design) {
+  pieces = drawing_of(design).pieces()
+  Proportions { height_mm, spacing } = design.proportions
+  for (person, radius) in [(design.first, "rx"), (design.second, "ry")] {
+    asked = profile_of(person.face).depths.map(depth => {
+      (F64(spacing) + F64(depth) / 100.0) * F64(height_mm) / 1000.0
+    })
+
+    var shift = 0.0
+    for out in asked { shift = max(shift, 10.0 - out) }
+    for i, piece in pieces {
+      top = min((i + 1) * design.thickness, height_mm * 1000)
+      up = (i * design.thickness + top) / (2 * height_mm)
+      if up < 68 { continue }
+      expect length(piece.edge, radius).is_near(asked[min((up - 68) / 2, 449)] + shift, micron)
+    }
+  }
+}
+
+test "the sheets are at true size, one below another, with room to cut each piece" (
+  design: Design,
+) {
+  Drawing { root, pages } = drawing_of(design)
+  (width, height) = if design.paper == :a4 { (210.0, 297.0) } else { (215.9, 279.4) }
+  whole = (height * F64(pages.size)).round_to(1)
+  expect root.get("width") == "{width}mm" and root.get("height") == "{whole}mm"
+  expect root.get("viewbox") == "0 0 {width} {whole}"
+  for i, page in pages {
+    expect page.group.get("transform") == "translate(0 {(height * F64(i)).round_to(1)})"
+    expect page.caption.ends_with("Sheet {i + 1} of {pages.size}") and not page.pieces.is_empty()
+    ruler = corners(page.ruler)
+    expect ruler.map(it => it.0) == [10.0, 10.0, 10.0, 60.0, 60.0]
+    expect ruler.all(it => height - 20.0 < it.1 <= height - 10.0)
+      and page.ruler.get("stroke") == "blue"
+
+    ellipses = page.pieces.map(ellipse_of)
+    for later, (x, y, radius_x, radius_y) in ellipses {
+      expect min(x, width - x) - radius_x > 10.0 - 1e-9
+      expect min(y, height - 10.0 - y) - radius_y > 10.0 - 1e-9
+      for (other_x, other_y, other_radius_x, other_radius_y) in ellipses[..later] {
+        across = (x - other_x).abs() - radius_x - other_radius_x
+        down = (y - other_y).abs() - radius_y - other_radius_y
+        expect max(across, down) > 3.0 - 1e-9
+      }
+    }
+  }
+}
+
+fn expect_steady_stack(design: Design) {
+  (drawing, thickness) = (drawing_of(design), F64(design.thickness) / 1000.0)
+  expect drawing.tipping_degrees(thickness, true) >= F64(design.vase().tipping_degrees()) >= 23.0
+  expect drawing.tipping_degrees(thickness, false) >= 23.0
+}
+
+test "the stacked pieces can lean as far as the page says" (design: Design) {
+  expect_steady_stack(design)
+}
+
+// Few generated designs are this top-heavy.
+test "top-heavy stacks are steady, however far they stand above the rim" {
+  person = Person { face: Face { forehead: -50, chin_jut: 50, throat: 50 } }
+  proportions = Proportions { height_mm: each(100, 103, 115, 120, 217, 220), spacing: 0 }
+  thickness = each(1000, 4700, 5945, 6000)
+  expect_steady_stack(Design { first: person, second: person, proportions, thickness })
+}
