@@ -1,10 +1,12 @@
 // Writes all the sheets into one SVG file, at full size. Cuts are black and markings are blue, so
 // that a cutting machine can tell them apart.
 import markup
-import ./cutouts { Cutout, Sheet, hole_radius }
+import ./cutouts { Cutout, Sheet, caption_x }
+import ./lengths { in_mm }
 
 pub fn svg_of(sheets: [Sheet]) -> Text {
-  (width, height) = (sheets[0].width, (sheets[0].height * F64(sheets.size)).round_to(1))
+  paper = sheets[0].paper
+  (width, height) = (in_mm(paper.width), in_mm(paper.height * sheets.size))
   drawing: Html = """
     <svg xmlns="http://www.w3.org/2000/svg" width="{width}mm" height="{height}mm"
       viewBox="0 0 {width} {height}" fill="none" stroke-width="0.2" font-family="sans-serif">
@@ -15,24 +17,27 @@ pub fn svg_of(sheets: [Sheet]) -> Text {
 }
 
 fn sheet_markup(sheet: Sheet) -> Html {
-  top = (sheet.height * F64(sheet.number - 1)).round_to(1)
+  top = in_mm(sheet.paper.height * (sheet.number - 1))
   """
     <g transform="translate(0 {top})">
     {sheet.cutouts.map(cutout_markup)}
-    <path d="{sheet.ruler}" stroke="blue"/>
-    <text x="{sheet.caption_x}" y="{sheet.caption_y}" font-size="3.5" fill="blue">{sheet.caption}</text>
+    <path d="{sheet.ruler_path()}" stroke="blue"/>
+    <text x="{in_mm(caption_x)}" y="{in_mm(sheet.footer_y())}"
+      font-size="3.5" fill="blue">{sheet.caption}</text>
     </g>
     """
 }
 
 fn cutout_markup(cutout: Cutout) -> Html {
+  (x, y) = (in_mm(cutout.x), in_mm(cutout.y))
   """
     <g>
-    <ellipse cx="{cutout.x}" cy="{cutout.y}" rx="{cutout.radius_x}" ry="{cutout.radius_y}" stroke="black"/>
-    <circle cx="{cutout.x}" cy="{cutout.y}" r="{hole_radius}" stroke="black"/>
-    <path d="{cutout.mark}" stroke="blue"/>
-    <text x="{cutout.number_x}" y="{cutout.y}" font-size="{cutout.number_size}" fill="blue"
-      text-anchor="middle" dominant-baseline="central">{cutout.number}</text>
+    <ellipse cx="{x}" cy="{y}" rx="{in_mm(cutout.ring.first)}" ry="{in_mm(cutout.ring.second)}"
+      stroke="black"/>
+    <circle cx="{x}" cy="{y}" r="{in_mm(cutout.hole_radius)}" stroke="black"/>
+    <path d="{cutout.mark_path()}" stroke="blue"/>
+    <text x="{in_mm(cutout.number_x)}" y="{y}" font-size="{in_mm(cutout.number_size)}"
+      fill="blue" text-anchor="middle" dominant-baseline="central">{cutout.number}</text>
     </g>
     """
 }

@@ -7,7 +7,11 @@ pub const max_radius = 95 * mm
 
 pub type Radius = Int where 0 <= it <= max_radius
 
-pub fn in_mm(microns: Int) -> F64 { F64(microns) / F64(mm) }
+pub fn in_mm(microns: Int) -> F64 {
+  claim if 0 <= microns <= 100_000_000 { (result * 1000.0 - F64(microns)).abs() <= 1e-6 }
+
+  F64(microns) / F64(mm)
+}
 
 // Rounds up to a tenth of a millimeter, so that a small move isn't reported as none.
 pub fn mm_text(microns: Size) -> Text {

@@ -20,7 +20,7 @@ pub const gap = 3 * mm
 
 // `x` and `y` are the slice's middle, from the top left of its sheet. Its first radius lies across
 // the sheet. Sheets are numbered from 1.
-pub data Placement { slice: Slice, sheet: Int, x: Int, y: Int }
+pub data Placement { slice: Slice, sheet: Size, x: Size, y: Size }
 
 spec fn is_on_paper(it: Placement, paper: Paper) -> Bool {
   margin <= it.x - it.slice.ring.first
@@ -35,10 +35,19 @@ spec fn are_apart(earlier: Placement, later: Placement) -> Bool {
     or earlier.y + earlier.slice.ring.second + gap <= later.y - later.slice.ring.second
 }
 
+// No sheet is skipped, or gone back to.
+pub spec fn fills_sheets_in_order(placed: [Placement]) -> Bool {
+  every i, it in placed {
+    1 <= it.sheet <= (if i == 0 { 1 } else { placed[i - 1].sheet + 1 })
+      and every earlier in 0..i { placed[earlier].sheet <= it.sheet }
+  }
+}
+
 // The slices go in reading order, so that the next one is easy to find. Neighbors are about the
 // same size, so that wastes little.
 pub fn lay_out(slices: [Slice], paper: Paper) -> List<Placement> {
   claim result.size == slices.size and every i, it in result { it.slice == slices[i] }
+  claim fills_sheets_in_order(result)
   claim every it in result {
     is_on_paper(it, paper) and 1 <= it.sheet <= sheet_count(result)
   }
@@ -65,3 +74,21 @@ pub fn lay_out(slices: [Slice], paper: Paper) -> List<Placement> {
 }
 
 pub fn sheet_count(placed: [Placement]) -> Int { placed.last()?.sheet else 0 }
+
+pub spec fn on_sheet(placed: [Placement], sheet: Int) -> [Placement] {
+  placed.filter(it => it.sheet == sheet)
+}
+
+pub spec fn up_to_sheet(placed: [Placement], sheet: Int) -> [Placement] {
+  placed.filter(it => it.sheet <= sheet)
+}
+
+pub proof fn sheet_follows_the_last(placed: [Placement], sheet: Int) {
+  require fills_sheets_in_order(placed)
+  claim up_to_sheet(placed, sheet) == up_to_sheet(placed, sheet - 1) + on_sheet(placed, sheet)
+
+  if placed.size > 0 {
+    sheet_follows_the_last(placed[..placed.size - 1], sheet)
+    if placed[placed.size - 1].sheet < sheet { filter_none(placed, it => it.sheet == sheet) }
+  }
+}

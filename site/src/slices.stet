@@ -1,7 +1,7 @@
 // Cuts the vase into layers of cardboard.
 import ./balance { stands_steadily }
 import ./layers { Thickness }
-import ./lengths { mm }
+import ./lengths { Radius, mm }
 import ./outline { level_count }
 import ./ring { Ring }
 import ./vase { Vase, is_solid }
@@ -10,10 +10,15 @@ import ./vase { Vase, is_solid }
 pub const dowel_radius = 3 * mm
 
 // An alignment mark is a line along a ring's first radius. Its ends are measured from the middle.
-pub data Mark { from: Int, to: Int }
+pub data Mark { from: Radius, to: Radius }
 
 // A slice fills the heights from `bottom` up to, but not including, `top`.
-pub data Slice { key number: Int, bottom: Int, top: Int, ring: Ring, mark: Mark }
+pub data Slice { key number: Int, bottom: Size, top: Size, ring: Ring, mark: Mark }
+  where bottom < top
+
+pub spec fn is_markable(slice: Slice) -> Bool {
+  is_solid(slice.ring) and slice.mark == Mark { from: dowel_radius, to: slice.ring.first }
+}
 
 pub fn slices_of(vase: Vase) -> List<Slice> {
   spec thickness = vase.thickness
