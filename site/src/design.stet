@@ -6,13 +6,21 @@ import ./layers { Thickness }
 import ./lengths { mm }
 import ./outline { Proportions }
 import ./presets { Preset }
-import ./profile { profile_of }
+import ./profile { profile_of, row_count }
 import ./sheets { Paper }
-import ./vase { Vase }
+import ./vase { Vase, foot_levels }
 
 pub table Side | label: Str {
   first        | "First face"
   second       | "Second face"
+}
+
+// Whether this is one of the side's two marked angles.
+pub spec fn Side.has_mark_at(self, degrees: F64) -> Bool {
+  match self {
+    :first => degrees == 0.0 or degrees == 180.0
+    :second => degrees == 90.0 or degrees == 270.0
+  }
 }
 
 // How far each of this side's two faces stepped back to leave a solid neck.
@@ -52,5 +60,16 @@ pub fn Design.pair_name(self, side: Side) -> Text {
 }
 
 pub fn Design.vase(self) -> Vase {
+  claim result.proportions == @proportions and result.thickness == @thickness
+
+  // Each person's profile is along their own radius, and the move that's reported is their own.
+  claim every row in 0..row_count {
+    ring = result.rings[foot_levels + row]
+    first = @proportions.asked_radius(profile_of(@first.face).depths[row])
+    second = @proportions.asked_radius(profile_of(@second.face).depths[row])
+    ring.first == first + Side.first.shift_in(result)
+      and ring.second == second + Side.second.shift_in(result)
+  }
+
   Vase(profile_of(@first.face), profile_of(@second.face), @proportions, @thickness)
 }

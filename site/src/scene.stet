@@ -3,6 +3,7 @@ import browser
 import math { tau }
 import ./camera { Camera }
 import ./design { Design, Side }
+import ./framing { camera_for }
 import ./glaze { color_of }
 import ./glazed { draw_glazed }
 import ./head { draw_head }
@@ -14,8 +15,6 @@ import ./surface { Surface }
 import ./turntable { Turntable }
 import ./vase { Vase, foot_levels }
 
-const building_tilt = 0.27
-
 pub fn draw_fired(
   surface: Surface,
   kiln: Kiln,
@@ -24,7 +23,7 @@ pub fn draw_fired(
   wheel: Turntable,
   shows_faces: Bool,
 ) {
-  camera = camera_for(surface, vase, wheel)
+  camera = camera_for(surface.width, surface.height, vase, wheel)
   draw_room(surface)
   if shows_faces { draw_faces(surface.pen, camera, design, vase, wheel) }
   draw_wheel(surface.pen, camera, vase)
@@ -41,26 +40,13 @@ pub fn draw_cardboard(
   slices: [Slice],
   count: Int,
 ) {
-  var camera = camera_for(surface, vase, wheel)
   is_whole = count == slices.size
-  if not is_whole { camera.tilt = building_tilt }
+  camera = camera_for(surface.width, surface.height, vase, wheel, is_whole: is_whole)
   draw_room(surface)
   if shows_faces and is_whole { draw_faces(surface.pen, camera, design, vase, wheel) }
   draw_wheel(surface.pen, camera, vase)
   draw_stack(surface.pen, camera, slices[..count])
   draw_dowel(surface.pen, camera, slices[count - 1].top, slices[slices.size - 1].top)
-}
-
-// Frames the vase so that it fills about the same part of any picture.
-fn camera_for(surface: Surface, vase: Vase, wheel: Turntable) -> Camera {
-  height = min(0.7 * surface.height, 0.8 * surface.width)
-  Camera {
-    x: surface.width / 2.0,
-    y: 0.47 * surface.height + height / 2.0,
-    scale: height / F64(vase.proportions.height()),
-    turn: wheel.angle.to_radians(),
-    tilt: wheel.tilt().to_radians(),
-  }
 }
 
 fn draw_room(surface: Surface) {

@@ -84,15 +84,28 @@ pub fn Turntable.skip_glide(edit self) {
   if @motion is :gliding(glide) { @arrive(glide.to) }
 }
 
+pub spec fn Turntable.is_at_mark(self) -> Bool {
+  any side: Side { side.has_mark_at(@angle) }
+}
+
 pub fn Turntable.nearest_side(self) -> Side {
-  if 45.0 <= @angle % 180.0 < 135.0 { :second } else { :first }
+  claim if Side.first.has_mark_at(@angle) { result == :first }
+  claim if Side.second.has_mark_at(@angle) { result == :second }
+
+  if 45.0 <= @angle < 135.0 or 225.0 <= @angle < 315.0 { :second } else { :first }
 }
 
 fn Turntable.degrees_off_mark(self) -> F64 { min(@angle % quarter, quarter - @angle % quarter) }
 
 pub fn Turntable.face_opacity(self) -> F64 {
+  claim if @is_at_mark() { result == 1.0 }
+
   eased(max(1.0 - @degrees_off_mark() / fade_degrees, 0.0))
 }
 
 // The camera rises between the marks, to show that the vase is round, and is level at each of them.
-pub fn Turntable.tilt(self) -> F64 { steepest_tilt * eased(@degrees_off_mark() / (quarter / 2.0)) }
+pub fn Turntable.tilt(self) -> F64 {
+  claim if @is_at_mark() { result == 0.0 }
+
+  steepest_tilt * eased(@degrees_off_mark() / (quarter / 2.0))
+}
