@@ -5,14 +5,14 @@ import ./profile { profile_of }
 
 pub const canvas = css("#stage")
 
-// Reads the canvas just inside and just outside each profile, from the throat to the nose, where a
-// cobalt vase is plainly blue and a face is pale. `front` is the distance from the axis to the
-// face's frame, in thousandths of the vase's height.
+// Reads the canvas just inside and just outside each profile, from the throat to the top of the
+// forehead. A cobalt vase is blue, and a face is pale. `front` is the distance from the axis
+// to the face's frame, in thousandths of the vase's height.
 pub fn shows_profile(tab: BrowserTab, face: Face, front: F64 = 55.0) -> Bool {
   box = tab.bounding_box(canvas)
   unit = min(0.7 * box.height, 0.8 * box.width) / 1000.0
   profile = profile_of(face)
-  for row in [10, 65, 95, 118, 146, 162, 198, 240] {
+  for row in [10, 42, 65, 95, 118, 146, 162, 198, 240, 260, 275, 300, 325, 355, 385, 415, 435] {
     point = profile.point(row)
     y = 0.47 * box.height + (point.down - 468.0) * unit
     edge = (front + point.back) * unit

@@ -1,4 +1,5 @@
 import test_tabs { css, open_blank_tab, wait }
+import ./face { Dial }
 import ./looking { canvas, open_page, shows_profile }
 import ./presets { Preset }
 
@@ -8,6 +9,17 @@ test "the page opens on the first pair of faces" {
   tab = open_page()
   expect shows_profile(tab, Preset.roman.face())
   expect not shows_profile(tab, Preset.button.face())
+}
+
+test "a profile that's wrong in any one feature isn't taken for the right one" {
+  tab = open_page()
+  missed = Dial.all.filter(dial => {
+    var face = Preset.roman.face()
+    face.set(dial, if face.setting(dial) > 0 { -50 } else { 50 })
+    shows_profile(tab, face)
+  })
+
+  expect missed == []
 }
 
 test "the picture follows the size of the window" {
