@@ -87,8 +87,5 @@ pub proof fn sheet_follows_the_last(placed: [Placement], sheet: Int) {
   require fills_sheets_in_order(placed)
   claim up_to_sheet(placed, sheet) == up_to_sheet(placed, sheet - 1) + on_sheet(placed, sheet)
 
-  if placed.size > 0 {
-    sheet_follows_the_last(placed[..placed.size - 1], sheet)
-    if placed[placed.size - 1].sheet < sheet { filter_none(placed, it => it.sheet == sheet) }
-  }
+  if placed.size > 0 { sheet_follows_the_last(placed[..placed.size - 1], sheet) }
 }
