@@ -31,24 +31,34 @@ stack that's only partly built.
 
 | Rule | Proved, for every design | Only tested |
 |-|-|-|
-| At each mark, the outline follows the chosen profile. | Each radius follows its own profile, row for row, to scale and within a micron. | Drawing a curve from the dials, projecting the ellipses, and the painted pixels. |
+| At each mark, the outline follows the chosen profile. | Each person's profile is along their own radius, row for row, to scale and within a micron. At each mark, the camera is level and turned by that angle, and the turntable names the right person. | Drawing a curve from the dials, coming to rest exactly on a mark, which radius the camera then sees, and the painted pixels of the vase and the stack. |
 | The neck is solid. | The vase and its slices are at least 20 mm across at every height. | The figures on the page. |
 | Faces move apart, and aren't reshaped. | Every row of a face moves by the same distance, only if its neck would be under 20 mm, and no further than it must. Each pair moves by itself. | The report of how far. |
-| The foot is steady. | The foot's narrower radius is at least 43% of the height of the center of gravity. Widening it never touches a face. | That this allows a lean of 23°, the angle on the page, and that a foot isn't widened without need. |
-| Every layer has exactly one numbered slice, with an alignment mark. | Every height is in exactly one slice. They're numbered from 1 upward, each has a shape that the vase has in its layer, and each has a mark from its hole to its edge, along the first face's radius. | Drawing them on the screen, on paper and in the SVG file. |
-| The sheets can be cut out. | Each slice is placed once, inside a sheet's margins, and at least 3 mm from any other. | That the sheets come out at their true size. |
+| The foot is steady. | For both the smooth vase and the stack of its slices, the foot's narrower radius is at least 43% of the height of the center of gravity. Such a foot is found for any two profiles. | That this allows a lean of 23°, with or without the holes, and the angle on the page. |
+| The foot and the rim add no more than they must. | A foot is widened only if the vase or its stack falls short of that 43%, and by the fewest whole millimeters that will do. It spreads only where it's too narrow, never overhangs and never touches a face. The rim goes straight up from the foreheads. | The report of how much wider, which depends on the curve of the foot's slope. |
+| Every layer has exactly one numbered slice, with an alignment mark. | Every height is in exactly one slice, which has the vase's shape at the middle of its layer, not counting any part above the rim. The sheets hold each slice once, numbered in order from 1. Each has a 6 mm hole, a mark from there to its edge along the first face's radius, and room for its number on the other side. | Drawing them from those measurements, on the screen, on paper and in the SVG file, and that real digits fit that room. |
+| The sheets can be cut out. | Each slice is placed once, inside a sheet's margins, and at least 3 mm from any other. No sheet is blank. | That the sheets come out at their true size. |
+
+The proofs start at a profile, and stop at the camera and at the sheets' measurements. They assume
+that the dials give a profile without a panic. That's only tested, and so is the page's passing of
+the chosen design from one step to the next.
 
 The 20 mm and the 23° are this page's own choices, and nobody has yet built one to try them. Balance is
-worked out for a solid vase of one material, though the glazed picture shows a hollow mouth. The
-cardboard stack follows that vase in steps, may be taller by less than one slice, and has no proof of
-its own balance. A vase is 100 to 220 mm tall, so that its widest slice always fits on A4 or Letter.
+worked out for a solid of one material, though the glazed picture shows a hollow mouth. It leaves out
+the glue, and any extra weight of the dowel. A vase is 100 to 220 mm tall, so that its widest slice
+always fits on A4 or Letter.
+
+The cardboard stack follows the vase in steps, and may be taller by less than one slice. The two share
+a foot, so changing the cardboard can change the glazed vase's foot too. The page reports the smaller
+of the two angles that they can lean.
 
 ## The code
 
 It's all in site/src.
 
 - **The rules** have no vars or views. They run from `face` through `pegs`, `profile` and `outline`
-  to `vase`, which uses `balance`, and then on to `slices` and `sheets`.
+  to `vase`, which uses `balance` and `layers`, and then on to `slices`, `sheets` and `cutouts`.
+  `turntable` and `framing` aim the camera.
 - **The pictures** are put together in `scene`. `kiln` shades the glaze a pixel at a time, as Wasm,
   for a 2D canvas, and `stack` draws the cardboard.
 - **The state** is in `workshop` for the design, `viewing` for the turntable, and `photos`.
