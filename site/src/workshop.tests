@@ -1,4 +1,4 @@
-import test_tabs { BrowserTab, open_tab }
+import test_tabs { BrowserTab, open_tab, role }
 import ./looking { open_page }
 
 with test_tabs
@@ -79,6 +79,16 @@ test "changing a shared vase makes it yours, and Undo goes back to your old one"
   tab.click("Undo")
   expect tab.value("Name") == "Ada" and tab.value("Throat") == "0"
   tab.click("Undo")
+  expect tab.value("Name") == "Bo"
+}
+
+test "choosing the paper for a shared vase doesn't cost you your own" {
+  tab = open_shared()
+  tab.click(role(:tab, "Slices"))
+  tab.click("US Letter")
+  tab.reload()
+  tab.click("My other vases")
+  tab.click("Bo and Second face · Cobalt, 180 mm")
   expect tab.value("Name") == "Bo"
 }
 
