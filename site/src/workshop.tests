@@ -1,4 +1,7 @@
-import test_tabs { BrowserTab, open_tab, role }
+import test_tabs { BrowserTab, css, open_tab, role }
+import ./design { Design, Person }
+import ./face { Face }
+import ./links
 import ./looking { open_page }
 
 with test_tabs
@@ -90,6 +93,56 @@ test "choosing the paper for a shared vase doesn't cost you your own" {
   tab.click("My other vases")
   tab.click("Bo and Second face · Cobalt, 180 mm")
   expect tab.value("Name") == "Bo"
+}
+
+// The first name on each vase that the page can still open. Each is opened in turn.
+fn names_kept(tab: BrowserTab) -> List<Text> {
+  tab.click(css("[role=tab]:first-of-type"))
+  var names: List<Text> = [tab.value("Name")]
+  while tab.is_visible("My other vases") {
+    tab.click("My other vases")
+    others = tab.texts(role(:menuitem))
+    tab.click(others[others.size - 1])
+    names.push(tab.value("Name"))
+    if names.size > others.size { break }
+  }
+
+  names.sorted()
+}
+
+type Control = dial | preset | glaze | cardboard
+type Parting = reload | new_tab | change_in_other_tab
+
+fn use(control: Control, tab: BrowserTab) {
+  match control {
+    :dial => tab.type("Throat", "10")
+    :preset => tab.click("Craggy")
+    :glaze => for target in [role(:tab, "Vase"), "Honey"] { tab.click(target) }
+    :cardboard => {
+      tab.click(role(:tab, "Slices"))
+      tab.type("Cardboard thickness", "6000")
+    }
+  }
+}
+
+test "every vase that you've worked on can be opened again, once Undo has forgotten it" {
+  set_time_limit(240s)
+  (control, parting) = (each(Control.all), each(Parting.all))
+  var tab = open_page()
+  tab.type("Name", "Ada")
+  for name in ["Bo", "Cy"] {
+    tab.visit("/#{links.fragment_for(Design { first: Person { name, face: Face {} } })}")
+    use(control, tab)
+  }
+
+  match parting {
+    :reload => tab.reload()
+    :new_tab => tab = open_page()
+    :change_in_other_tab => open_page().type("Nose tilt", "33")
+  }
+
+  expect tab.is_disabled("Undo")
+  expect names_kept(tab) == ["Ada", "Bo", "Cy"]
 }
 
 test "a damaged link says so" {
