@@ -19,8 +19,8 @@ only been tried in Chromium.
    Cut out the slices, thread them on a 6 mm dowel, and line up their marks.
 
 The design is kept in the browser, and has Undo and Redo until the page is reloaded. "Copy link" puts
-all of it, with the names, in a link. Opening someone's link leaves your own design alone until you
-change theirs.
+all of it, with the names, in a link. Opening someone's link leaves your own design alone. If you
+change theirs, it becomes yours, and the one that you had is kept under "My other vases".
 
 ## Its rules
 
@@ -58,7 +58,7 @@ It's all in site/src.
 
 - **The rules** have no vars or views. They run from `face` through `pegs`, `profile` and `outline`
   to `vase`, which uses `balance` and `layers`, and then on to `slices`, `sheets` and `cutouts`.
-  `turntable` and `framing` aim the camera.
+  `turntable` and `framing` aim the camera, and `shelf` holds the designs that are saved.
 - **The pictures** are put together in `scene`. `kiln` shades the glaze a pixel at a time, as Wasm,
   for a 2D canvas, and `stack` draws the cardboard.
 - **The state** is in `workshop` for the design, `viewing` for the turntable, and `photos`.

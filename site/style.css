@@ -30,6 +30,8 @@ body {
   justify-content: space-between;
 }
 
+[role="menu"] [role="menuitem"] { white-space: normal; overflow-wrap: anywhere }
+
 h1 {
   font-size: 1.9rem;
   font-weight: 500;

@@ -1,4 +1,6 @@
 import test_tabs { css, role }
+import ./design { Design }
+import ./links
 import ./looking { open_page }
 
 with test_tabs
@@ -11,6 +13,18 @@ test "every step fits a phone, even with a long name" {
     tab.click(role(:tab, step))
     expect not tab.overflows_horizontally(css("html"))
   }
+}
+
+test "the list of other vases fits a phone, even with a long name" {
+  tab = open_page()
+  tab.resize(360, 700)
+  tab.type("Name", "W".repeat(24))
+  tab.visit("/#{links.fragment_for(Design {})}")
+  tab.click("Craggy")
+  tab.click("My other vases")
+  item = tab.bounding_box(role(:menuitem))
+  expect 0.0 <= item.x and item.x + item.width <= 360.0
+  expect not tab.overflows_horizontally(css("html"))
 }
 
 test "on a phone, the silhouette stays in view down to the last dial" {

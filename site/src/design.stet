@@ -59,6 +59,10 @@ pub fn Design.pair_name(self, side: Side) -> Text {
   if @person(side).name.is_blank() { "The {side.name} pair" } else { "{@name(side)}’s faces" }
 }
 
+pub fn Design.title(self) -> Text {
+  "{@name(:first)} and {@name(:second)} · {@glaze.label}, {@proportions.height_mm} mm"
+}
+
 pub fn Design.vase(self) -> Vase {
   claim result.proportions == @proportions and result.thickness == @thickness
 

@@ -1,6 +1,7 @@
 // The buttons that apply to the whole design.
 import browser
 import icons { Icon }
+import widgets/menus
 import widgets/toasts
 import ./links
 import ./workshop
@@ -21,6 +22,8 @@ pub view Toolbar() {
     if workshop.is_shared {
       <span class="badge warning">"A shared vase"</span>
       <button class="ghost" on.click={workshop.leave_shared()}>"Back to mine"</button>
+    } else if not workshop.other_designs.is_empty() {
+      <OtherVases/>
     }
     <button class="ghost" disabled={not workshop.can_undo} on.click={workshop.step_back()}>
       <Icon name={icons.undo_2}/>"Undo"
@@ -30,4 +33,13 @@ pub view Toolbar() {
     </button>
     <button on.click={copy_link()}><Icon name={icons.link}/>"Copy link"</button>
   </div>
+}
+
+view OtherVases() {
+  <menus.Menu class="ghost">
+    view label() { "My other vases" }
+    for i, other in workshop.other_designs key i {
+      <menus.MenuItem on.click={workshop.take_up(other)}>{other.title()}</menus.MenuItem>
+    }
+  </menus.Menu>
 }

@@ -7,17 +7,21 @@ import ./cutouts { sheets_of }
 import ./design { Design }
 import ./links
 import ./sheets { lay_out }
+import ./shelf { Shelf }
 import ./slices { slices_of }
 
-live saved = storage.slot("design", Design {}, on.outside_change: forget_history())
+// Earlier versions of the page saved a single design, which a new shelf starts with.
+live single_design = storage.slot("design", Design {})
+live saved = storage.slot("shelf", Shelf(@single_design.value), on.outside_change: forget_history())
 
-// A design that came in a link doesn't replace the saved one until it's changed.
+// A design that came in a link doesn't go on the shelf until it's changed.
 live shared = links.design_in(router.fragment())
 
 pub live is_shared = @shared is not none
-pub live design = @shared else @saved.value
+pub live design = @shared else @saved.value.current
+pub live other_designs = @saved.value.others
 
-var history = undo.History<Design>.new(200)
+var history = undo.History<Shelf>.new(200)
 
 // The control that made the latest change, if it may have more to add to the same step.
 var gesture: Text? = none
@@ -40,10 +44,19 @@ pub fn adjust(control: Str, make_change: fn(edit Design)) {
   var changed = copy @design
   make_change(edit changed)
   if changed == @design { return }
-  if @is_shared { @history.record(@saved.value) }
-  if @is_shared or @gesture != control { @history.record(@design) }
+  if @is_shared { take_up(@design) }
+  var next = copy @saved.value
+  if @gesture != control { @history.record(next) }
   @gesture = control
-  @saved.set(changed)
+  next.current = changed
+  @saved.set(next)
+}
+
+pub fn take_up(chosen: Design) {
+  var next = copy @saved.value
+  @history.change(edit next, it => it.take_up(chosen))
+  @saved.set(next)
+  end_gesture()
   if @is_shared { leave_shared() }
 }
 
@@ -66,7 +79,7 @@ pub fn end_gesture() { @gesture = none }
 
 pub fn step_back() {
   if not @can_undo { return }
-  var earlier = copy @design
+  var earlier = copy @saved.value
   @history.undo(edit earlier)
   @saved.set(earlier)
   end_gesture()
@@ -74,7 +87,7 @@ pub fn step_back() {
 
 pub fn step_forward() {
   if not @can_redo { return }
-  var later = copy @design
+  var later = copy @saved.value
   @history.redo(edit later)
   @saved.set(later)
   end_gesture()

@@ -1,4 +1,4 @@
-import test_tabs { BrowserTab, css, open_tab, role }
+import test_tabs { BrowserTab, css, open_blank_tab, open_tab, role }
 import ./design { Design, Person }
 import ./face { Face }
 import ./links
@@ -143,6 +143,21 @@ test "every vase that you've worked on can be opened again, once Undo has forgot
 
   expect tab.is_disabled("Undo")
   expect names_kept(tab) == ["Ada", "Bo", "Cy"]
+}
+
+test "someone with no vase of their own has none put aside" {
+  tab = open_page("/#{links.fragment_for(Design { glaze: :honey })}")
+  tab.type("Throat", "10")
+  expect tab.value("Throat") == "10" and not tab.is_visible("My other vases")
+}
+
+test "a design that an earlier version saved is still there, and can be changed" {
+  tab = open_blank_tab()
+  tab.store(:local, "design", `{"first":{"name":"Ada","face":{"throat":7}}}`)
+  tab.visit("/")
+  tab.type("Nose tilt", "33")
+  tab.reload()
+  expect ["Name", "Throat", "Nose tilt"].map(label => tab.value(label)) == ["Ada", "7", "33"]
 }
 
 test "a damaged link says so" {
