@@ -39,6 +39,13 @@ test "the design outlasts a reload" {
   expect tab.value("Name") == "Zoë" and tab.value("Nose tilt") == "33"
 }
 
+// A test can't kill its browser.
+test "the design is saved in the one area that outlasts a crash" {
+  tab = open_page()
+  tab.type("Name", "Ada")
+  expect (tab.stored(:unsent, "shelf") else "").contains(`"name":"Ada"`)
+}
+
 test "the dials still work when nothing can be saved" {
   tab = open_page()
   tab.set_storage_full(true)
