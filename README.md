@@ -18,9 +18,10 @@ only been tried in Chromium.
 3. **Build it.** Set your cardboard's thickness, and print the sheets or save them as one SVG file.
    Cut out the slices, thread them on a 6 mm dowel, and line up their marks.
 
-The design is kept in the browser, and has Undo and Redo until the page is reloaded. "Copy link" puts
-all of it, with the names, in a link. Opening someone's link leaves your own design alone. If you
-change theirs, it becomes yours, and the one that you had is kept under "My other vases".
+The design is kept in the browser, even through a crash, and has Undo and Redo until the page is
+reloaded. "Copy link" puts all of it, with the names, in a link. Opening someone's link leaves your
+own design alone. If you change theirs, it becomes yours, and the one that you had is kept under "My
+other vases".
 
 ## Its rules
 

@@ -12,7 +12,14 @@ import ./slices { slices_of }
 
 // Earlier versions of the page saved a single design, which a new shelf starts with.
 live single_design = storage.slot("design", Design {})
-live saved = storage.slot("shelf", Shelf(@single_design.value), on.outside_change: forget_history())
+
+// In any other area, a browser that's killed can lose the last minute of work.
+live saved = storage.slot(
+  "shelf",
+  Shelf(@single_design.value),
+  area: :unsent,
+  on.outside_change: forget_history(),
+)
 
 // A design that came in a link doesn't go on the shelf until it's changed.
 live shared = links.design_in(router.fragment())
