@@ -66,3 +66,32 @@ test "a photo can be moved without a mouse" {
   for _ in 0..3 { tab.press_in(portrait, "shift+right") }
   expect tab.color_at(portrait, 175.0, 260.0) == red
 }
+
+// This PNG gets redder to the right and greener downward, so a pixel's color says where it is.
+const blend = "iVBORw0KGgoAAAANSUhEUgAAAAIAAAACCAIAAAD91JpzAAAAE0lEQVR42mNg"
+  + "YGD4zwAm/v9nAAAT+gP9AIvz3gAAAABJRU5ErkJggg=="
+
+test "wherever a drag puts a photo, Tab and the arrow keys can put it too" {
+  set_time_limit(120s)
+  (arrow, right, down) =
+    each(("left", -1.0, 0.0), ("right", 1.0, 0.0), ("up", 0.0, -1.0), ("down", 0.0, 1.0))
+  photo = codec.from_base64(blend) else panic("it's base64")
+  mouse = open_with_photo(photo)
+  pixels = 88.0 * mouse.bounding_box(portrait).width / 600.0
+  mouse.point_at(portrait, 200.0, 300.0)
+  mouse.pointer_down()
+  mouse.point_at(portrait, 200.0 + right * pixels, 300.0 + down * pixels)
+  mouse.pointer_up()
+  dragged = mouse.color_at(portrait, 200.0, 260.0)
+
+  keyboard = open_with_photo(photo)
+  expect keyboard.color_at(portrait, 200.0, 260.0) != dragged
+  keyboard.focus("Name")
+  for _ in 0..40 {
+    if not keyboard.is_focused(portrait) { keyboard.press("tab") }
+  }
+
+  for key in ["shift+{arrow}", "shift+{arrow}", "{arrow}", "{arrow}"] { keyboard.press(key) }
+  expect keyboard.color_at(portrait, 200.0, 260.0) == dragged
+  expect keyboard.is_disabled("Undo")
+}
