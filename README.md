@@ -11,7 +11,8 @@ only been tried in Chromium.
 ## Using it
 
 1. **Shape each face.** Start from a preset, and drag the dots or move the dials. To get a likeness,
-   trace a photo taken from the side. The photo is never saved or sent.
+   trace a photo taken from the side. Drag that into place, or use the arrow keys, with Shift for
+   long steps. The photo is never saved or sent.
 2. **Finish the vase.** Choose its glaze, its height and the space between the faces. Save a picture
    of both pairs, or a film of one turn. Drag the vase to turn it, and hide the faces to see whether
    a friend can find them.

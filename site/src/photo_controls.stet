@@ -28,7 +28,8 @@ pub view PhotoDials(side: Side) {
   <div role="group" aria-label="Photo">
     <h2>"Photo"</h2>
     <small class="muted">
-      "Drag it until its eye and chin line up with the outline. It stays on this device."
+      "Drag it, or use the arrow keys on it, until its eye and chin line up with the outline. "
+      "It stays on this device."
     </small>
     <Slider
       label="Zoom"

@@ -18,6 +18,7 @@ const height = 1060.0
 const corner = Point { back: -90.0, down: -70.0 }
 
 const reach_pixels = 22.0
+const nudge_units = 4.0
 
 // A drag holds a grip, or else the photo. `offset` runs from the pointer to what's held, so that it
 // doesn't jump when it's taken.
@@ -68,12 +69,32 @@ pub view Portrait(side: Side) {
     workshop.end_gesture()
   }
 
+  fn nudge_photo(event: KeyEvent) {
+    if event.ctrl or event.alt or event.meta { return }
+    (back, down) = match event.key {
+      "ArrowLeft" => (-1.0, 0.0)
+      "ArrowRight" => (1.0, 0.0)
+      "ArrowUp" => (0.0, -1.0)
+      "ArrowDown" => (0.0, 1.0)
+      else => return
+    }
+
+    event.prevent_default()
+    units = if event.shift { 10.0 * nudge_units } else { nudge_units }
+    photos.change(side, it => {
+      it.middle.back += back * units
+      it.middle.down += down * units
+    })
+  }
+
   <div class="portrait">
     <canvas
       id="portrait"
       role="img"
       aria-label="The silhouette of {workshop.design.name(side)}"
       class.gripping={@hovered is not none}
+      tabindex={if photos.by_side.has(side) { some(0) } else { none }}
+      on.keydown={nudge_photo(event)}
       on.mount={ResizeObserver(_ => @shown_width = element.client_width).observe(element)}
       on.pointerdown={press(event)}
       on.pointermove={move(event)}
