@@ -165,6 +165,13 @@ test "the slices that are saved for a top-heavy stack can lean as far as the pag
   expect saved_drawing(tab).tipping_degrees(6.0, true).is_near(23.61, 0.01)
 }
 
+// The balance is worked out for layers of the chosen thickness, with nothing above the last one.
+test "the instructions allow for the paper in each layer, and leave no dowel standing out" {
+  steps = open_slices().texts(css("ol li"))
+  expect steps[0] == "Measure your cardboard with paper pasted on it, and set that thickness above."
+  expect steps.last() == "Cut the dowel off level with the top and the bottom."
+}
+
 // In thousandths of the vase's height, the first faces are 77 from the axis at the nose, which is
 // 441 up, and the foot reaches 335.
 test "the stack has the outline of the faces that it's turned to" {
