@@ -16,8 +16,9 @@ only been tried in Chromium.
 2. **Finish the vase.** Choose its glaze, its height and the space between the faces. Save a picture
    of both pairs, or a film of one turn. Drag the vase to turn it, and hide the faces to see whether
    a friend can find them.
-3. **Build it.** Set your cardboard's thickness, and print the sheets or save them as one SVG file.
-   Cut out the slices, thread them on a 6 mm dowel, and line up their marks.
+3. **Build it.** Set your cardboard's thickness, counting any paper that you'll paste on it, and
+   print the sheets or save them as one SVG file. Cut out the slices, thread them on a 6 mm wooden
+   dowel, line up their marks, and cut the dowel off level.
 
 The design is kept in the browser, even through a crash, and has Undo and Redo until the page is
 reloaded. "Copy link" puts all of it, with the names, in a link. Opening someone's link leaves your
@@ -47,8 +48,9 @@ the chosen design from one step to the next.
 
 The 20 mm and the 23° are this page's own choices, and nobody has yet built one to try them. Balance is
 worked out for a solid of one material, though the glazed picture shows a hollow mouth. It leaves out
-the glue, and any extra weight of the dowel. A vase is 100 to 220 mm tall, so that its widest slice
-always fits on A4 or Letter.
+the glue, and any extra weight of the dowel. It's tested that a stack still leans 23° on a level-cut
+dowel that's six times as dense as the cardboard. A steel rod can bring that under 22°. A vase is 100
+to 220 mm tall, so that its widest slice always fits on A4 or Letter.
 
 The cardboard stack follows the vase in steps, and may be taller by less than one slice. The two share
 a foot, so changing the cardboard can change the glazed vase's foot too. The page reports the smaller

@@ -100,12 +100,23 @@ test "the sheets are at true size, one below another, with room to cut each piec
 
 fn expect_steady_stack(design: Design) {
   (drawing, thickness) = (drawing_of(design), F64(design.thickness) / 1000.0)
-  expect drawing.tipping_degrees(thickness, true) >= F64(design.vase().tipping_degrees()) >= 23.0
-  expect drawing.tipping_degrees(thickness, false) >= 23.0
+  expect drawing.tipping_degrees(thickness, 1.0) >= F64(design.vase().tipping_degrees()) >= 23.0
+  expect drawing.tipping_degrees(thickness, 0.0) >= 23.0
+
+  // Hardwood is about six times as dense as corrugated cardboard.
+  expect drawing.tipping_degrees(thickness, 6.0) >= 23.0
 }
 
 test "the stacked pieces can lean as far as the page says" (design: Design) {
   expect_steady_stack(design)
+}
+
+// A heavy dowel does most harm where the foot is narrow and the weight is low.
+test "small stacks with little weight at the top are steady" {
+  person = Person { face: Face { forehead: 50, brow_ridge: 50, chin_jut: 50, throat: 50 } }
+  proportions = Proportions { height_mm: each(100, 120, 143), spacing: 0 }
+  thickness = each(1000, 3000, 6000)
+  expect_steady_stack(Design { first: person, second: person, proportions, thickness })
 }
 
 // Few generated designs are this top-heavy.

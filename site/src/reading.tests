@@ -88,13 +88,14 @@ pub fn corners(path: Tag) -> List<(F64, F64)> {
   points
 }
 
-// How far the pieces can lean once they're stacked. A dowel as dense as they are fills their holes.
-pub fn Drawing.tipping_degrees(self, thickness: F64, has_dowel: Bool) -> F64 {
+// How far the pieces can lean once they're stacked. A dowel fills their holes, and its density is
+// a multiple of theirs.
+pub fn Drawing.tipping_degrees(self, thickness: F64, dowel_density: F64) -> F64 {
   pieces = @pieces()
   var weight = 0.0, moment = 0.0
   for i, piece in pieces {
-    hole = if has_dowel { 0.0 } else { length(piece.hole, "r").powi(2) }
-    area = length(piece.edge, "rx") * length(piece.edge, "ry") - hole
+    hole = length(piece.hole, "r").powi(2)
+    area = length(piece.edge, "rx") * length(piece.edge, "ry") + (dowel_density - 1.0) * hole
     weight += area
     moment += area * (F64(i) + 0.5) * thickness
   }

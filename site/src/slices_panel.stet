@@ -114,12 +114,14 @@ view Instructions() {
   <section>
     <h2>"To build it"</h2>
     <ol>
+      <li>"Measure your cardboard with paper pasted on it, and set that thickness above."</li>
       <li>"Print at 100%, and measure the ruler."</li>
       <li>"Paste the sheets on cardboard. Cut out each slice and its hole."</li>
       <li>"Carry each arrow over the cut edge with a pencil."</li>
       <li>
-        "Thread them on a {mm_text(2 * dowel_radius)} dowel, with 1 at the bottom. Line up the pencil marks, and glue."
+        "Thread them on a {mm_text(2 * dowel_radius)} wooden dowel, with 1 at the bottom. Line up the pencil marks, and glue."
       </li>
+      <li>"Cut the dowel off level with the top and the bottom."</li>
     </ol>
   </section>
 }

@@ -162,7 +162,7 @@ test "the slices that are saved for a top-heavy stack can lean as far as the pag
   tab.type("Cardboard thickness", "6000")
   expect tab.texts(css("#foot p"))
     == ["It can lean 23° without toppling. The foot was made 10 mm wider."]
-  expect saved_drawing(tab).tipping_degrees(6.0, true).is_near(23.61, 0.01)
+  expect saved_drawing(tab).tipping_degrees(6.0, 1.0).is_near(23.61, 0.01)
 }
 
 // The balance is worked out for layers of the chosen thickness, with nothing above the last one.
