@@ -63,7 +63,7 @@ test "straightening a photo turns it about its middle" {
 test "a photo can be moved without a mouse" {
   tab = open_with_flag()
   expect tab.color_at(portrait, 175.0, 260.0) == green
-  for _ in 0..3 { tab.press_in(portrait, "shift+right") }
+  for _ in 0..4 { tab.press_in(portrait, "shift+right") }
   expect tab.color_at(portrait, 175.0, 260.0) == red
 }
 
