@@ -36,3 +36,9 @@ test "a name labels its tab and its mark, unless it's blank" {
   tab.type("Name", "  ")
   expect tab.texts(role(:tab))[0] == "First face"
 }
+
+test "the space of a Japanese or Chinese keyboard is a blank name too" {
+  tab = open_page()
+  tab.type("Name", "\u{3000}")
+  expect tab.texts(role(:tab))[0] == "First face"
+}
