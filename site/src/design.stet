@@ -1,5 +1,6 @@
 // Everything that a couple chooses.
 import json { Json }
+import unicode
 import ./face { Face }
 import ./glaze { Glaze }
 import ./layers { Thickness }
@@ -34,6 +35,8 @@ pub type Name = Text where it.size <= max_name_bytes
 
 pub data Person is Json { name: Name = "", face: Face }
 
+pub fn Person.trimmed_name(self) -> Str { unicode.trim(@name) }
+
 pub data Design is Json {
   first: Person = Person { face: Preset.roman.face() },
   second: Person = Person { face: Preset.button.face() },
@@ -51,12 +54,12 @@ pub fn Design.person(self, side: Side) -> edit Person {
 }
 
 pub fn Design.name(self, side: Side) -> Text {
-  name = @person(side).name.trim()
+  name = @person(side).trimmed_name()
   if name.is_empty() { side.label } else { name }
 }
 
 pub fn Design.pair_name(self, side: Side) -> Text {
-  if @person(side).name.is_blank() { "The {side.name} pair" } else { "{@name(side)}’s faces" }
+  if @person(side).trimmed_name().is_empty() { "The {side.name} pair" } else { "{@name(side)}’s faces" }
 }
 
 pub fn Design.title(self) -> Text {

@@ -121,5 +121,6 @@ pub fn draw_name(surface: Surface, design: Design, wheel: Turntable) {
   pen.font = "italic {0.06 * height}px Palatino, Georgia, serif"
   pen.text_align = :center
   pen.fill_style = "rgb(243 231 215 / {wheel.face_opacity()})"
-  pen.fill_text(design.person(wheel.nearest_side()).name, width / 2.0, 0.94 * height, 0.9 * width)
+  name = design.person(wheel.nearest_side()).trimmed_name()
+  pen.fill_text(name, width / 2.0, 0.94 * height, 0.9 * width)
 }
