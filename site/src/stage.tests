@@ -1,4 +1,4 @@
-import test_tabs { css, open_blank_tab, wait }
+import test_tabs { BrowserTab, css, open_blank_tab, wait }
 import ./face { Dial }
 import ./looking { canvas, open_page, shows_profile }
 import ./presets { Preset }
@@ -61,12 +61,30 @@ test "hiding the faces leaves the space beside the vase empty" {
 }
 
 test "the vase keeps still for someone who prefers less motion" {
-  tab = open_blank_tab()
-  tab.set_reduced_motion(true)
-  tab.visit("/")
+  tab = open_still()
   wait(5s)
   expect tab.value("Angle") == "0"
   tab.type("Angle", "200")
   tab.click("Turn to Second face")
   expect tab.value("Angle") == "270" and shows_profile(tab, Preset.button.face())
+}
+
+fn open_still() -> BrowserTab {
+  tab = open_blank_tab()
+  tab.set_reduced_motion(true)
+  tab.visit("/")
+  tab
+}
+
+fn drag_near_second_mark(tab: BrowserTab) {
+  tab.point_at(canvas, 100.0, 300.0)
+  tab.pointer_down()
+  tab.point_at(canvas, 264.0, 300.0)
+  tab.pointer_up()
+}
+
+test "with less motion, a vase that's let go is at its mark at once" {
+  tab = open_still()
+  drag_near_second_mark(tab)
+  expect tab.value("Angle") == "90"
 }
