@@ -1,4 +1,4 @@
-import test_tabs { BrowserTab, css, open_blank_tab, wait }
+import test_tabs { BrowserTab, css, open_blank_tab, role, wait }
 import ./face { Dial }
 import ./looking { canvas, open_page, shows_profile }
 import ./presets { Preset }
@@ -73,6 +73,7 @@ fn open_still() -> BrowserTab {
   tab = open_blank_tab()
   tab.set_reduced_motion(true)
   tab.visit("/")
+  tab.set_frame_rate(5)
   tab
 }
 
@@ -87,4 +88,35 @@ test "with less motion, a vase that's let go is at its mark at once" {
   tab = open_still()
   drag_near_second_mark(tab)
   expect tab.value("Angle") == "90"
+}
+
+test "with less motion, nothing but Spin leaves the vase moving" {
+  set_time_limit(120s)
+  tab = open_still()
+  drag_near_second_mark(tab)
+  expect_stillness(tab)
+  for target in [
+    "Turn to First face",
+    "Turn to Second face",
+    "Craggy",
+    role(:tab, "Second face"),
+    role(:tab, "Vase"),
+    role(:tab, "Slices"),
+    canvas,
+  ] {
+    tab.type("Angle", "175")
+    tab.click(target)
+    expect_stillness(tab)
+  }
+
+  expect tab.value("Angle") == "180"
+  tab.click("Spin")
+  wait(1s)
+  expect tab.value("Angle") != "180"
+}
+
+fn expect_stillness(tab: BrowserTab) {
+  angle = tab.value("Angle")
+  wait(1s)
+  expect tab.value("Angle") == angle
 }
