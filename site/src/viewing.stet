@@ -46,7 +46,10 @@ pub fn stop_at(angle: F64) { @wheel.stop_at(angle) }
 
 pub fn turn_by(degrees: F64) { @wheel.stop_at(@wheel.angle + degrees) }
 
-pub fn let_go() { @wheel.let_go() }
+pub fn let_go() {
+  @wheel.let_go()
+  if prefers_stillness() { @wheel.skip_glide() }
+}
 
 pub fn toggle_spin() {
   if @wheel.is_spinning { @wheel.stop_at(@wheel.angle) } else { @wheel.spin() }
