@@ -165,6 +165,12 @@ test "the slices that are saved for a top-heavy stack can lean as far as the pag
   expect saved_drawing(tab).tipping_degrees(6.0, 1.0).is_near(23.61, 0.01)
 }
 
+test "a thickness that's between the slider's steps is named as it is" {
+  tab = open_design(Design { thickness: 1016 })
+  expect tab.attribute("Cardboard thickness", "aria-valuetext") == "1.016 mm"
+  expect tab.has_text(css(".preview .caption"), "For 1.016 mm cardboard")
+}
+
 // The balance is worked out for layers of the chosen thickness, with nothing above the last one.
 test "the instructions allow for the paper in each layer, and leave no dowel standing out" {
   steps = open_slices().texts(css("ol li"))
