@@ -98,6 +98,16 @@ test "the sheets are at true size, one below another, with room to cut each piec
   }
 }
 
+test "the cardboard that each sheet names stacks up to the vase's height" (design: Design) {
+  drawing = drawing_of(design)
+  (count, height) = (F64(drawing.pieces().size), F64(design.proportions.height_mm))
+  for page in drawing.pages {
+    words = page.caption.cut_text("For ").1 else panic("a caption names its cardboard")
+    named = words.cut(' ').0.to_float() else panic("that isn't a number")
+    expect (count - 1.0) * named < height - 1e-9 < count * named
+  }
+}
+
 fn expect_steady_stack(design: Design) {
   (drawing, thickness) = (drawing_of(design), F64(design.thickness) / 1000.0)
   expect drawing.tipping_degrees(thickness, 1.0) >= F64(design.vase().tipping_degrees()) >= 23.0
