@@ -1,6 +1,6 @@
 // What's drawn on a sheet, in microns from its top left corner.
 import ./balance { stands_steadily }
-import ./lengths { in_mm, mm, mm_text }
+import ./lengths { exact_mm_text, in_mm, mm }
 import ./ring { Ring }
 import ./sheets {
   Paper, Placement, fills_sheets_in_order, margin, on_sheet, sheet_count, up_to_sheet,
@@ -65,7 +65,7 @@ proof fn sheets_read_in_order(drawn: [Sheet], placed: [Placement]) {
 
 pub spec fn all_cutouts(drawn: [Sheet]) -> [Cutout] { drawn.flat_map(sheet => sheet.cutouts) }
 
-fn card_of(placed: [Placement]) -> Text { mm_text(placed[0].slice.top - placed[0].slice.bottom) }
+fn card_of(placed: [Placement]) -> Text { exact_mm_text(placed[0].slice.top - placed[0].slice.bottom) }
 
 fn cutout_of(placement: Placement) -> Cutout {
   claim result.number == placement.slice.number and result.ring == placement.slice.ring

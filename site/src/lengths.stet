@@ -20,3 +20,8 @@ pub fn mm_text(microns: Size) -> Text {
 }
 
 expect mm_text(20_000) == "20 mm" and mm_text(1500) == "1.5 mm" and mm_text(2) == "0.1 mm"
+
+// This is for a thickness, since every layer would add to any rounding.
+pub fn exact_mm_text(microns: Int) -> Text { "{in_mm(microns)} mm" }
+
+expect exact_mm_text(3000) == "3 mm" and exact_mm_text(1016) == "1.016 mm"

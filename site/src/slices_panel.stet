@@ -3,7 +3,7 @@ import icons { Icon }
 import extra/zoomable { Zoomable }
 import ./cutting_file { svg_of }
 import ./layers { max_thickness, min_thickness }
-import ./lengths { mm_text }
+import ./lengths { exact_mm_text, mm_text }
 import ./sheet_view { SheetView }
 import ./sheets { Paper }
 import ./slices { dowel_radius }
@@ -22,7 +22,7 @@ pub view SlicesPanel() {
         low={min_thickness}
         high={max_thickness}
         step={100}
-        reading={mm_text(workshop.design.thickness)}
+        reading={exact_mm_text(workshop.design.thickness)}
         on.slide={workshop.adjust("thickness", it => it.thickness = value)}
       />
       <Slider
