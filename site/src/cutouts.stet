@@ -65,7 +65,9 @@ proof fn sheets_read_in_order(drawn: [Sheet], placed: [Placement]) {
 
 pub spec fn all_cutouts(drawn: [Sheet]) -> [Cutout] { drawn.flat_map(sheet => sheet.cutouts) }
 
-fn card_of(placed: [Placement]) -> Text { exact_mm_text(placed[0].slice.top - placed[0].slice.bottom) }
+fn card_of(placed: [Placement]) -> Text {
+  exact_mm_text(placed[0].slice.top - placed[0].slice.bottom)
+}
 
 fn cutout_of(placement: Placement) -> Cutout {
   claim result.number == placement.slice.number and result.ring == placement.slice.ring

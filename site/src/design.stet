@@ -59,7 +59,11 @@ pub fn Design.name(self, side: Side) -> Text {
 }
 
 pub fn Design.pair_name(self, side: Side) -> Text {
-  if @person(side).trimmed_name().is_empty() { "The {side.name} pair" } else { "{@name(side)}’s faces" }
+  if @person(side).trimmed_name().is_empty() {
+    "The {side.name} pair"
+  } else {
+    "{@name(side)}’s faces"
+  }
 }
 
 pub fn Design.title(self) -> Text {
