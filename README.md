@@ -35,10 +35,10 @@ stack that's only partly built.
 | Rule | Proved, for every design | Only tested |
 |-|-|-|
 | At each mark, the outline follows the chosen profile. | Each person's profile is along their own radius, row for row, to scale and within a micron. At each mark, the camera is level and turned by that angle, and the turntable names the right person. | Drawing a curve from the dials, coming to rest exactly on a mark, which radius the camera then sees, and the painted pixels of the vase and the stack. |
-| The neck is solid. | The vase and its slices are at least 20 mm across at every height. | The figures on the page. |
+| The neck is solid. | The vase and its slices are at least 20 mm across at every height. Its narrowest and widest places are measured exactly. | Rounding those figures up to 0.1 mm, and showing them. |
 | Faces move apart, and aren't reshaped. | Every row of a face moves by the same distance, only if its neck would be under 20 mm, and no further than it must. Each pair moves by itself. | The report of how far. |
 | The foot is steady. | For both the smooth vase and the stack of its slices, the foot's narrower radius is at least 43% of the height of the center of gravity. Such a foot is found for any two profiles. | That this allows a lean of 23°, with or without the holes, and the angle on the page. |
-| The foot and the rim add no more than they must. | A foot is widened only if the vase or its stack falls short of that 43%, and by the fewest whole millimeters that will do. It spreads only where it's too narrow, never overhangs and never touches a face. The rim goes straight up from the foreheads. | The report of how much wider, which depends on the curve of the foot's slope. |
+| The foot and the rim add no more than they must. | A foot is widened only if the vase or its stack falls short of that 43%, and by the fewest whole millimeters that will do. It spreads only where it's too narrow, never overhangs and never touches a face. The rim goes straight up from the foreheads. | The curve of the foot's slope, which the proof takes from the code, and the report of how much wider. |
 | Every layer has exactly one numbered slice, with an alignment mark. | Every height is in exactly one slice, which has the vase's shape at the middle of its layer, not counting any part above the rim. The sheets hold each slice once, numbered in order from 1. Each has a 6 mm hole, a mark from there to its edge along the first face's radius, and room for its number on the other side. | Drawing them from those measurements, on the screen, on paper and in the SVG file, and that real digits fit that room. |
 | The sheets can be cut out. | Each slice is placed once, inside a sheet's margins, and at least 3 mm from any other. No sheet is blank. | That the sheets come out at their true size. |
 

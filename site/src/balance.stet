@@ -12,13 +12,16 @@ pub const steady_slope_percent = 43
 // A ring's weight is in proportion to its area.
 fn weight(ring: Ring) -> Int { Int(ring.first) * ring.second }
 
-pub spec fn total_weight(rings: [Ring]) -> Int { rings.sum(weight) }
+// An ellipse's area, but for pi. The claims don't use `weight`, so a slip there can't change them.
+spec fn area(ring: Ring) -> Int { ring.first * ring.second }
+
+pub spec fn total_weight(rings: [Ring]) -> Int { rings.sum(area) }
 
 // Each ring's weight times the height of its middle, which is counted in half levels.
 pub spec fn total_moment(rings: [Ring]) -> Int {
   if rings.is_empty() { return 0 }
   top = rings.size - 1
-  total_moment(rings[..top]) + weight(rings[top]) * (2 * top + 1)
+  total_moment(rings[..top]) + area(rings[top]) * (2 * top + 1)
 }
 
 // The center of gravity is still over the foot when the stack leans across the foot's narrow way.
@@ -46,7 +49,7 @@ fn load_of(rings: [Ring]) -> Load {
   for level, ring in rings {
     invariant total == total_weight(rings[..level]) and moment == total_moment(rings[..level])
     invariant 0 <= total and 0 <= moment <= 2 * level * total
-    invariant level == 0 or total >= weight(rings[0])
+    invariant level == 0 or total >= area(rings[0])
     invariant if level > 1 and has_widest_foot(rings) { moment <= 2 * (level - 1) * total }
 
     total += weight(ring)

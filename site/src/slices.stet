@@ -24,7 +24,7 @@ pub fn slices_of(vase: Vase) -> List<Slice> {
   spec thickness = vase.thickness
 
   // The stack reaches the vase's height, with no slice to spare.
-  claim (result.size - 1) * thickness < vase.proportions.height() <= result.size * thickness
+  claim (result.size - 1) * thickness < vase.proportions.height_mm * mm <= result.size * thickness
   claim every i, slice in result {
     slice.number == i + 1 and slice.bottom == i * thickness and slice.top == (i + 1) * thickness
   }
@@ -71,7 +71,7 @@ fn slice_for(ring: Ring, thickness: Thickness, layer: Int) -> Slice {
 }
 
 pub proof fn every_height_has_one_slice(vase: Vase, height: Int) {
-  require 0 <= height < vase.proportions.height()
+  require 0 <= height < vase.proportions.height_mm * mm
   claim height / vase.thickness < slices_of(vase).size
   claim every i, slice in slices_of(vase) {
     (slice.bottom <= height < slice.top) == (i == height / vase.thickness)

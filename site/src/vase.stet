@@ -153,10 +153,17 @@ fn spread(throat: Radius, sole: Radius, level: Int) -> Radius {
 }
 
 pub fn Vase.neck_width(self) -> Int {
+  claim every ring in @rings { result <= 2 * ring.first and result <= 2 * ring.second }
+  claim any ring in @rings { result == 2 * ring.first or result == 2 * ring.second }
+
   2 * (@rings.map(ring => ring.narrowest()).min() else panic("a vase has rings"))
 }
 
 pub fn Vase.width(self) -> Int {
+  // The glazed picture is this wide, so any less would cut off part of a face.
+  claim every ring in @rings { result >= 2 * ring.first and result >= 2 * ring.second }
+  claim any ring in @rings { result == 2 * ring.first or result == 2 * ring.second }
+
   2 * (@rings.map(ring => ring.widest()).max() else panic("a vase has rings"))
 }
 
