@@ -52,3 +52,13 @@ test "a vase that's let go settles only if it's near a mark" {
   wheel.run(1)
   expect wheel.angle == to
 }
+
+test "between the marks, the camera rises, and no face is shown that the outline doesn't have" {
+  mark = each(0.0, 90.0, 180.0, 270.0)
+  expect stopped_at(mark + 45.0).tilt() == 13.0
+  for off in [-3.5, 3.5] { expect stopped_at(mark + off).face_opacity() == 0.5 }
+  for off in 7..=83 {
+    wheel = stopped_at(mark + F64(off))
+    expect wheel.face_opacity() == 0.0 and wheel.tilt() > 0.0
+  }
+}
