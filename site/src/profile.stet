@@ -43,7 +43,7 @@ fn depth_at(curve: [Point], down: F64) -> Depth {
   (above, below) = (curve[next - 1], curve[next])
   share = (down - above.down) / (below.down - above.down)
   back = above.back + (below.back - above.back) * share
-  (back * F64(depths_per_unit)).round().to_int_clamped(0, max_depth)
+  Depth((back * F64(depths_per_unit)).round().to_int() else panic("the curve only goes downward"))
 }
 
 // The point of the curve that's `along` pegs from the top. The curve is a cubic B-spline, which

@@ -28,6 +28,13 @@ test "the chin's dials leave the nose and the brow alone" {
   expect changed.depths[170..] == profile_of(Face {}).depths[170..]
 }
 
+test "the faces that reach furthest stay inside the frame" {
+  setting = each(-50, 50)
+  var face = Face {}
+  for dial in Dial.all { face.set(dial, setting) }
+  expect profile_of(face).depths.all(depth => 0 < depth < 33_000)
+}
+
 test "every dial changes every face" (face: Face, dial: Dial) {
   var low = copy face, high = copy face
   low.set(dial, -50)
