@@ -8,6 +8,20 @@ only been tried in Chromium.
     stet test           # runs the tests, which need Chromium
     stet prove          # proves the claims
 
+## Open questions
+
+- **Are a 20 mm neck and a lean of 23° enough?** They're this page's own choices, and nobody has yet
+  built a vase to try them.
+- **Should the foot allow for any dowel?** It's meant for wood. One that's eight times as dense as
+  the cardboard can bring the lean to 22.9°, and steel to 21.6°. Allowing for those would widen some
+  feet.
+- **Should the page warn of too few slices?** A 100 mm vase in 6 mm cardboard has 17, and its lips
+  are lost. The picture shows that, but nothing says so.
+- **Should the glazed vase have its own foot?** It shares the stack's, so that the two look alike.
+- **Should a traced photo outlast a reload?** It doesn't, so that no photo is left on the device.
+- **Should there be a way to delete a vase?** Those under "My other vases" stay until the browser's
+  data is cleared.
+
 ## Using it
 
 1. **Shape each face.** Start from a preset, and drag the dots or move the dials. To get a likeness,
@@ -41,16 +55,17 @@ stack that's only partly built.
 | The foot and the rim add no more than they must. | A foot is widened only if the vase or its stack falls short of that 43%, and by the fewest whole millimeters that will do. It spreads only where it's too narrow, never overhangs and never touches a face. The rim goes straight up from the foreheads. | The curve of the foot's slope, which the proof takes from the code, and the report of how much wider. |
 | Every layer has exactly one numbered slice, with an alignment mark. | Every height is in exactly one slice, which has the vase's shape at the middle of its layer, not counting any part above the rim. The sheets hold each slice once, numbered in order from 1. Each has a 6 mm hole, a mark from there to its edge along the first face's radius, and room for its number on the other side. | Drawing them from those measurements, on the screen, on paper and in the SVG file, and that real digits fit that room. |
 | The sheets can be cut out. | Each slice is placed once, inside a sheet's margins, and at least 3 mm from any other. No sheet is blank. | That the sheets come out at their true size. |
+| Taking up another vase loses none of your own. | The shelf then has the chosen vase and all that it had, except the untouched one that the page starts with. | That changing a shared vase takes it up, and that the shelf is saved. Surviving a crash was tried only by hand. |
 
 The proofs start at a profile, and stop at the camera and at the sheets' measurements. They assume
 that the dials give a profile without a panic. That's only tested, and so is the page's passing of
 the chosen design from one step to the next.
 
-The 20 mm and the 23° are this page's own choices, and nobody has yet built one to try them. Balance is
-worked out for a solid of one material, though the glazed picture shows a hollow mouth. It leaves out
-the glue, and any extra weight of the dowel. It's tested that a stack still leans 23° on a level-cut
-dowel that's six times as dense as the cardboard. A steel rod can bring that under 22°. A vase is 100
-to 220 mm tall, so that its widest slice always fits on A4 or Letter.
+Balance is worked out for a solid of one material, though the glazed picture shows a hollow mouth. It
+leaves out the glue, and any extra weight of the dowel. It's tested that a stack still leans 23° on a
+level-cut dowel that's six times as dense as the cardboard, though it may then lean about a degree
+less than the page says. A vase is 100 to 220 mm tall, so that its widest slice always fits on A4 or
+Letter.
 
 The cardboard stack follows the vase in steps, and may be taller by less than one slice. The two share
 a foot, so changing the cardboard can change the glazed vase's foot too. The page reports the smaller
@@ -68,7 +83,7 @@ It's all in site/src.
 - **The state** is in `workshop` for the design, `viewing` for the turntable, and `photos`.
 - **The views** start at `app`.
 
-The page uses Stet's look, tabs, toasts, shortcuts, icons, uploads, undo, gestures and zoomable. It
-leaves zoomable's cropper, because a traced photo has to be turned and flipped under dots that stay
-where they are. It leaves panes, since its two columns become one on a phone, and tooltips, since
-its buttons have words on them or are plain arrows.
+The page uses Stet's look, tabs, menus, toasts, shortcuts, icons, uploads, undo, gestures and
+zoomable. It leaves zoomable's cropper, because a traced photo has to be turned and flipped under dots
+that stay where they are. It leaves panes, since its two columns become one on a phone, and tooltips,
+since its buttons have words on them or are plain arrows.
