@@ -8,20 +8,6 @@ only been tried in Chromium.
     stet test           # runs the tests, which need Chromium
     stet prove          # proves the claims
 
-## Open questions
-
-- **Are a 20 mm neck and a lean of 23° enough?** They're this page's own choices, and nobody has yet
-  built a vase to try them.
-- **Should the foot allow for any dowel?** It's meant for wood. One that's eight times as dense as
-  the cardboard can bring the lean to 22.9°, and steel to 21.6°. Allowing for those would widen some
-  feet.
-- **Should the page warn of too few slices?** A 100 mm vase in 6 mm cardboard has 17, and its lips
-  are lost. The picture shows that, but nothing says so.
-- **Should the glazed vase have its own foot?** It shares the stack's, so that the two look alike.
-- **Should a traced photo outlast a reload?** It doesn't, so that no photo is left on the device.
-- **Should there be a way to delete a vase?** Those under "My other vases" stay until the browser's
-  data is cleared.
-
 ## Using it
 
 1. **Shape each face.** Start from a preset, and drag the dots or move the dials. To get a likeness,
@@ -39,7 +25,18 @@ reloaded. "Copy link" puts all of it, with the names, in a link. Opening someone
 own design alone. If you change theirs, it becomes yours, and the one that you had is kept under "My
 other vases".
 
+Each kept vase has a button that removes it, which the arrow keys reach too. That removes it alone,
+in every tab, and is one step for Undo. The menu goes when its last vase does.
+
 ## Its rules
+
+- The neck is at least 20 mm across, and the vase can lean 23°. Nobody has yet built one to try them.
+- The dowel is wood, and the foot doesn't allow for a heavier one.
+- The glazed vase shares the stack's foot, so that the two look alike.
+- A traced photo doesn't outlast a reload, so that none is left on the device.
+- With fewer than 45 slices, the Slices tab warns that the lips may be lost. It names the thickest
+  cardboard, in whole tenths of a millimeter, that gives at least 45 at that height. That's only
+  advice: it changes nothing, stops nothing, and isn't on the sheets.
 
 Cut across at any height, the vase is an ellipse. One profile sets one of its radii, and the other
 profile sets the other. So the marked angles are 0° and 180° for the first face, and 90° and 270° for
