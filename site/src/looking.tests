@@ -1,5 +1,5 @@
-// Helpers for tests that look at the large picture.
-import test_tabs { BrowserTab, css, open_tab }
+// Helpers for tests that look at the page.
+import test_tabs { BoundingBox, BrowserTab, css, open_tab }
 import ./face { Face }
 import ./profile { profile_of }
 
@@ -31,4 +31,11 @@ pub fn open_page(address: Str = "/") -> BrowserTab {
   tab = open_tab(address)
   tab.set_frame_rate(5)
   tab
+}
+
+pub fn is_inside(inner: BoundingBox, outer: BoundingBox) -> Bool {
+  outer.x <= inner.x
+    and outer.y <= inner.y
+    and inner.x + inner.width <= outer.x + outer.width
+    and inner.y + inner.height <= outer.y + outer.height
 }

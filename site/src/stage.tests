@@ -1,6 +1,6 @@
 import test_tabs { BrowserTab, css, open_blank_tab, role, wait }
 import ./face { Dial }
-import ./looking { canvas, open_page, shows_profile }
+import ./looking { canvas, is_inside, open_page, shows_profile }
 import ./presets { Preset }
 
 with test_tabs
@@ -58,6 +58,15 @@ test "hiding the faces leaves the space beside the vase empty" {
   expect tab.color_at(canvas, 170.0, 340.0).r > 200
   tab.click("Hide faces")
   expect tab.color_at(canvas, 170.0, 340.0).r < 100
+}
+
+test "long names leave Hide faces in the picture, on a phone" {
+  tab = open_page()
+  tab.resize(390, 800)
+  tab.type("Name", "Anne-Marie Dupont")
+  tab.click(role(:tab, "Second face"))
+  tab.type("Name", "Jean-Baptiste")
+  expect is_inside(tab.bounding_box("Hide faces"), tab.bounding_box(canvas))
 }
 
 test "the vase keeps still for someone who prefers less motion" {
