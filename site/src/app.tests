@@ -1,7 +1,8 @@
-import test_tabs { css, role }
-import ./design { Design }
+import test_tabs { css, role, wait }
+import ./design { Design, Person }
+import ./face { Face }
 import ./links
-import ./looking { open_page }
+import ./looking { are_apart, canvas, is_inside, open_page }
 
 with test_tabs
 
@@ -12,6 +13,47 @@ test "every step fits a phone, even with a long name" {
   for step in ["Second face", "Vase", "Slices"] {
     tab.click(role(:tab, step))
     expect not tab.overflows_horizontally(css("html"))
+  }
+}
+
+test "whatever the names and the window, the buttons that bear them are whole, apart and working" {
+  set_time_limit(240s)
+  (first, second) = each(
+    ("", ""),
+    ("Anne-Marie Dupont", "Jean-Baptiste"),
+    ("Maximiliana Featherstone", "Christopher Abernathy"),
+    ("W".repeat(96), "W".repeat(96)),
+    ("Bo", "W".repeat(96)),
+    ("﷽".repeat(32), "a\nb ".repeat(24)),
+  )
+  design = Design {
+    first: Person { name: first, face: Face {} },
+    second: Person { name: second, face: Face {} },
+  }
+
+  tab = open_page("/#{links.fragment_for(design)}")
+  for width in [320, 360, 390, 1280] {
+    tab.resize(width, 800)
+    for toggle in ["Hide faces", "Show faces"] {
+      for (controls, holder) in [(".stage button", canvas), ("[role=tab]", css("[role=tablist]"))] {
+        (boxes, frame) = (tab.bounding_boxes(css(controls)), tab.bounding_box(holder))
+        expect boxes.all(box => is_inside(box, frame)) and are_apart(boxes)
+        expect not tab.overflows_horizontally(css(controls))
+      }
+
+      // A long name doesn't squeeze out a short one.
+      if first == "Bo" {
+        expect not tab.overflows_horizontally(css(".views :first-child > span"))
+      }
+
+      tab.click(toggle)
+    }
+
+    for button in [css(".views > :nth-child(2)"), css(".views > :nth-child(1)")] {
+      tab.click(button)
+      wait(2s)
+      expect tab.attribute(button, "aria-pressed") == "true"
+    }
   }
 }
 
