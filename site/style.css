@@ -48,7 +48,7 @@ h1 {
   grid-template: auto minmax(0, 1fr) / minmax(0, 1fr);
 }
 
-.bench [role="tab"] { flex: 1 1 auto; min-width: 4rem; justify-content: center }
+.bench [role="tab"] { flex: 1 1 auto; min-width: min(4rem, 18%); justify-content: center }
 .bench [role="tab"] span { overflow: hidden; text-overflow: ellipsis }
 
 /* The side padding leaves room for focus rings. */

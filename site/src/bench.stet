@@ -20,7 +20,7 @@ pub view Bench() {
     >
       view label(step) {
         match step {
-          :face(side) => <span>{workshop.design.name(side)}</span>
+          :face(side) => <span dir="auto">{workshop.design.name(side)}</span>
           :vase => "Vase"
           :slices => "Slices"
         }

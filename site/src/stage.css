@@ -23,7 +23,13 @@ canvas {
   color: #f3e7d7;
 }
 
-.views { top: 0.9rem }
+/* The names share what room the last button leaves, and a short one gives up none to a long one. */
+.views {
+  top: 0.9rem;
+  display: grid;
+  grid-template-columns: repeat(2, minmax(0, max-content)) minmax(max-content, 1fr);
+}
+
 .turning { bottom: 0.9rem; gap: 0.9rem }
 
 .bar button {
@@ -42,7 +48,7 @@ canvas {
 .bar button span { overflow: hidden; text-overflow: ellipsis }
 .bar button:hover { border-color: #e8b84f }
 .bar button[aria-pressed="true"] { background: #f3e7d7; color: #2a1f1a }
-.bar .end { flex: none; margin-inline-start: auto }
+.bar .end { margin-inline-start: auto }
 .turning button { flex: 0 0 5.6rem }
 
 /* The slider overhangs by half its thumb at each end, so that the thumb lands on the marks. */

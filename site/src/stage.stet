@@ -65,7 +65,7 @@ view Views() {
         aria-pressed={@facing == side}
         on.click={viewing.show(side)}
       >
-        <span>{name}</span>
+        <span dir="auto">{name}</span>
       </button>
     }
     <button class="plain end" on.click={viewing.toggle_faces()}>
