@@ -3,6 +3,7 @@ import browser
 import icons { Icon }
 import widgets/menus
 import widgets/toasts
+import ./labels { labels_of }
 import ./links
 import ./workshop
 
@@ -36,10 +37,12 @@ pub view Toolbar() {
 }
 
 view OtherVases() {
+  live labels = labels_of(workshop.other_designs)
+
   <menus.Menu class="ghost">
     view label() { "My other vases" }
     for i, other in workshop.other_designs key i {
-      <menus.MenuItem on.click={workshop.take_up(other)}>{other.title()}</menus.MenuItem>
+      <menus.MenuItem on.click={workshop.take_up(other)}>{@labels[i]}</menus.MenuItem>
     }
   </menus.Menu>
 }
