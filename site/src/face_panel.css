@@ -27,16 +27,8 @@
   font-size: 0.75rem;
 }
 
-.preset svg {
-  width: 2.5rem;
-  height: 2.8rem;
-  border-radius: 50%;
-  background: #eadcc6;
-  fill: #3a2c26;
-}
-
-.preset:hover svg { background: #f3cf9c }
-.preset[aria-pressed="true"] svg { background: #a8502c; fill: #faeedc }
+.preset:hover :global(.cameo) { background: #f3cf9c }
+.preset[aria-pressed="true"] :global(.cameo) { background: #a8502c; fill: #faeedc }
 
 .dials {
   display: grid;

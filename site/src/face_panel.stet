@@ -1,10 +1,10 @@
 // The controls for one person's face.
+import ./cameo { Cameo }
 import ./design { Side, max_name_bytes }
 import ./face { Dial, Feature, max_setting }
 import ./photo_controls { PhotoDials }
 import ./portrait { Portrait }
 import ./presets { Preset }
-import ./profile { profile_of, row_count }
 import ./slider { Slider }
 import ./viewing
 import ./workshop
@@ -70,18 +70,7 @@ view PresetButton(side: Side, preset: Preset) {
       viewing.show(side)
     }
   >
-    <svg viewBox="-120 180 640 720" aria-hidden="true"><path d={cameo(preset)}/></svg>
+    <Cameo face={preset.face()}/>
     {preset.label}
   </button>
-}
-
-fn cameo(preset: Preset) -> Text {
-  profile = profile_of(preset.face())
-  var path = "M 520 900"
-  for row in 0..row_count by 3 {
-    point = profile.point(row)
-    path.add(" L {point.back.to_fixed(0)} {point.down.to_fixed(0)}")
-  }
-
-  path + " H 520 Z"
 }

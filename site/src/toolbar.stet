@@ -3,6 +3,7 @@ import browser
 import icons { Icon }
 import widgets/menus
 import widgets/toasts
+import ./cameo { Cameo }
 import ./labels { labels_of }
 import ./links
 import ./workshop
@@ -42,7 +43,10 @@ view OtherVases() {
   <menus.Menu class="ghost">
     view label() { "My other vases" }
     for i, other in workshop.other_designs key i {
-      <menus.MenuItem on.click={workshop.take_up(other)}>{@labels[i]}</menus.MenuItem>
+      <menus.MenuItem class="kept" on.click={workshop.take_up(other)}>
+        <span class="pair"><Cameo face={other.first.face}/><Cameo face={other.second.face}/></span>
+        {@labels[i]}
+      </menus.MenuItem>
     }
   </menus.Menu>
 }
