@@ -70,6 +70,19 @@ test "the preview stays on a sheet when thicker cardboard leaves fewer of them" 
   expect tab.is_disabled("Next sheet") and tab.texts(css(".preview .cutout text")).last() == "30"
 }
 
+const small_and_thick = Design { proportions: Proportions { height_mm: 100 }, thickness: 6000 }
+
+test "the zoom buttons leave the last slice and the caption in view" {
+  tab = open_design(small_and_thick)
+  tab.resize(each(1280, 390), 800)
+  while tab.is_enabled("Next sheet") { tab.click("Next sheet") }
+  expect tab.texts(css(".preview .chosen text")) == ["17"]
+  for part in [".preview .chosen", ".preview .caption"] {
+    box = tab.bounding_box(css(part))
+    expect not tab.bounding_boxes(css(".preview button")).any(button => button.overlaps(box))
+  }
+}
+
 test "stacking up to a slice shows that much cardboard, and finds the slice on its sheet" {
   tab = open_slices()
   box = tab.bounding_box(canvas)
