@@ -2,9 +2,10 @@ import test_tabs { BrowserTab, css, role }
 import ./design { Design, Person }
 import ./face { Face }
 import ./links
-import ./looking { canvas, open_page }
+import ./looking { canvas, is_inside, open_page }
 import ./outline { Proportions }
 import ./reading { Drawing, read_drawing }
+import ./sheets { Paper }
 
 with test_tabs
 
@@ -80,6 +81,24 @@ test "the zoom buttons leave the last slice and the caption in view" {
   for part in [".preview .chosen", ".preview .caption"] {
     box = tab.bounding_box(css(part))
     expect not tab.bounding_boxes(css(".preview button")).any(button => button.overlaps(box))
+  }
+}
+
+test "nothing covers any of a whole sheet, on either paper in any window, and it still zooms" {
+  set_time_limit(120s)
+  tab = open_design(Design { ..small_and_thick, paper: each(Paper.all) })
+  sheet = css(".preview .sheet")
+  for width in [320, 390, 700, 1000, 1280] {
+    tab.resize(width, 800)
+    whole = tab.bounding_box(sheet)
+    tab.click("Zoom in")
+    expect tab.bounding_box(sheet).width.is_near(2.0 * whole.width, 0.1)
+    tab.click("Show all")
+    shown = tab.bounding_box(sheet)
+    expect shown.width.is_near(whole.width, 0.1)
+    expect is_inside(shown, tab.bounding_box(css(".zoomable-frame")))
+    others = tab.bounding_boxes(css("button, input, p, h2, #sheet-number"))
+    expect others.filter(other => other.overlaps(shown)) == []
   }
 }
 
