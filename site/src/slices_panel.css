@@ -15,7 +15,11 @@
   text-align: center;
 }
 
-.paper { grid-column: 1 / -1; border-radius: 3px; box-shadow: 0 1px 6px rgb(0 0 0 / 0.25) }
+.paper { grid-column: 1 / -1 }
+.paper :global(.zoomable-frame) { border-radius: 3px; box-shadow: 0 1px 6px rgb(0 0 0 / 0.25) }
+
+/* The buttons go under the sheet, and not in its corner. */
+.paper :global(.zoomable-buttons) { position: static; justify-content: center; margin-top: 0.6rem }
 
 section > button, .segmented { width: 100% }
 .segmented button { flex: 1 }

@@ -76,7 +76,6 @@ const small_and_thick = Design { proportions: Proportions { height_mm: 100 }, th
 test "the zoom buttons leave the last slice and the caption in view" {
   tab = open_design(small_and_thick)
   tab.resize(each(1280, 390), 800)
-  while tab.is_enabled("Next sheet") { tab.click("Next sheet") }
   expect tab.texts(css(".preview .chosen text")) == ["17"]
   for part in [".preview .chosen", ".preview .caption"] {
     box = tab.bounding_box(css(part))
