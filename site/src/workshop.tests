@@ -171,3 +171,18 @@ test "a damaged link says so" {
   tab = open_page("/#eyJmaXJzdCI6")
   expect tab.is_visible("That link is damaged, so this is your own vase.")
 }
+
+const lost_notice = "Your saved vases couldn’t be read, so this is a new one."
+
+test "saved vases that can't be read say so, and are left as they are" {
+  tab = open_page()
+  expect not tab.is_visible(lost_notice)
+  tab.type("Throat", "10")
+  tab.reload()
+  expect not tab.is_visible(lost_notice)
+  damaged = (tab.stored(:unsent, "shelf") else "").replace(`"throat":10`, `"throat":99`)
+  tab.store(:unsent, "shelf", damaged, is_heard: false)
+  tab.reload()
+  expect tab.is_visible(lost_notice) and tab.attribute("Roman", "aria-pressed") == "true"
+  expect tab.stored(:unsent, "shelf") == damaged
+}
