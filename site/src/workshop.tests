@@ -1,4 +1,4 @@
-import test_tabs { BrowserTab, css, open_blank_tab, open_tab, role }
+import test_tabs { BrowserTab, css, open_blank_tab, open_tab, role, wait }
 import ./design { Design, Person }
 import ./face { Face }
 import ./links
@@ -172,7 +172,7 @@ test "a damaged link says so" {
   expect tab.is_visible("That link is damaged, so this is your own vase.")
 }
 
-const lost_notice = "Your saved vases couldn’t be read, so this is a new one."
+const lost_notice: Text = "Your saved vases couldn’t be read, so this is a new one."
 
 test "saved vases that can't be read say so, and are left as they are" {
   tab = open_page()
@@ -185,4 +185,57 @@ test "saved vases that can't be read say so, and are left as they are" {
   tab.reload()
   expect tab.is_visible(lost_notice) and tab.attribute("Roman", "aria-pressed") == "true"
   expect tab.stored(:unsent, "shelf") == damaged
+}
+
+const short_notice: Text = "Your saved vases couldn’t be read."
+const good_design = `{"first":{"name":"Ada","face":{}}}`
+const bad_design = `{"first":{"name":"Ada","face":{"throat":99}}}`
+const good_shelf = `{"current":{"first":{"name":"Bo","face":{}}},"others":[]}`
+
+fn notices(tab: BrowserTab) -> List<Text> {
+  [lost_notice, short_notice].filter(notice => tab.is_visible(notice))
+}
+
+// The design that an earlier version saved only counts until there's a shelf.
+test "whatever was saved, the page either opens it or says that it couldn't, and changes none of it" {
+  set_time_limit(240s)
+  cases: List<(Text?, Text?, Text, List<Text>)> = [
+    (none, none, "", []),
+    (none, good_design, "Ada", []),
+    (none, bad_design, "", [lost_notice]),
+    (good_shelf, none, "Bo", []),
+    (good_shelf, bad_design, "Bo", []),
+    (good_shelf.replace("[]", "[{bad_design}]"), none, "", [lost_notice]),
+    (good_shelf.first_bytes(30), none, "", [lost_notice]),
+    ("", none, "", [lost_notice]),
+    ("null", bad_design, "", [lost_notice]),
+    ("[]", good_design, "Ada", [short_notice]),
+  ]
+  (shelf_text, design_text, name, expected) = each(cases)
+  tab = open_page()
+  tab.store(:unsent, "shelf", shelf_text, is_heard: false)
+  tab.store(:local, "design", design_text, is_heard: false)
+  tab.reload()
+  expect tab.value("Name") == name and notices(tab) == expected
+  expect tab.stored(:unsent, "shelf") == shelf_text and tab.stored(:local, "design") == design_text
+}
+
+test "vases that another tab makes unreadable say so, until that's dismissed" {
+  tab = open_page()
+  tab.type("Name", "Ada")
+  tab.store(:unsent, "shelf", "[]")
+  wait(1m)
+  expect notices(tab) == [lost_notice]
+  tab.click("Dismiss")
+  tab.type("Name", "Bo")
+  expect notices(tab) == []
+}
+
+test "a shared vase isn't called new, but doesn't hide that yours couldn't be read" {
+  tab = open_page("/#{links.fragment_for(Design { glaze: :honey })}")
+  tab.store(:unsent, "shelf", "[]", is_heard: false)
+  tab.reload()
+  expect notices(tab) == [short_notice]
+  tab.click("Back to mine")
+  expect tab.is_visible(lost_notice)
 }
