@@ -28,6 +28,10 @@ other vases".
 Each kept vase has a button that removes it, which the arrow keys reach too. That removes it alone,
 in every tab, and is one step for Undo. The menu goes when its last vase does.
 
+If the saved vases can't be read, a notice says so until it's dismissed, and opening the page leaves
+their text as it is. The notice leaves off "so this is a new one" if the page shows a link's vase, or
+one that an earlier version saved.
+
 ## Its rules
 
 - The neck is at least 20 mm across, and the vase can lean 23°. Nobody has yet built one to try them.

@@ -77,6 +77,16 @@ task report_broken_link {
   }
 }
 
+task report_unreadable {
+  run while @saved.is_unreadable or (@saved.found is none and @single_design.is_unreadable)
+  restart on @is_shared
+
+  // A link's vase isn't new, and nor is one that an earlier version saved.
+  is_new = not @is_shared and @single_design.found is none
+  ending = if is_new { ", so this is a new one" } else { "" }
+  toasts.show("Your saved vases couldn’t be read{ending}.", kind: :warning, duration: 0s)
+}
+
 fn forget_history() {
   end_gesture()
   @history.clear()
