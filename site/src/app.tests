@@ -64,8 +64,8 @@ test "the list of other vases fits a phone, even with a long name" {
   tab.visit("/#{links.fragment_for(Design {})}")
   tab.click("Craggy")
   tab.click("My other vases")
-  item = tab.bounding_box(role(:menuitem))
-  expect 0.0 <= item.x and item.x + item.width <= 360.0
+  items = tab.bounding_boxes(role(:menuitem))
+  expect items.all(item => 0.0 <= item.x and item.x + item.width <= 360.0) and are_apart(items)
   expect not tab.overflows_horizontally(css("html"))
 }
 

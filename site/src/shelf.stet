@@ -24,3 +24,12 @@ pub fn Shelf.take_up(edit self, chosen: Design) {
   @others.retain(other => other != chosen)
   @current = chosen
 }
+
+// This goes by place, since two of the others can be alike in every way.
+pub fn Shelf.remove(edit self, place: Size) {
+  require place < @others.size
+  claim @current == old @current
+  claim @others == (old @others)[..place] + (old @others)[place + 1..]
+
+  _ = @others.remove(place)
+}

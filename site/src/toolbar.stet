@@ -37,16 +37,29 @@ pub view Toolbar() {
   </div>
 }
 
+// The menu has closed by now, so nothing else would show that it worked.
+fn remove(place: Size) {
+  workshop.remove_other(place)
+  toasts.show("Removed that vase. Undo puts it back.")
+}
+
 view OtherVases() {
   live labels = labels_of(workshop.other_designs)
 
   <menus.Menu class="ghost">
     view label() { "My other vases" }
     for i, other in workshop.other_designs key i {
-      <menus.MenuItem class="kept" on.click={workshop.take_up(other)}>
-        <span class="pair"><Cameo face={other.first.face}/><Cameo face={other.second.face}/></span>
-        {@labels[i]}
-      </menus.MenuItem>
+      <div class="kept" role="none">
+        <menus.MenuItem class="open" on.click={workshop.take_up(other)}>
+          <span class="pair">
+            <Cameo face={other.first.face}/><Cameo face={other.second.face}/>
+          </span>
+          {@labels[i]}
+        </menus.MenuItem>
+        <menus.MenuItem class="remove" aria-label="Remove {@labels[i]}" on.click={remove(i)}>
+          <Icon name={icons.trash_2}/>
+        </menus.MenuItem>
+      </div>
     }
   </menus.Menu>
 }

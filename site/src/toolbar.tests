@@ -3,7 +3,7 @@ import test_tabs { BrowserTab, css, role }
 import ./design { Design, Person }
 import ./face { Face }
 import ./links
-import ./looking { open_page }
+import ./looking { are_apart, open_page }
 import ./presets { Preset }
 import ./profile { profile_of }
 
@@ -29,8 +29,14 @@ fn open_after_four_rounds() -> BrowserTab {
 
 test "kept vases with the same title are numbered" {
   tab = open_after_four_rounds()
+  expect lines(tab) == [title, "{title} (2)", "{title} (3)"]
+}
+
+fn lines(tab: BrowserTab) -> List<Text> {
   tab.click("My other vases")
-  expect tab.texts(role(:menuitem)) == [title, "{title} (2)", "{title} (3)"]
+  found = tab.texts(css(".kept .open"))
+  tab.press("escape")
+  found
 }
 
 fn open_with_kept(kept: [Design]) -> BrowserTab {
@@ -55,9 +61,10 @@ fn is_picture_of(path: Str, face: Face) -> Bool {
   corners.size == 150
 }
 
-// The presets that each line of the open menu shows, as in "Roman Full".
+// The presets that each line of the menu shows, as in "Roman Full". Any other face is "Another".
 fn pictured(tab: BrowserTab) -> List<Text> {
-  List.filled_by(tab.count(css(".kept")), line => {
+  tab.click("My other vases")
+  found = List.filled_by(tab.count(css(".kept")), line => {
     [1, 2]
       .map(place => {
         picture = css(".kept:nth-of-type({line + 1}) .cameo:nth-of-type({place}) path")
@@ -66,6 +73,9 @@ fn pictured(tab: BrowserTab) -> List<Text> {
       })
       .join(" ")
   })
+
+  tab.press("escape")
+  found
 }
 
 test "each line shows its own two profiles, whichever they are" {
@@ -75,6 +85,77 @@ test "each line shows its own two profiles, whichever they are" {
     second: Person { face: second.face() },
   }))
 
-  tab.click("My other vases")
   expect pictured(tab) == pairs.map(((first, second)) => "{first.label} {second.label}")
+}
+
+fn remove_line(tab: BrowserTab, label: Str) {
+  tab.click("My other vases")
+  tab.click("Remove {label}")
+}
+
+test "removing a kept vase is one step, which outlasts a reload, and the menu goes with the last" {
+  set_time_limit(120s)
+  tab = open_after_four_rounds()
+  remove_line(tab, "{title} (2)")
+  expect lines(tab) == [title, "{title} (2)"]
+    and pictured(tab) == ["Another Craggy", "Another Even"]
+  expect tab.is_visible("Removed that vase. Undo puts it back.") and tab.value("Nose tilt") == "33"
+  tab.click(role(:tab, "Bo"))
+  expect tab.attribute("Button", "aria-pressed") == "true"
+
+  tab.click("Undo")
+  expect lines(tab) == [title, "{title} (2)", "{title} (3)"]
+  expect pictured(tab) == ["Another Craggy", "Another Full", "Another Even"]
+  tab.click("Redo")
+  tab.reload()
+  expect pictured(tab) == ["Another Craggy", "Another Even"]
+
+  for _ in 0..2 { remove_line(tab, title) }
+  expect not tab.is_visible("My other vases") and tab.value("Nose tilt") == "33"
+}
+
+fn named(name: Str) -> Design { Design { first: Person { name, face: Face {} } } }
+
+fn title_for(name: Str) -> Text { "{name} and Second face · Cobalt, 180 mm" }
+
+test "of two kept vases that are exactly alike, only the chosen one goes" {
+  tab = open_with_kept(["Ada", "Bo", "Ada"].map(name => named(name)))
+  remove_line(tab, "{title_for("Ada")} (2)")
+  expect lines(tab) == ["Ada", "Bo"].map(name => title_for(name))
+}
+
+test "a kept vase can be removed by touch or by keyboard, and isn't opened" {
+  tab = open_with_kept([named("Ada"), named("Bo")])
+  tab.tap("My other vases")
+  tab.tap("Remove {title_for("Ada")}")
+  expect lines(tab) == [title_for("Bo")]
+  tab.press_in("My other vases", "enter")
+  tab.press("down")
+  expect tab.is_focused("Remove {title_for("Bo")}")
+  tab.press("enter")
+  expect not tab.is_visible("My other vases") and tab.value("Name") == ""
+  tab.press("ctrl+z")
+  expect lines(tab) == [title_for("Bo")]
+}
+
+test "a vase that one tab removes stays removed, whatever another goes on to do" {
+  one = open_with_kept(["Ada", "Bo", "Cy"].map(name => named(name)))
+  other = open_page()
+  other.type("Throat", "10")
+  other.click("My other vases")
+  remove_line(one, title_for("Ada"))
+  other.click("Remove {title_for("Bo")}")
+  expect one.is_disabled("Undo")
+  one.type("Throat", "20")
+  expect other.is_disabled("Undo") and other.value("Throat") == "20"
+  for tab in [one, other] { expect lines(tab) == [title_for("Cy")] }
+}
+
+test "a menu that's longer than a phone's screen scrolls to its last vase" {
+  tab = open_with_kept(List.filled_by(30, i => named("Ada {i}")))
+  tab.resize(320, 600)
+  tab.click("My other vases")
+  expect are_apart(tab.bounding_boxes(css(".kept .cameo, .kept .remove")))
+  tab.click("Remove {title_for("Ada 29")}")
+  expect lines(tab) == List.filled_by(29, i => title_for("Ada {i}"))
 }

@@ -67,6 +67,13 @@ pub fn take_up(chosen: Design) {
   if @is_shared { leave_shared() }
 }
 
+pub fn remove_other(place: Size) {
+  var next = copy @saved.value
+  @history.change(edit next, it => it.remove(place))
+  @saved.set(next)
+  end_gesture()
+}
+
 pub fn leave_shared() { router.replace("#") }
 
 task report_broken_link {

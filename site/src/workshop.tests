@@ -108,7 +108,7 @@ fn names_kept(tab: BrowserTab) -> List<Text> {
   var names: List<Text> = [tab.value("Name")]
   while tab.is_visible("My other vases") {
     tab.click("My other vases")
-    others = tab.texts(role(:menuitem))
+    others = tab.texts(css(".kept .open"))
     tab.click(others[others.size - 1])
     names.push(tab.value("Name"))
     if names.size > others.size { break }
