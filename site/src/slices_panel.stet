@@ -4,6 +4,7 @@ import extra/zoomable { Zoomable }
 import ./cutting_file { svg_of }
 import ./layers { max_thickness, min_thickness }
 import ./lengths { exact_mm_text, mm_text }
+import ./lips { advised_thickness, enough_slices }
 import ./sheet_view { SheetView }
 import ./sheets { Paper }
 import ./slices { dowel_radius }
@@ -88,6 +89,12 @@ view Outlines() {
     <p id="totals">
       "{@count} slices make a stack {mm_text(@count * workshop.design.thickness)} tall."
     </p>
+    if advised_thickness(workshop.vase) is some(advice) {
+      <p id="few-slices" class="alert warning" role="status">
+        "With only {@count} slices, the lips may be lost. "
+        "Cardboard of {mm_text(advice)} or thinner gives at least {enough_slices}."
+      </p>
+    }
     <div class="segmented" role="group" aria-label="Paper">
       for paper in Paper.all {
         <button

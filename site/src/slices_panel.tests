@@ -3,7 +3,7 @@ import ./design { Design, Person }
 import ./face { Face }
 import ./links
 import ./looking { canvas, is_inside, open_page }
-import ./outline { Proportions }
+import ./outline { HeightMm, Proportions }
 import ./reading { Drawing, read_drawing }
 import ./sheets { Paper }
 
@@ -220,4 +220,46 @@ test "the stack has the outline of the faces that it's turned to" {
     (x, y) = (box.width / 2.0 - out * unit, 0.82 * box.height - up * unit)
     expect tab.color_at(canvas, x + 3.0, y).r > 120 and tab.color_at(canvas, x - 3.0, y).r < 100
   }
+}
+
+table Cut         | height: HeightMm | cardboard: Text | count: Int | advice: Text? {
+  coarsest        | 100              | "6000"          | 17         | "2.2"
+  short_just_over | 100              | "2300"          | 44         | "2.2"
+  short_advised   | 100              | "2200"          | 46         | none
+  first_design    | 180              | "3000"          | 60         | none
+  first_advised   | 180              | "4000"          | 45         | none
+  first_just_over | 180              | "4100"          | 44         | "4"
+  tallest         | 220              | "5000"          | 44         | "4.9"
+  even_fit        | 132              | "3000"          | 44         | "2.9"
+  one_mm_more     | 133              | "3000"          | 45         | none
+}
+
+test "with fewer than 45 slices, a warning names the thickest cardboard that gives enough" {
+  set_time_limit(120s)
+  tab = open_page()
+  for cut in Cut.all {
+    tab.click(role(:tab, "Vase"))
+    tab.type("Height", "{cut.height}")
+    tab.click(role(:tab, "Slices"))
+    tab.type("Cardboard thickness", cut.cardboard)
+    expect tab.texts(css("#totals"))[0].starts_with("{cut.count} slices")
+    warnings = tab.texts(css("#totals + #few-slices"))
+    if cut.advice is some(advice) {
+      expect warnings == [
+        "With only {cut.count} slices, the lips may be lost. Cardboard of {advice} mm or thinner gives at least 45.",
+      ]
+    } else {
+      expect warnings == []
+    }
+  }
+}
+
+test "the warning changes nothing, and isn't printed or saved" {
+  tab = open_design(small_and_thick)
+  expect tab.screen().contains("lips may be lost") and tab.is_enabled("Print the sheets")
+  expect tab.value("Cardboard thickness") == "6000" and tab.is_visible("A shared vase")
+  expect saved_drawing(tab).pages.sum(page => page.pieces.size) == 17
+  expect not tab.downloads()[0].text().contains("may be lost")
+  tab.set_printing(true)
+  expect tab.count(css(".printout .cutout")) == 17 and not tab.screen().contains("may be lost")
 }
