@@ -25,8 +25,11 @@ reloaded. "Copy link" puts all of it, with the names, in a link. Opening someone
 own design alone. If you change theirs, it becomes yours, and the one that you had is kept under "My
 other vases".
 
-Each kept vase has a button that removes it, which the arrow keys reach too. That removes it alone,
-in every tab, and is one step for Undo. The menu goes when its last vase does.
+Each line of that menu shows its vase's two profiles. Where lines would read the same, those below the
+top one end in " (2)", " (3)" and so on. Names that differ only in their kind of space, or in how an
+accent was typed, read the same. Each line has a button that removes it, which the arrow keys reach
+too. That removes it alone, in every tab, and is one step for Undo. The menu goes when its last vase
+does.
 
 If the saved vases can't be read, a notice says so until it's dismissed, and opening the page leaves
 their text as it is. The notice leaves off "so this is a new one" if the page shows a link's vase, or
@@ -41,6 +44,8 @@ one that an earlier version saved.
 - With fewer than 45 slices, the Slices tab warns that the lips may be lost. It names the thickest
   cardboard, in whole tenths of a millimeter, that gives at least 45 at that height. That's only
   advice: it changes nothing, stops nothing, and isn't on the sheets.
+- From 320 px up, the picture's buttons are wholly inside it, and a name that doesn't fit ends in "…".
+  No button covers a previewed sheet.
 
 Cut across at any height, the vase is an ellipse. One profile sets one of its radii, and the other
 profile sets the other. So the marked angles are 0° and 180° for the first face, and 90° and 270° for
@@ -57,6 +62,9 @@ stack that's only partly built.
 | Every layer has exactly one numbered slice, with an alignment mark. | Every height is in exactly one slice, which has the vase's shape at the middle of its layer, not counting any part above the rim. The sheets hold each slice once, numbered in order from 1. Each has a 6 mm hole, a mark from there to its edge along the first face's radius, and room for its number on the other side. | Drawing them from those measurements, on the screen, on paper and in the SVG file, and that real digits fit that room. |
 | The sheets can be cut out. | Each slice is placed once, inside a sheet's margins, and at least 3 mm from any other. No sheet is blank. | That the sheets come out at their true size. |
 | Taking up another vase loses none of your own. | The shelf then has the chosen vase and all that it had, except the untouched one that the page starts with. | That changing a shared vase takes it up, and that the shelf is saved. Surviving a crash was tried only by hand. |
+| Removing a kept vase removes it alone. | The vase that's open, and all the others in their order, stay as they were. | That each button removes its own line, and Undo, Redo, reloads and other tabs. |
+| Kept vases can be told apart. | Lines that are found to read the same count up from 1, from the top, so no two share a number. | Finding which read the same, writing their numbers, and the pictures. |
+| Too few slices get a warning. | There's advice exactly when there are fewer than 45 slices. It's in whole tenths of a millimeter. At that height, that cardboard or any thinner gives at least 45, and a tenth more doesn't. | Showing it, and its words. That 45 slices nearly always keep the lips is the owner's finding, and isn't checked. |
 
 The proofs start at a profile, and stop at the camera and at the sheets' measurements. They assume
 that the dials give a profile without a panic. That's only tested, and so is the page's passing of
@@ -78,7 +86,8 @@ It's all in site/src.
 
 - **The rules** have no vars or views. They run from `face` through `pegs`, `profile` and `outline`
   to `vase`, which uses `balance` and `layers`, and then on to `slices`, `sheets` and `cutouts`.
-  `turntable` and `framing` aim the camera, and `shelf` holds the designs that are saved.
+  `lips` warns of too few slices, and `turntable` and `framing` aim the camera. `shelf` holds the
+  designs that are saved, and `labels` names them.
 - **The pictures** are put together in `scene`. `kiln` shades the glaze a pixel at a time, as Wasm,
   for a 2D canvas, and `stack` draws the cardboard.
 - **The state** is in `workshop` for the design, `viewing` for the turntable, and `photos`.
@@ -87,4 +96,4 @@ It's all in site/src.
 The page uses Stet's look, tabs, menus, toasts, shortcuts, icons, uploads, undo, gestures and
 zoomable. It leaves zoomable's cropper, because a traced photo has to be turned and flipped under dots
 that stay where they are. It leaves panes, since its two columns become one on a phone, and tooltips,
-since its buttons have words on them or are plain arrows.
+since its buttons have words on them or are plain signs, such as an arrow or a trash can.
