@@ -26,8 +26,8 @@ own design alone. If you change theirs, it becomes yours, and the one that you h
 other vases".
 
 Each line of that menu shows its vase's two profiles. Where lines would read the same, those below the
-top one end in " (2)", " (3)" and so on. Names that differ only in their kind of space, or in how an
-accent was typed, read the same. Each line has a button that removes it, which the arrow keys reach
+top one end in " (2)", " (3)" and so on. Names that differ only in how a space or an
+accent was typed read the same. Each line has a button that removes it, which the arrow keys reach
 too. That removes it alone, in every tab, and is one step for Undo. The menu goes when its last vase
 does.
 
