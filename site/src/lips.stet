@@ -19,12 +19,14 @@ pub fn advised_thickness(vase: Vase) -> Thickness? {
   if vase.thickness <= thickest { none } else { thickest / tenth * tenth }
 }
 
-// The advised cardboard or any thinner clears the warning, and a tenth of a millimeter more doesn't.
+// The advised cardboard or any thinner clears the warning, and a tenth of a millimeter more
+// doesn't.
 pub proof fn advice_works(warned: Vase, recut: Vase) {
   require recut.proportions.height_mm == warned.proportions.height_mm
   claim if advised_thickness(warned) is some(advice) and recut.thickness <= advice {
     slices_of(recut).size >= 45 and advised_thickness(recut) is none
   }
+
   claim if advised_thickness(warned) is some(advice) and recut.thickness >= advice + 100 {
     slices_of(recut).size < 45
   }
