@@ -13,12 +13,13 @@ only been tried in Chromium.
 1. **Shape each face.** Start from a preset, and drag the dots or move the dials. To get a likeness,
    trace a photo taken from the side. Drag that into place, or use the arrow keys, with Shift for
    long steps. The photo is never saved or sent.
-2. **Finish the vase.** Choose its glaze, its height and the space between the faces. Save a picture
-   of both pairs, or a film of one turn. Drag the vase to turn it, and hide the faces to see whether
-   a friend can find them.
+2. **Finish the vase.** Choose its glaze, its height and the space between the faces. Switch on "Hold
+   a flower" to sink a glass test tube into it, for water. Save a picture of both pairs, or a film of
+   one turn. Drag the vase to turn it, and hide the faces to see whether a friend can find them.
 3. **Build it.** Set your cardboard's thickness, counting any paper that you'll paste on it, and
    print the sheets or save them as one SVG file. Cut out the slices, thread them on a 6 mm wooden
-   dowel, line up their marks, and cut the dowel off level.
+   dowel, line up their marks, and cut the dowel off level. With a tube, only the lower slices go on
+   the dowel. Line up the rest around the tube without gluing it in, and lift it out to fill it.
 
 The design is kept in the browser, even through a crash, and has Undo and Redo until the page is
 reloaded. "Copy link" puts all of it, with the names, in a link. Opening someone's link leaves your
@@ -46,6 +47,24 @@ one that an earlier version saved.
   advice: it changes nothing, stops nothing, and isn't on the sheets.
 - From 320 px up, the picture's buttons are wholly inside it, and a name that doesn't fit ends in "…".
   No button covers a previewed sheet.
+
+With "Hold a flower" on, it has these too. With it off, the tube changes nothing.
+
+- **The tube** is 10 to 25 mm wide outside, and 50 to 150 mm long, in whole millimeters. The switch and
+  both sizes are part of the design, and switching off remembers the sizes. Older links and saved
+  vases open with it off. A link with a size out of range is damaged, even if its switch is off.
+- **The well** is a round hole, 1 mm wider than the tube, in the fewest top slices that add up to the
+  tube's length. But at least 30 mm of slices stay below, on the dowel. The tube stands on those, which
+  are the well's floor, and may stick out.
+- **The wall** is at least 7 mm thick all round the hole, at every height from the floor up. The faces
+  move apart for it as they do for the neck. Below the floor, the neck only needs its 20 mm.
+- **The foot** is steady for the smooth, solid vase, for the stack with its well empty, and for the
+  stack with a full tube. That counts as a cylinder of the tube's width and whole length, eight times
+  as dense as the cardboard. The page reports the least of the three angles. **The flower isn't
+  counted,** so a tall or heavy one can still tip the vase.
+- **A well slice** has its mark from the hole to the edge, and its number on the other side, at least
+  3.5 mm in size. The picture of the stack shows the hole, and a dowel that ends at the floor. No
+  picture shows the tube.
 
 Cut across at any height, the vase is an ellipse. One profile sets one of its radii, and the other
 profile sets the other. So the marked angles are 0° and 180° for the first face, and 90° and 270° for
