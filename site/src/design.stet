@@ -10,6 +10,7 @@ import ./presets { Preset }
 import ./profile { profile_of, row_count }
 import ./sheets { Paper }
 import ./vase { Vase, foot_levels }
+import ./well { Tube }
 
 pub table Side | label: Str {
   first        | "First face"
@@ -44,6 +45,9 @@ pub data Design is Json {
   glaze: Glaze = :cobalt,
   thickness: Thickness = 3 * mm,
   paper: Paper = :a4,
+  holds_flower: Bool = false,
+  // This is remembered while the vase holds no flower.
+  tube: Tube = Tube {},
 }
 
 pub fn Design.person(self, side: Side) -> edit Person {

@@ -17,3 +17,22 @@ test "a link gives back the design that it was made from" (design: Design) {
 expect design_in("") is none and design_in("not a design") is none
 expect design_in(codec.base64_url(`{"thickness":0}`)) is none
 expect design_in(codec.base64_url(`{"first":{"face":{"nose_length":51}}}`)) is none
+
+// Links from before there were tubes say nothing of one.
+expect design_in(codec.base64_url(`{"glaze":"honey"}`))?.holds_flower == false
+
+test "a link's tube has to be in range, whether or not it's switched on" {
+  (size, is_sound) = each(
+    (`"width_mm":9`, false),
+    (`"width_mm":10`, true),
+    (`"width_mm":16.5`, false),
+    (`"width_mm":25`, true),
+    (`"width_mm":26`, false),
+    (`"length_mm":49`, false),
+    (`"length_mm":50`, true),
+    (`"length_mm":150`, true),
+    (`"length_mm":151`, false),
+  )
+  text = "\{\"holds_flower\":{each(false, true)},\"tube\":\{{size}}}"
+  expect (design_in(codec.base64_url(text)) is not none) == is_sound
+}
