@@ -1,3 +1,5 @@
+import codec
+import sha256
 import ./cutouts { sheets_of }
 import ./design { Design, Person }
 import ./face { Face }
@@ -6,12 +8,15 @@ import ./profile { profile_of }
 import ./reading { Drawing, Piece, corners, length, read_drawing }
 import ./sheets { Paper, lay_out }
 import ./slices { slices_of }
+import ./well { Tube }
 
 const micron = 0.001
 
-fn drawing_of(design: Design) -> Drawing {
-  read_drawing(svg_of(sheets_of(lay_out(slices_of(design.vase()), design.paper), design.paper)))
+fn file_of(design: Design) -> Text {
+  svg_of(sheets_of(lay_out(slices_of(design.vase()), design.paper), design.paper))
 }
+
+fn drawing_of(design: Design) -> Drawing { read_drawing(file_of(design)) }
 
 fn ellipse_of(piece: Piece) -> (F64, F64, F64, F64) {
   edge = piece.edge
@@ -135,4 +140,21 @@ test "top-heavy stacks are steady, however far they stand above the rim" {
   proportions = Proportions { height_mm: each(100, 103, 115, 120, 217, 220), spacing: 0 }
   thickness = each(1000, 4700, 5945, 6000)
   expect_steady_stack(Design { first: person, second: person, proportions, thickness })
+}
+
+// These digests are of files that the page wrote before a vase could hold a flower.
+test "with the switch off, the file is as it always was, whatever tube is remembered" (tube: Tube) {
+  heavy = Person { face: Face { forehead: -50, chin_jut: 50, throat: 50, nose_length: 50 } }
+  tall = Proportions { height_mm: 220, spacing: 0 }
+  short = Proportions { height_mm: 115, spacing: 0 }
+  designs = [
+    Design { tube },
+    Design { first: heavy, proportions: tall, thickness: 1000, paper: :letter, tube },
+    Design { first: heavy, second: heavy, proportions: short, thickness: 6000, tube },
+  ]
+  expect designs.map(design => codec.hex(sha256.sha256(file_of(design)))) == [
+    "4ce2ad31de69da240b2960ea186213485320b5ffb58d548abf3c21356db91b25",
+    "9d1ae9a56a4151d94de001770ff87ffc1fab78c5c12966b17daa5907a347fe0c",
+    "caa751dd13ad413f02216ba33aa726e495e9dae2b7fca86a4466953c46875bc1",
+  ]
 }
