@@ -54,6 +54,19 @@ test "every layer has a piece, with a hole in its middle, a mark and its number"
   }
 }
 
+// How many slices go on the dowel, counted down from the top one at a time.
+fn count_on_dowel(design: Design) -> Int {
+  var left = (design.proportions.height_mm * 1000).ceil_div(design.thickness), depth = 0
+  if not design.holds_flower { return left }
+  while depth < design.tube.length_mm * 1000 and (left - 1) * design.thickness >= 30_000 {
+    (left, depth) = (left - 1, depth + design.thickness)
+  }
+
+  left
+}
+
+fn well_radius(design: Design) -> F64 { F64(design.tube.width_mm + 1) / 2.0 }
+
 // In thousandths of the vase's height, the faces start 68 up, and each of their rows takes 2.
 test "the pieces are as wide as the first face, and as tall as the second" (design: Design) {
   pieces = drawing_of(design).pieces()
@@ -64,7 +77,14 @@ test "the pieces are as wide as the first face, and as tall as the second" (desi
     })
 
     var shift = 0.0
-    for out in asked { shift = max(shift, 10.0 - out) }
+    for row, out in asked {
+      shift = max(shift, 10.0 - out)
+      is_above_floor = (70 + 2 * row) * height_mm > count_on_dowel(design) * design.thickness
+      if design.holds_flower and is_above_floor {
+        shift = max(shift, well_radius(design) + 7.0 - out)
+      }
+    }
+
     for i, piece in pieces {
       top = min((i + 1) * design.thickness, height_mm * 1000)
       up = (i * design.thickness + top) / (2 * height_mm)

@@ -25,7 +25,7 @@ pub spec fn Side.has_mark_at(self, degrees: F64) -> Bool {
   }
 }
 
-// How far each of this side's two faces stepped back to leave a solid neck.
+// How far each of this side's two faces stepped back to leave a solid neck, and the well's wall.
 pub fn Side.shift_in(self, vase: Vase) -> Int {
   if self == :first { vase.first_shift } else { vase.second_shift }
 }
@@ -76,6 +76,7 @@ pub fn Design.title(self) -> Text {
 
 pub fn Design.vase(self) -> Vase {
   claim result.proportions == @proportions and result.thickness == @thickness
+  claim result.well?.tube == (if @holds_flower { some(@tube) } else { none })
 
   // Each person's profile is along their own radius, and the move that's reported is their own.
   claim every row in 0..row_count {
@@ -86,5 +87,6 @@ pub fn Design.vase(self) -> Vase {
       and ring.second == second + Side.second.shift_in(result)
   }
 
-  Vase(profile_of(@first.face), profile_of(@second.face), @proportions, @thickness)
+  tube = if @holds_flower { some(@tube) } else { none }
+  Vase(profile_of(@first.face), profile_of(@second.face), @proportions, @thickness, tube)
 }

@@ -6,6 +6,9 @@ import ./profile { Depth, Profile, depths_per_unit, row_count, row_height }
 // A solid neck has room for a 6 mm dowel, with 7 mm of cardboard all round it.
 pub const min_neck_width = 20 * mm
 
+// The widest well needs this much room, with its wall.
+const max_clearance = 20 * mm
+
 // The vase is measured at this many levels, and each row of a profile takes one of them.
 pub const level_count = 500
 
@@ -27,7 +30,7 @@ pub fn Proportions.level_height(self) -> Int { @height_mm * (mm / level_count) }
 // How far from the axis a point of a face is, if the face stands where it was asked to.
 pub fn Proportions.asked_radius(self, depth: Depth) -> Int {
   claim 0 <= result <= lengths.max_radius
-  claim 0 <= result - @spacing * @height_mm <= lengths.max_radius - min_neck_width / 2
+  claim 0 <= result - @spacing * @height_mm <= lengths.max_radius - max_clearance
 
   @spacing * @height_mm + depth * @level_height() / (row_height * depths_per_unit)
 }
@@ -36,9 +39,18 @@ pub fn Proportions.asked_radius(self, depth: Depth) -> Int {
 // step back.
 pub data Outline { radii: List<Radius>, shift: Radius } where radii.size == row_count
 
-pub fn outline_of(profile: Profile, proportions: Proportions) -> Outline {
-  // The neck is solid.
+// The room that a face has to leave beside the axis, from this row up.
+pub data Clearance { row: Size = 0, radius: Size = 0 }
+  where row < row_count and radius <= max_clearance
+
+pub fn outline_of(
+  profile: Profile,
+  proportions: Proportions,
+  clearance: Clearance = Clearance {},
+) -> Outline {
+  // The neck is solid, and the clearance is left.
   claim every radius in result.radii { 2 * radius >= min_neck_width }
+  claim every row in clearance.row..row_count { result.radii[row] >= clearance.radius }
 
   // Every row moves by the same distance, so the face isn't reshaped.
   claim every row, depth in profile.depths {
@@ -46,11 +58,14 @@ pub fn outline_of(profile: Profile, proportions: Proportions) -> Outline {
   }
 
   // The faces only move if they have to, and no further.
-  claim result.shift == 0 or any radius in result.radii { 2 * radius == min_neck_width }
+  claim result.shift == 0
+    or (any radius in result.radii { 2 * radius == min_neck_width })
+    or (any row in clearance.row..row_count { result.radii[row] == clearance.radius })
 
   asked = profile.depths.map(depth => proportions.asked_radius(depth))
   narrowest = asked.min() else panic("a profile has rows")
-  shift = max(min_neck_width / 2 - narrowest, 0)
+  narrowest_above = asked[clearance.row..].min() else panic("a clearance has rows")
+  shift = max(max(min_neck_width / 2 - narrowest, clearance.radius - narrowest_above), 0)
   Outline { radii: asked.map(radius => Radius(radius + shift)), shift }
 }
 

@@ -30,3 +30,12 @@ test "a face has the same shape at any spacing" (face: Face, proportions: Propor
   pinched = outline_of(profile, Proportions { ..proportions, spacing: 0 }).radii
   expect spaced.map(radius => radius - spaced[0]) == pinched.map(radius => radius - pinched[0])
 }
+
+test "a clearance moves a face from its own row up, and the neck still counts below that" {
+  proportions = Proportions { height_mm: 200, spacing: 10 }
+  shifts = [200, 201].map(row => {
+    outline_of(spike(1000), proportions, Clearance { row, radius: 15 * mm }).shift
+  })
+
+  expect shifts == [11 * mm, 6 * mm]
+}

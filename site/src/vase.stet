@@ -2,9 +2,10 @@
 import ./balance { is_steady, stands_steadily }
 import ./layers { Thickness, layers_of }
 import ./lengths { Radius, max_radius, mm }
-import ./outline { Outline, Proportions, level_count, min_neck_width, outline_of }
+import ./outline { Clearance, Outline, Proportions, level_count, min_neck_width, outline_of }
 import ./profile { Profile, row_count }
 import ./ring { Ring }
+import ./well { Tube, Well, min_wall, well_for }
 
 pub const foot_levels = 34
 pub const rim_levels = level_count - foot_levels - row_count
@@ -16,15 +17,37 @@ pub type Vase {
   pub readonly proportions: Proportions,
   // The cardboard that it's to be built from.
   pub readonly thickness: Thickness,
+  // This is none unless it holds a flower.
+  pub readonly well: Well?,
   // There's a ring for each level, from the bottom up.
   pub readonly rings: List<Ring>,
-  // How far the faces of each pair stepped back to leave a solid neck.
+  // How far the faces of each pair stepped back to leave a solid neck, and the well's wall.
   pub readonly first_shift: Radius,
   pub readonly second_shift: Radius,
 }
   claim @rings.size == level_count
   claim every ring in @rings { is_solid(ring) }
+  claim if @well is some(well) { has_well(@rings, @proportions, @thickness, well) }
   claim stands_both_ways(@rings, @proportions, @thickness)
+
+// The well is the one for this stack, and is walled in at each level that reaches above its floor.
+spec fn has_well(
+  rings: [Ring],
+  proportions: Proportions,
+  thickness: Thickness,
+  well: Well,
+) -> Bool {
+  well == well_for(well.tube, proportions, thickness) and every level, ring in rings {
+    if is_above_floor(level, proportions, well) { wall_of(ring, well) >= 7 * mm }
+  }
+}
+
+spec fn is_above_floor(level: Int, proportions: Proportions, well: Well) -> Bool {
+  (level + 1) * proportions.height_mm * mm > well.floor() * level_count
+}
+
+// An ellipse comes nearest to its middle along its narrower radius.
+pub spec fn wall_of(ring: Ring, well: Well) -> Int { min(ring.first, ring.second) - well.radius() }
 
 // The smooth vase is steady, and so is its cardboard stack, whose weight may be higher.
 spec fn stands_both_ways(rings: [Ring], proportions: Proportions, thickness: Thickness) -> Bool {
@@ -43,10 +66,12 @@ pub fn Vase.new(
   second: Profile,
   proportions: Proportions,
   thickness: Thickness,
+  tube: Tube? = none,
 ) -> Vase {
   claim result.proportions == proportions and result.thickness == thickness
+  claim result.well?.tube == tube
 
-  // Any two profiles make a vase.
+  // Any two profiles make a vase, with any tube.
   claim never panics
   claim terminates
 
@@ -58,8 +83,13 @@ pub fn Vase.new(
   }
 
   // A pair only moves if it has to, and no further.
-  claim result.first_shift == outline_of(first, proportions).shift
-  claim result.second_shift == outline_of(second, proportions).shift
+  claim result.first_shift == 0 or any level in foot_levels..foot_levels + row_count {
+    is_tight(result.rings[level].first, level, proportions, result.well)
+  }
+
+  claim result.second_shift == 0 or any level in foot_levels..foot_levels + row_count {
+    is_tight(result.rings[level].second, level, proportions, result.well)
+  }
 
   // The rim goes straight up from the tops of the foreheads.
   claim every level in foot_levels + row_count..level_count {
@@ -76,9 +106,26 @@ pub fn Vase.new(
     and sole.second == max(throats.second, sole.narrowest())
   claim every level in 0..foot_levels { covers(result.rings[level], result.rings[level + 1]) }
 
-  (one, other) = (outline_of(first, proportions), outline_of(second, proportions))
+  well = tube.map(it => well_for(it, proportions, thickness))
+  clearance = well.map(it => clearance_for(it, proportions)) else Clearance {}
+  one = outline_of(first, proportions, clearance)
+  other = outline_of(second, proportions, clearance)
   rings = on_steady_foot(body(one, other), proportions, thickness)
-  Vase { proportions, thickness, rings, first_shift: one.shift, second_shift: other.shift }
+  Vase { proportions, thickness, well, rings, first_shift: one.shift, second_shift: other.shift }
+}
+
+// Any less than this radius would leave too thin a neck, or too thin a wall.
+spec fn is_tight(radius: Int, level: Int, proportions: Proportions, well: Well?) -> Bool {
+  2 * radius == 20 * mm
+    or (well is some(it)
+      and is_above_floor(level, proportions, it)
+      and radius == it.radius() + 7 * mm)
+}
+
+// A well's floor is always level with the faces, above the foot and below the rim.
+fn clearance_for(well: Well, proportions: Proportions) -> Clearance {
+  row = well.floor() / proportions.level_height() - foot_levels
+  Clearance { row, radius: well.radius() + min_wall }
 }
 
 spec fn covers(ring: Ring, other: Ring) -> Bool {
@@ -194,12 +241,13 @@ pub proof fn faces_keep_their_shape(
   second: Profile,
   proportions: Proportions,
   thickness: Thickness,
+  tube: Tube?,
   row: Size,
   other_row: Size,
 ) {
   require row < row_count, other_row < row_count
 
-  spec rings = Vase(first, second, proportions, thickness).rings[foot_levels..]
+  spec rings = Vase(first, second, proportions, thickness, tube).rings[foot_levels..]
   claim is_to_scale(
     rings[row].first - rings[other_row].first,
     first.depths[row] - first.depths[other_row],

@@ -1,4 +1,6 @@
 import ./face { Face }
+import ./lengths { mm_text }
+import ./presets { Preset }
 import ./profile { profile_of }
 
 fn vase_of(
@@ -6,8 +8,9 @@ fn vase_of(
   second: Face,
   proportions: Proportions = Proportions {},
   thickness: Thickness = 3 * mm,
+  tube: Tube? = none,
 ) -> Vase {
-  Vase(profile_of(first), profile_of(second), proportions, thickness)
+  Vase(profile_of(first), profile_of(second), proportions, thickness, tube)
 }
 
 test "two average faces need no help to stand" {
@@ -33,8 +36,9 @@ test "any two faces make a sound vase" (
   second: Face,
   proportions: Proportions,
   thickness: Thickness,
+  tube: Tube?,
 ) {
-  vase = vase_of(first, second, proportions, thickness)
+  vase = vase_of(first, second, proportions, thickness, tube)
   expect vase.neck_width() >= 20 * mm and vase.tipping_degrees() >= 23
 }
 
@@ -64,4 +68,34 @@ test "a plate on a stalk can be made to stand" {
   proportions = Proportions { height_mm: 220 }
   layers = layers_of(on_steady_foot(plate, proportions, 5945), proportions, 5945)
   expect layers.size == 38 and balance.tipping_degrees(layers, 5945) == 23
+}
+
+fn first_design_with(width_mm: Int, length_mm: Int, height_mm: Int) -> Vase {
+  (first, second) = (Preset.roman.face(), Preset.button.face())
+  vase_of(first, second, Proportions { height_mm }, tube: Tube { width_mm, length_mm })
+}
+
+fn moves_for(width_mm: Int, length_mm: Int, height_mm: Int) -> (Text, Text) {
+  vase = first_design_with(width_mm, length_mm, height_mm)
+  (mm_text(2 * vase.first_shift), mm_text(2 * vase.second_shift))
+}
+
+// At 87 mm long, the floor is just above the noses.
+test moves_for {
+  16, 100, 180 => ("3.4 mm", "0 mm")
+  25, 87, 180  => ("0 mm", "0 mm")
+  25, 88, 180  => ("4 mm", "0 mm")
+  25, 150, 180 => ("12.4 mm", "1.4 mm")
+  10, 150, 180 => ("0 mm", "0 mm")
+  16, 100, 100 => ("15.7 mm", "9.6 mm")
+}
+
+test "the deepest face there could be still fits on paper round the widest well" {
+  deepest = Profile {
+    depths: List.filled_by(row_count, row => if row == 300 { 0 } else { profile.max_depth }),
+  }
+
+  tube = Tube { width_mm: 25, length_mm: 150 }
+  vase = Vase(deepest, deepest, Proportions { height_mm: 220, spacing: 0 }, 6 * mm, tube)
+  expect (vase.neck_width(), vase.width()) == (40 * mm, 185_200)
 }
