@@ -1,6 +1,7 @@
-// Works out whether a solid stack of rings stands steadily on its lowest one.
-import ./lengths { max_radius }
+// Works out whether a stack of rings stands steadily on its lowest one, solid or with a well.
+import ./lengths { Radius, max_radius }
 import ./ring { Ring }
+import ./well { Well }
 
 // A steady vase can lean this far and still fall back on its foot. A foot that fits on a sheet of
 // paper can manage that for the tallest vase, wherever its weight is.
@@ -80,6 +81,78 @@ pub fn is_steady(rings: [Ring], level_height: Size) -> Bool {
 // How far the stack can lean before it topples, in whole degrees.
 pub fn tipping_degrees(rings: [Ring], level_height: Size) -> Int {
   load = load_of(rings)
-  center_height = F64(load.moment) / F64(load.weight) * F64(level_height) / 2.0
-  F64(rings[0].narrowest()).atan2(center_height).to_degrees().floor().to_int_clamped(0, 90)
+  lean_of(rings[0], F64(load.moment) / F64(load.weight) * F64(level_height) / 2.0)
+}
+
+fn lean_of(foot: Ring, center_height: F64) -> Int {
+  F64(foot.narrowest()).atan2(center_height).to_degrees().floor().to_int_clamped(0, 90)
+}
+
+// What a well has in it, and how many times as dense as the cardboard that is.
+pub table Filling | density: u8 {
+  empty           | 0
+  full_tube       | 8
+}
+
+// What's left of a layer's area. The dowel's hole counts as filled.
+spec fn area_left(ring: Ring, layer: Int, well: Well) -> Int {
+  area(ring) - (if layer < well.slices_below { 0 } else { well.radius() * well.radius() })
+}
+
+spec fn hollow_weight(layers: [Ring], well: Well) -> Int {
+  if layers.is_empty() { return 0 }
+  top = layers.size - 1
+  hollow_weight(layers[..top], well) + area_left(layers[top], top, well)
+}
+
+spec fn hollow_moment(layers: [Ring], well: Well) -> Int {
+  if layers.is_empty() { return 0 }
+  top = layers.size - 1
+  hollow_moment(layers[..top], well) + area_left(layers[top], top, well) * (2 * top + 1)
+}
+
+// As `stands_steadily`, with the well cut out, and a tube of this density standing on its floor.
+pub spec fn stands_with_tube(layers: [Ring], well: Well, density: Int) -> Bool {
+  (radius, length) = (well.tube.width_mm * 500, well.tube.length_mm * 1000)
+  tube = density * radius * radius * length
+  weight_in_all = hollow_weight(layers, well) * well.thickness + tube
+  moment = hollow_moment(layers, well) * well.thickness * well.thickness
+    + tube * (2 * well.floor() + length)
+  layers.size > 0
+    and steady_slope_percent * moment
+      <= 100 * min(layers[0].first, layers[0].second) * 2 * weight_in_all
+}
+
+// A tube isn't a whole number of levels long, so here the center of gravity is `moment / weight`
+// half microns up.
+data Mass { weight: i128, moment: i128 }
+
+fn cylinder(radius: Radius, bottom: Int, length: Int, density: u8) -> Mass {
+  weighs = i128(radius) * radius * length * density
+  Mass { weight: weighs, moment: weighs * (2 * bottom + length) }
+}
+
+fn mass_of(layers: [Ring], well: Well, filling: Filling) -> Mass {
+  solid = load_of(layers)
+  hole = cylinder(well.radius(), well.floor(), well.depth(), 1)
+  tube = cylinder(well.tube.radius(), well.floor(), well.tube.length(), filling.density)
+  Mass {
+    weight: i128(solid.weight) * well.thickness - hole.weight + tube.weight,
+    moment: i128(solid.moment) * well.thickness * well.thickness - hole.moment + tube.moment,
+  }
+}
+
+pub fn is_steady_with(layers: [Ring], well: Well, filling: Filling) -> Bool {
+  require layers.size == well.top_slice
+  claim result == stands_with_tube(layers, well, filling.density)
+
+  mass = mass_of(layers, well, filling)
+  mass.moment * steady_slope_percent <= mass.weight * 2 * 100 * layers[0].narrowest()
+}
+
+pub fn tipping_degrees_with(layers: [Ring], well: Well, filling: Filling) -> Int {
+  require layers.size == well.top_slice
+
+  mass = mass_of(layers, well, filling)
+  lean_of(layers[0], F64(mass.moment) / F64(mass.weight) / 2.0)
 }

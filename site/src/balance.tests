@@ -1,3 +1,5 @@
+import ./well { Tube }
+
 fn circle(radius: Int) -> Ring { Ring { first: radius, second: radius } }
 
 test "a cylinder that's as tall as it's wide topples at 45 degrees" {
@@ -25,4 +27,19 @@ test "a center of gravity that's partway up a level isn't rounded" {
   expect is_steady(List.filled(101, circle(4343)), 200)
   expect not is_steady(List.filled(101, circle(4342)), 200)
   expect tipping_degrees(List.filled(3, circle(1501)), 1000) == 45
+}
+
+// The stack is 100 mm tall and 40 mm wide, and its top half has a hole that's 20 mm wide. In mm³,
+// but for pi, it's 40,000 at a height of 50, less 5,000 at 75. A full tube adds 72,200 at 100.
+test "a well lowers the center of gravity, and a full tube that sticks out raises it" {
+  tube = Tube { width_mm: 19, length_mm: 100 }
+  well = Well { tube, thickness: 2000, slices_below: 25, top_slice: 50 }
+  layers = List.filled(50, circle(20_000))
+  (empty, full) = (mass_of(layers, well, :empty), mass_of(layers, well, :full_tube))
+  cubic_mm = i128(1_000_000_000)
+  expect (empty.weight, empty.moment) == (cubic_mm * 35_000, cubic_mm * 1_625_000 * 2000)
+  expect (full.weight, full.moment) == (cubic_mm * 107_200, cubic_mm * 8_845_000 * 2000)
+  expect tipping_degrees(layers, 2000) == 21
+  expect Filling.all.map(it => tipping_degrees_with(layers, well, it)) == [23, 13]
+  expect Filling.all.map(it => is_steady_with(layers, well, it)) == [true, false]
 }

@@ -1,12 +1,11 @@
 // What's drawn on a sheet, in microns from its top left corner.
-import ./balance { stands_steadily }
 import ./lengths { exact_mm_text, in_mm, mm }
 import ./ring { Ring }
 import ./sheets {
   Paper, Placement, fills_sheets_in_order, margin, on_sheet, sheet_count, up_to_sheet,
 }
-import ./slices { dowel_radius, is_markable, slices_of }
-import ./vase { Vase, is_solid }
+import ./slices { dowel_radius, has_wall, hole_width_at, is_markable, slices_of }
+import ./vase { Vase, is_solid, stack_stands }
 
 // The mark and the number are level with the hole, which is at `x` and `y`.
 pub data Cutout {
@@ -72,27 +71,31 @@ fn card_of(placed: [Placement]) -> Text {
 fn cutout_of(placement: Placement) -> Cutout {
   claim result.number == placement.slice.number and result.ring == placement.slice.ring
   claim result.x == placement.x and result.y == placement.y
+  claim result.hole_radius == placement.slice.hole_radius
   claim if is_markable(placement.slice) { is_ready_to_stack(result) }
 
   Placement { slice, x, y, .. } = placement
+
+  // A wider hole leaves the number the room that it would have on a slice that much narrower.
+  room = slice.ring.narrowest() - (slice.hole_radius - dowel_radius)
   Cutout {
     number: slice.number,
     x,
     y,
     ring: slice.ring,
-    hole_radius: dowel_radius,
+    hole_radius: slice.hole_radius,
     mark_start_x: x + slice.mark.from,
     mark_tip_x: x + slice.mark.to,
-    number_x: x - (dowel_radius + slice.ring.first) / 2,
-    number_size: min(slice.ring.narrowest() * 35 / 100, 9 * mm),
+    number_x: x - (slice.hole_radius + slice.ring.first) / 2,
+    number_size: min(room * 35 / 100, 9 * mm),
   }
 }
 
-// The hole fits a 6 mm dowel, and the mark runs from it to the right-hand edge. The number is large
-// enough to read, and has room between the left-hand edge and the hole, where no blade goes. Three
-// digits are less than twice as wide as their size.
+// The hole has a wall all round it, and the mark runs from it to the right-hand edge. The number is
+// large enough to read, and has room between the left-hand edge and the hole, where no blade goes.
+// Three digits are less than twice as wide as their size.
 spec fn is_ready_to_stack(it: Cutout) -> Bool {
-  2 * it.hole_radius == 6 * mm
+  has_wall(it.ring, it.hole_radius)
     and it.mark_start_x == it.x + it.hole_radius
     and it.mark_tip_x == it.x + it.ring.first
     and it.number_size >= 3500
@@ -127,6 +130,10 @@ pub proof fn the_cutouts_build_the_vase(vase: Vase, paper: Paper) {
     piece.number == i + 1 and piece.ring == slices_of(vase)[i].ring
   }
 
+  claim every i, piece in pieces {
+    2 * piece.hole_radius == hole_width_at(i * vase.thickness, vase.well)
+  }
+
   claim every piece in pieces { is_solid(piece.ring) and is_ready_to_stack(piece) }
-  claim stands_steadily(pieces.map(piece => piece.ring), vase.thickness)
+  claim stack_stands(pieces.map(piece => piece.ring), vase.thickness, vase.well)
 }

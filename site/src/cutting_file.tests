@@ -29,11 +29,13 @@ test "every layer has a piece, with a hole in its middle, a mark and its number"
   for i, piece in pieces {
     Piece { edge, hole, mark, label, number } = piece
     (x, y, radius_x, radius_y) = ellipse_of(piece)
-    expect (length(hole, "cx"), length(hole, "cy"), length(hole, "r")) == (x, y, 3.0)
+    hole_radius = if i < count_on_dowel(design) { 3.0 } else { well_radius(design) }
+    expect (length(hole, "cx"), length(hole, "cy"), length(hole, "r")) == (x, y, hole_radius)
+    expect min(radius_x, radius_y) - hole_radius >= 7.0
 
     // The mark is an arrow from the hole to the right-hand edge.
     [start, tip, barb, point, other_barb] = corners(mark) else panic("a mark is an arrow")
-    expect start.0.is_near(x + 3.0, 1e-9) and start.1 == y
+    expect start.0.is_near(x + hole_radius, 1e-9) and start.1 == y
     for end in [tip, point] {
       expect end.0.is_near(x + radius_x, 1e-9) and end.1.is_near(y, 1e-9)
     }
@@ -44,8 +46,13 @@ test "every layer has a piece, with a hole in its middle, a mark and its number"
 
     // The number is halfway from the hole to the left-hand edge.
     expect number == "{i + 1}" and 3.5 <= length(label, "font-size") <= 9.0
-    expect length(label, "x").is_near(x - (3.0 + radius_x) / 2.0, micron)
+    expect length(label, "x").is_near(x - (hole_radius + radius_x) / 2.0, micron)
       and length(label, "y") == y
+
+    // Three digits are within a box that's 1.92 times their size wide, and 0.76 times as tall.
+    (out, size) = (x - length(label, "x"), length(label, "font-size"))
+    expect out - 0.96 * size > hole_radius
+    expect ((out + 0.96 * size) / radius_x).hypot(0.38 * size / radius_y) < 1.0
     expect label.get("text-anchor") == "middle" and label.get("dominant-baseline") == "central"
 
     // A machine cuts whatever is black.
@@ -135,11 +142,15 @@ test "the cardboard that each sheet names stacks up to the vase's height" (desig
 
 fn expect_steady_stack(design: Design) {
   (drawing, thickness) = (drawing_of(design), F64(design.thickness) / 1000.0)
-  expect drawing.tipping_degrees(thickness, 1.0) >= F64(design.vase().tipping_degrees()) >= 23.0
-  expect drawing.tipping_degrees(thickness, 0.0) >= 23.0
+  reported = F64(design.vase().tipping_degrees())
+  fillings: List<Tube?> = if design.holds_flower { [none, design.tube] } else { [none] }
+  for tube in fillings {
+    expect drawing.tipping_degrees(thickness, 1.0, tube) >= reported >= 23.0
+    expect drawing.tipping_degrees(thickness, 0.0, tube) >= 23.0
 
-  // Hardwood is about six times as dense as corrugated cardboard.
-  expect drawing.tipping_degrees(thickness, 6.0) >= 23.0
+    // Hardwood is about six times as dense as corrugated cardboard.
+    expect drawing.tipping_degrees(thickness, 6.0, tube) >= 23.0
+  }
 }
 
 test "the stacked pieces can lean as far as the page says" (design: Design) {
@@ -160,6 +171,15 @@ test "top-heavy stacks are steady, however far they stand above the rim" {
   proportions = Proportions { height_mm: each(100, 103, 115, 120, 217, 220), spacing: 0 }
   thickness = each(1000, 4700, 5945, 6000)
   expect_steady_stack(Design { first: person, second: person, proportions, thickness })
+}
+
+test "stacks on narrow throats are steady with any well, empty or full" {
+  forehead = each(-50, 50)
+  person = Person { face: Face { forehead, brow_ridge: forehead, chin_jut: 50, throat: 50 } }
+  proportions = Proportions { height_mm: each(100, 115, 220), spacing: 0 }
+  tube = Tube { width_mm: each(10, 25), length_mm: each(50, 150) }
+  design = Design { first: person, second: person, proportions, thickness: each(1000, 5945, 6000) }
+  expect_steady_stack(Design { ..design, holds_flower: true, tube })
 }
 
 // These digests are of files that the page wrote before a vase could hold a flower.

@@ -1,5 +1,6 @@
 // Helpers that read the SVG file back, as a cutting machine would. Lengths are in millimeters.
 import html { Tag }
+import ./well { Tube }
 
 // The four things that are drawn for a slice.
 pub data Piece { edge: Tag, hole: Tag, mark: Tag, label: Tag, number: Text }
@@ -88,16 +89,23 @@ pub fn corners(path: Tag) -> List<(F64, F64)> {
   points
 }
 
-// How far the pieces can lean once they're stacked. A dowel fills their holes, and its density is
-// a multiple of theirs.
-pub fn Drawing.tipping_degrees(self, thickness: F64, dowel_density: F64) -> F64 {
+// How far the pieces can lean once they're stacked. A dowel fills their 6 mm holes, and its density
+// is a multiple of theirs. A full tube may stand on the last piece that's on the dowel.
+pub fn Drawing.tipping_degrees(self, thickness: F64, dowel_density: F64, tube: Tube? = none) -> F64 {
   pieces = @pieces()
-  var weight = 0.0, moment = 0.0
+  var weight = 0.0, moment = 0.0, floor = 0.0
   for i, piece in pieces {
     hole = length(piece.hole, "r").powi(2)
-    area = length(piece.edge, "rx") * length(piece.edge, "ry") + (dowel_density - 1.0) * hole
+    var area = length(piece.edge, "rx") * length(piece.edge, "ry") - hole
+    if hole == 9.0 { (area, floor) = (area + dowel_density * hole, F64(i + 1) * thickness) }
     weight += area
     moment += area * (F64(i) + 0.5) * thickness
+  }
+
+  if tube is some(it) {
+    water = 8.0 * (F64(it.width_mm) / 2.0).powi(2) * F64(it.length_mm) / thickness
+    weight += water
+    moment += water * (floor + F64(it.length_mm) / 2.0)
   }
 
   foot = min(length(pieces[0].edge, "rx"), length(pieces[0].edge, "ry"))

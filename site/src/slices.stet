@@ -1,23 +1,42 @@
 // Cuts the vase into layers of cardboard.
-import ./balance { stands_steadily }
 import ./layers { Thickness }
 import ./lengths { Radius, mm }
 import ./outline { level_count }
 import ./ring { Ring }
-import ./vase { Vase, is_solid }
+import ./vase { Vase, is_solid, stack_stands }
+import ./well { Well }
 
-// The slices are threaded on a dowel, through a hole in the middle of each.
+// The slices are threaded on a dowel, through a hole in the middle of each. Those of a well have
+// its hole instead.
 pub const dowel_radius = 3 * mm
 
 // An alignment mark is a line along a ring's first radius. Its ends are measured from the middle.
 pub data Mark { from: Radius, to: Radius }
 
 // A slice fills the heights from `bottom` up to, but not including, `top`.
-pub data Slice { key number: Int, bottom: Size, top: Size, ring: Ring, mark: Mark }
-  where bottom < top
+pub data Slice {
+  key number: Int,
+  bottom: Size,
+  top: Size,
+  ring: Ring,
+  hole_radius: Radius,
+  mark: Mark,
+} where bottom < top
 
 pub spec fn is_markable(slice: Slice) -> Bool {
-  is_solid(slice.ring) and slice.mark == Mark { from: dowel_radius, to: slice.ring.first }
+  slice.hole_radius >= dowel_radius
+    and has_wall(slice.ring, slice.hole_radius)
+    and slice.mark == Mark { from: slice.hole_radius, to: slice.ring.first }
+}
+
+// There's 7 mm of cardboard all round the hole.
+pub spec fn has_wall(ring: Ring, hole_radius: Int) -> Bool {
+  ring.first - hole_radius >= 7 * mm and ring.second - hole_radius >= 7 * mm
+}
+
+// How wide the hole is in a slice that starts at this height.
+pub spec fn hole_width_at(bottom: Int, well: Well?) -> Int {
+  if well is some(it) and bottom >= it.floor() { (it.tube.width_mm + 1) * mm } else { 6 * mm }
 }
 
 pub fn slices_of(vase: Vase) -> List<Slice> {
@@ -44,19 +63,25 @@ pub fn slices_of(vase: Vase) -> List<Slice> {
     }
   }
 
+  // A well is unbroken from its floor to the top, and no hole comes near an edge.
+  claim every slice in result {
+    2 * slice.hole_radius == hole_width_at(slice.bottom, vase.well)
+      and has_wall(slice.ring, slice.hole_radius)
+  }
+
   // Each mark runs from the hole to the edge, and is long enough to see.
   claim every slice in result {
-    slice.mark == Mark { from: dowel_radius, to: slice.ring.first }
+    slice.mark == Mark { from: slice.hole_radius, to: slice.ring.first }
       and slice.mark.to - slice.mark.from >= 7 * mm
   }
 
   claim every slice in result { is_solid(slice.ring) }
 
   // The stack is what gets built, so it has to be steady too.
-  claim stands_steadily(result.map(slice => slice.ring), thickness)
+  claim stack_stands(result.map(slice => slice.ring), thickness, vase.well)
 
   layers = vase.layers()
-  List.filled_by(layers.size, layer => slice_for(layers[layer], vase.thickness, layer))
+  List.filled_by(layers.size, layer => slice_for(layers[layer], vase.thickness, vase.well, layer))
 }
 
 // The levels share the vase's height equally. This says so without `ring_at`, which the code uses.
@@ -65,9 +90,16 @@ spec fn is_in_level(height: Int, level: Int, vase: Vase) -> Bool {
   level * whole <= height * level_count < (level + 1) * whole
 }
 
-fn slice_for(ring: Ring, thickness: Thickness, layer: Int) -> Slice {
+fn slice_for(ring: Ring, thickness: Thickness, well: Well?, layer: Int) -> Slice {
   (bottom, top) = (layer * thickness, (layer + 1) * thickness)
-  Slice { number: layer + 1, bottom, top, ring, mark: Mark { from: dowel_radius, to: ring.first } }
+  hole_radius: Radius = if well is some(it) and layer >= it.slices_below {
+    it.radius()
+  } else {
+    dowel_radius
+  }
+
+  mark = Mark { from: hole_radius, to: ring.first }
+  Slice { number: layer + 1, bottom, top, ring, hole_radius, mark }
 }
 
 pub proof fn every_height_has_one_slice(vase: Vase, height: Int) {

@@ -1,5 +1,5 @@
 // Builds the vase from two profiles. From the bottom up, it has a foot, the faces and a rim.
-import ./balance { is_steady, stands_steadily }
+import ./balance { is_steady, is_steady_with, stands_steadily, stands_with_tube }
 import ./layers { Thickness, layers_of }
 import ./lengths { Radius, max_radius, mm }
 import ./outline { Clearance, Outline, Proportions, level_count, min_neck_width, outline_of }
@@ -28,7 +28,7 @@ pub type Vase {
   claim @rings.size == level_count
   claim every ring in @rings { is_solid(ring) }
   claim if @well is some(well) { has_well(@rings, @proportions, @thickness, well) }
-  claim stands_both_ways(@rings, @proportions, @thickness)
+  claim stands_both_ways(@rings, @proportions, @thickness, @well)
 
 // The well is the one for this stack, and is walled in at each level that reaches above its floor.
 spec fn has_well(
@@ -50,11 +50,24 @@ spec fn is_above_floor(level: Int, proportions: Proportions, well: Well) -> Bool
 pub spec fn wall_of(ring: Ring, well: Well) -> Int { min(ring.first, ring.second) - well.radius() }
 
 // The smooth vase is steady, and so is its cardboard stack, whose weight may be higher.
-spec fn stands_both_ways(rings: [Ring], proportions: Proportions, thickness: Thickness) -> Bool {
+spec fn stands_both_ways(
+  rings: [Ring],
+  proportions: Proportions,
+  thickness: Thickness,
+  well: Well?,
+) -> Bool {
   require rings.size == level_count
 
   stands_steadily(rings, proportions.level_height())
-    and stands_steadily(layers_of(rings, proportions, thickness), thickness)
+    and stack_stands(layers_of(rings, proportions, thickness), thickness, well)
+}
+
+// A stack with a well is steady when that's empty, and with a tube that's eight times as dense.
+pub spec fn stack_stands(layers: [Ring], thickness: Thickness, well: Well?) -> Bool {
+  match well {
+    none => stands_steadily(layers, thickness)
+    some(it) => stands_with_tube(layers, it, 0) and stands_with_tube(layers, it, 8)
+  }
 }
 
 pub spec fn is_solid(ring: Ring) -> Bool {
@@ -97,7 +110,7 @@ pub fn Vase.new(
   }
 
   // The foot is only widened if it has to be, and by the fewest whole millimeters that will do.
-  claim has_least_foot(result.rings, proportions, thickness)
+  claim has_least_foot(result.rings, proportions, thickness, result.well)
 
   // It only spreads in a direction that's too narrow, and never overhangs.
   spec throats = result.rings[foot_levels]
@@ -110,7 +123,7 @@ pub fn Vase.new(
   clearance = well.map(it => clearance_for(it, proportions)) else Clearance {}
   one = outline_of(first, proportions, clearance)
   other = outline_of(second, proportions, clearance)
-  rings = on_steady_foot(body(one, other), proportions, thickness)
+  rings = on_steady_foot(body(one, other), proportions, thickness, well)
   Vase { proportions, thickness, well, rings, first_shift: one.shift, second_shift: other.shift }
 }
 
@@ -133,12 +146,17 @@ spec fn covers(ring: Ring, other: Ring) -> Bool {
 }
 
 // Any narrower foot would be unsteady, down to one that isn't widened at all.
-spec fn has_least_foot(rings: [Ring], proportions: Proportions, thickness: Thickness) -> Bool {
+spec fn has_least_foot(
+  rings: [Ring],
+  proportions: Proportions,
+  thickness: Thickness,
+  well: Well?,
+) -> Bool {
   require rings.size == level_count
 
   throats = rings[foot_levels]
   every sole in throats.narrowest()..rings[0].narrowest() by mm / 2 {
-    not stands_both_ways(foot(throats, sole) + rings[foot_levels..], proportions, thickness)
+    not stands_both_ways(foot(throats, sole) + rings[foot_levels..], proportions, thickness, well)
   }
 }
 
@@ -151,13 +169,18 @@ fn body(first: Outline, second: Outline) -> List<Ring> {
 }
 
 // Widens the foot, a millimeter at a time, until the vase and its stack are steady.
-fn on_steady_foot(body: [Ring], proportions: Proportions, thickness: Thickness) -> List<Ring> {
+fn on_steady_foot(
+  body: [Ring],
+  proportions: Proportions,
+  thickness: Thickness,
+  well: Well?,
+) -> List<Ring> {
   proved require body.size == level_count - foot_levels and every ring in body { is_solid(ring) }
   claim result.size == level_count and result[foot_levels..] == body
   claim every ring in result { is_solid(ring) }
-  claim stands_both_ways(result, proportions, thickness)
+  claim stands_both_ways(result, proportions, thickness, well)
   claim result[..foot_levels] == foot(body[0], result[0].narrowest())
-  claim has_least_foot(result, proportions, thickness)
+  claim has_least_foot(result, proportions, thickness, well)
   claim terminates
 
   var sole = body[0].narrowest()
@@ -166,7 +189,7 @@ fn on_steady_foot(body: [Ring], proportions: Proportions, thickness: Thickness) 
     invariant sole >= body[0].narrowest()
     invariant sole == max_radius or (sole - body[0].narrowest()) % (mm / 2) == 0
     invariant every tried in body[0].narrowest()..sole by mm / 2 {
-      not stands_both_ways(foot(body[0], tried) + body, proportions, thickness)
+      not stands_both_ways(foot(body[0], tried) + body, proportions, thickness, well)
     }
 
     rings = foot(body[0], sole) + body
@@ -175,9 +198,12 @@ fn on_steady_foot(body: [Ring], proportions: Proportions, thickness: Thickness) 
     // The widest foot always does, since the lowest layer is cut from the sole.
     prove layers[0] == rings[0]
     prove layers.size > 1 and (layers.size - 1) * thickness < proportions.height()
-    if is_steady(rings, proportions.level_height()) and is_steady(layers, thickness) {
-      return rings
+    is_stack_steady = match well {
+      none => is_steady(layers, thickness)
+      some(it) => is_steady_with(layers, it, :empty) and is_steady_with(layers, it, :full_tube)
     }
+
+    if is_steady(rings, proportions.level_height()) and is_stack_steady { return rings }
 
     sole = min(sole + mm / 2, max_radius)
   }
@@ -221,10 +247,13 @@ pub fn Vase.foot_widening(self) -> Int {
 
 pub fn Vase.layers(self) -> List<Ring> { layers_of(@rings, @proportions, @thickness) }
 
-// How far both the smooth vase and its stack can lean.
+// How far both the smooth vase and its stack can lean, with any well empty or full.
 pub fn Vase.tipping_degrees(self) -> Int {
   smooth = balance.tipping_degrees(@rings, @proportions.level_height())
-  min(smooth, balance.tipping_degrees(@layers(), @thickness))
+  layers = @layers()
+  well = @well else return min(smooth, balance.tipping_degrees(layers, @thickness))
+  empty = balance.tipping_degrees_with(layers, well, :empty)
+  min(smooth, min(empty, balance.tipping_degrees_with(layers, well, :full_tube)))
 }
 
 pub fn Vase.ring_at(self, height: Int) -> Ring {

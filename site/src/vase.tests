@@ -66,7 +66,7 @@ test "a plate on a stalk can be made to stand" {
   })
 
   proportions = Proportions { height_mm: 220 }
-  layers = layers_of(on_steady_foot(plate, proportions, 5945), proportions, 5945)
+  layers = layers_of(on_steady_foot(plate, proportions, 5945, none), proportions, 5945)
   expect layers.size == 38 and balance.tipping_degrees(layers, 5945) == 23
 }
 
@@ -98,4 +98,27 @@ test "the deepest face there could be still fits on paper round the widest well"
   tube = Tube { width_mm: 25, length_mm: 150 }
   vase = Vase(deepest, deepest, Proportions { height_mm: 220, spacing: 0 }, 6 * mm, tube)
   expect (vase.neck_width(), vase.width()) == (40 * mm, 185_200)
+}
+
+fn lean_for(width_mm: Int, length_mm: Int, height_mm: Int) -> Int {
+  first_design_with(width_mm, length_mm, height_mm).tipping_degrees()
+}
+
+test lean_for {
+  16, 100, 180 => 34
+  25, 87, 180  => 31
+  25, 88, 180  => 32
+  25, 150, 180 => 34
+  10, 150, 180 => 35
+  16, 100, 100 => 32
+}
+
+test "a short, wide tube of water gets a wider foot" {
+  (first, second) = (Face { ..Preset.roman.face(), throat: 50 }, Preset.button.face())
+  proportions = Proportions { height_mm: 140 }
+  dry = vase_of(first, second, proportions)
+  wet = vase_of(first, second, proportions, tube: Tube { width_mm: 25, length_mm: 50 })
+  expect (dry.tipping_degrees(), dry.foot_widening()) == (25, 0)
+  expect (wet.tipping_degrees(), wet.foot_widening()) == (23, 5 * mm)
+  expect wet.rings[foot_levels..] == dry.rings[foot_levels..]
 }
