@@ -1,5 +1,5 @@
 // Helpers for tests that look at the page.
-import test_tabs { BoundingBox, BrowserTab, css, open_tab }
+import test_tabs { BoundingBox, BrowserTab, css, open_tab, role }
 import ./face { Face }
 import ./profile { profile_of }
 
@@ -31,6 +31,14 @@ pub fn open_page(address: Str = "/") -> BrowserTab {
   tab = open_tab(address)
   tab.set_frame_rate(5)
   tab
+}
+
+// Switches the flower on, and sets the tube's size in millimeters.
+pub fn hold_flower(tab: BrowserTab, width: Int, length: Int) {
+  tab.click(role(:tab, "Vase"))
+  if not tab.is_checked("Hold a flower") { tab.click("Hold a flower") }
+  tab.type("Tube width", "{width}")
+  tab.type("Tube length", "{length}")
 }
 
 pub fn is_inside(inner: BoundingBox, outer: BoundingBox) -> Bool {

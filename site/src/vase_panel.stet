@@ -5,6 +5,9 @@ import ./keepsake { Keepsake }
 import ./lengths { mm_text }
 import ./outline { max_height_mm, max_spacing, min_height_mm, min_neck_width }
 import ./slider { Slider }
+import ./well {
+  max_tube_length_mm, max_tube_width_mm, min_tube_length_mm, min_tube_width_mm, min_wall,
+}
 import ./workshop
 
 pub view VasePanel() {
@@ -16,6 +19,7 @@ pub view VasePanel() {
       </div>
     </section>
     <Dimensions/>
+    <Flower/>
     <Keepsake/>
   </div>
 }
@@ -67,5 +71,45 @@ view Dimensions() {
       "If the noses would leave a neck under {mm_text(min_neck_width)}, the faces move apart and keep their shape. "
       "If the vase or its cardboard stack couldn’t lean {steady_degrees}°, its foot is made wider."
     </p>
+  </section>
+}
+
+view Flower() {
+  live tube = workshop.design.tube
+
+  <section>
+    <h2>"Flower"</h2>
+    <label>
+      <input
+        type="checkbox"
+        role="switch"
+        checked={workshop.design.holds_flower}
+        on.change={workshop.change(it => it.holds_flower = checked)}
+      />
+      "Hold a flower"
+    </label>
+    if workshop.design.holds_flower {
+      <Slider
+        label="Tube width"
+        amount={@tube.width_mm}
+        low={min_tube_width_mm}
+        high={max_tube_width_mm}
+        reading="{@tube.width_mm} mm"
+        on.slide={workshop.adjust("tube width", it => it.tube.width_mm = value)}
+      />
+      <Slider
+        label="Tube length"
+        amount={@tube.length_mm}
+        low={min_tube_length_mm}
+        high={max_tube_length_mm}
+        reading="{@tube.length_mm} mm"
+        on.slide={workshop.adjust("tube length", it => it.tube.length_mm = value)}
+      />
+      <p class="muted">
+        "A glass test tube holds the water. Measure its width on the outside. "
+        "The faces move apart if its hole would have under {mm_text(min_wall)} of cardboard round it. "
+        "The foot allows for a full tube, but not for the flower."
+      </p>
+    }
   </section>
 }

@@ -1,6 +1,7 @@
 import test_tabs { BrowserTab, css, role, wait }
 import ./face { Face }
-import ./looking { canvas, open_page, shows_profile }
+import ./looking { canvas, hold_flower, open_page, shows_profile }
+import ./presets { Preset }
 
 with test_tabs
 
@@ -69,4 +70,76 @@ test "the vase takes the glaze that's chosen" {
   tab.click("Oxblood")
   color = tab.color_at(canvas, 325.0, 270.0)
   expect color.r > 2 * color.b and color.r > 2 * color.g
+}
+
+fn reports(tab: BrowserTab) -> List<Text> { tab.texts(css(".checks p")) }
+
+test "holding a flower starts off, and moves the first pair apart until it's switched off again" {
+  tab = open_page()
+  tab.click(role(:tab, "Vase"))
+  before = reports(tab)
+  expect not tab.is_checked(role(:switch, "Hold a flower")) and not tab.is_visible("Tube width")
+  tab.click("Hold a flower")
+  for (label, settings) in [
+    ("Tube width", ["16", "10", "25"]),
+    ("Tube length", ["100", "50", "150"]),
+  ] {
+    expect [
+      tab.value(label),
+      tab.attribute(label, "min") else "",
+      tab.attribute(label, "max") else "",
+    ] == settings
+  }
+
+  expect reports(tab) == [
+    "31 mm across at its narrowest. The first pair moved 3.4 mm apart.",
+    "It can lean 34° without toppling.",
+  ]
+  tab.click("Hold a flower")
+  expect reports(tab) == before
+}
+
+test "the reports follow the tube's size, and so does the glazed vase" {
+  set_time_limit(120s)
+  tab = open_page()
+  for (width, length, neck, lean) in [
+    (25, 87, "27.7 mm across at its narrowest.", 31),
+    (25, 88, "31.6 mm across at its narrowest. The first pair moved 4 mm apart.", 32),
+    (10, 150, "27.7 mm across at its narrowest.", 35),
+    (
+      25,
+      150,
+      "40 mm across at its narrowest. The first pair moved 12.4 mm apart. The second pair moved 1.4 mm apart.",
+      34,
+    ),
+  ] {
+    hold_flower(tab, width, length)
+    expect reports(tab) == [neck, "It can lean {lean}° without toppling."]
+  }
+
+  // Each face has stepped back 6.2 mm, which is 34.3 thousandths of the height.
+  tab.click("Turn to First face")
+  wait(2s)
+  expect shows_profile(tab, Preset.roman.face(), front: 89.3)
+}
+
+test "a full tube can call for a wider foot" {
+  tab = open_page()
+  tab.type("Throat", "50")
+  tab.click(role(:tab, "Vase"))
+  tab.type("Height", "140")
+  neck = "21.5 mm across at its narrowest."
+  expect reports(tab) == [neck, "It can lean 25° without toppling."]
+  hold_flower(tab, 25, 50)
+  expect reports(tab) == [neck, "It can lean 23° without toppling. The foot was made 5 mm wider."]
+}
+
+test "the widest vase grows by 20 mm round the widest tube" {
+  dials = [("Forehead", "-50"), ("Throat", "-50"), ("Nose bridge", "50"), ("Nose length", "50")]
+  tab = open_twins(dials, "0")
+  tab.type("Height", "220")
+  expect tab.texts(css("#size")) == ["The vase is 220 mm tall and 163.5 mm wide."]
+  hold_flower(tab, 25, 150)
+  expect tab.texts(css("#size")) == ["The vase is 220 mm tall and 183.5 mm wide."]
+  expect reports(tab)[0].starts_with("40 mm across")
 }

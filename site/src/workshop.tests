@@ -1,8 +1,10 @@
+import codec
+import sha256
 import test_tabs { BrowserTab, css, open_blank_tab, open_tab, role, wait }
 import ./design { Design, Person }
 import ./face { Face }
 import ./links
-import ./looking { open_page }
+import ./looking { hold_flower, open_page }
 
 with test_tabs
 
@@ -238,4 +240,72 @@ test "a shared vase isn't called new, but doesn't hide that yours couldn't be re
   expect notices(tab) == [short_notice]
   tab.click("Back to mine")
   expect tab.is_visible(lost_notice)
+}
+
+// The tube's width and length, or none if the switch is off.
+fn tube_shown(tab: BrowserTab) -> (Text, Text)? {
+  tab.click(role(:tab, "Vase"))
+  if not tab.is_checked("Hold a flower") { return none }
+  (tab.value("Tube width"), tab.value("Tube length"))
+}
+
+test "the tube outlasts a reload, goes in a link, and is remembered while it's switched off" {
+  tab = open_page()
+  hold_flower(tab, 20, 75)
+  tab.reload()
+  expect tube_shown(tab) == ("20", "75")
+  tab.click("Copy link")
+  link = tab.copied() else panic("nothing was copied")
+  expect tube_shown(open_tab("/#{link.cut('#').1 else ""}", browser: "friend")) == ("20", "75")
+
+  // This is the digest of the first design's file, from before there were tubes.
+  tab.click("Hold a flower")
+  tab.click(role(:tab, "Slices"))
+  tab.click("Save as SVG")
+  expect codec.hex(sha256.sha256(tab.downloads()[0].text()))
+    == "4ce2ad31de69da240b2960ea186213485320b5ffb58d548abf3c21356db91b25"
+  tab.click("Undo")
+  expect tube_shown(tab) == ("20", "75")
+  tab.click("Redo")
+  tab.reload()
+  expect tube_shown(tab) is none
+  tab.click("Hold a flower")
+  expect tube_shown(tab) == ("20", "75")
+}
+
+test "the switch and each of the tube's sizes are a step for Undo" {
+  tab = open_page()
+  hold_flower(tab, 20, 75)
+  steps: List<(Text, Text)?> = [("20", "100"), ("16", "100"), none]
+  for expected in steps {
+    tab.click("Undo")
+    expect tube_shown(tab) == expected
+  }
+
+  expect tab.is_disabled("Undo")
+}
+
+const tubeless_design = `{"first":{"name":"Ada","face":{"throat":7}},"second":{"name":"","face":{}},"proportions":{"height_mm":150,"spacing":55},"glaze":"honey","thickness":3000,"paper":"a4"}`
+
+test "links and saved vases from before there were tubes open with the switch off" {
+  tab = open_page("/#{codec.base64_url(tubeless_design)}")
+  expect tab.value("Name") == "Ada" and tube_shown(tab) is none
+  others = ["Bo", "Cy"].map(name => tubeless_design.replace("Ada", name)).join(",")
+  tab.store(
+    :unsent,
+    "shelf",
+    "\{\"current\":{tubeless_design},\"others\":[{others}]}",
+    is_heard: false,
+  )
+  tab.click("Back to mine")
+  tab.reload()
+  expect tube_shown(tab) is none and tab.value("Height") == "150" and notices(tab) == []
+  expect names_kept(tab) == ["Ada", "Bo", "Cy"] and tube_shown(tab) is none
+}
+
+test "a link whose tube is out of range is damaged" {
+  size = each(`"width_mm":26`, `"length_mm":49`)
+  tab = open_page("/#{codec.base64_url("\{\"holds_flower\":true,\"tube\":\{{size}}}")}")
+  expect tab.is_visible("That link is damaged, so this is your own vase.")
+  expect tube_shown(tab) is none
 }
