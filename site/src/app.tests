@@ -3,6 +3,7 @@ import ./design { Design, Person }
 import ./face { Face }
 import ./links
 import ./looking { are_apart, canvas, is_inside, open_page }
+import ./outline { Proportions }
 
 with test_tabs
 
@@ -79,4 +80,16 @@ test "on a phone, the silhouette stays in view down to the last dial" {
 test "a session of random steps breaks nothing" {
   set_time_limit(180s)
   open_page().run_random_steps(40)
+}
+
+test "the flower's controls and its steps fit a 320 px window" {
+  design = Design { proportions: Proportions { height_mm: 100 }, holds_flower: true }
+  tab = open_page("/#{links.fragment_for(design)}")
+  tab.resize(320, 700)
+  for (step, parts) in [("Vase", "[role=switch], .slider, .slider > *"), ("Slices", "#well, li")] {
+    tab.click(role(:tab, step))
+    boxes = tab.bounding_boxes(css(parts))
+    expect boxes.size > 8 and boxes.all(box => 0.0 <= box.x and box.x + box.width <= 320.0)
+    expect not tab.overflows_horizontally(css("html"))
+  }
 }

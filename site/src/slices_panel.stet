@@ -10,6 +10,7 @@ import ./sheets { Paper }
 import ./slices { dowel_radius }
 import ./slider { Slider }
 import ./viewing
+import ./well { Well }
 import ./workshop
 
 pub view SlicesPanel() {
@@ -89,6 +90,7 @@ view Outlines() {
     <p id="totals">
       "{@count} slices make a stack {mm_text(@count * workshop.design.thickness)} tall."
     </p>
+    if workshop.vase.well is some(well) { <WellSize well={well}/> }
     if advised_thickness(workshop.vase) is some(advice) {
       <p id="few-slices" class="alert warning" role="status">
         "With only {@count} slices, the lips may be lost. "
@@ -112,12 +114,24 @@ view Outlines() {
   </section>
 }
 
+view WellSize(well: Well) {
+  <p id="well">
+    "Slices {well.slices_below + 1} to {well.top_slice} make a well {mm_text(2 * well.radius())} wide and {mm_text(well.depth())} deep. "
+    "Cut the dowel to {mm_text(well.floor())}."
+    if well.tube_showing() is some(showing) {
+      " The tube stands {mm_text(showing)} above the top slice."
+    }
+  </p>
+}
+
 fn download() {
   drawing = svg_of(workshop.sheets)
   Files.download(Files.from_bytes("vase-slices.svg", "image/svg+xml", drawing))
 }
 
 view Instructions() {
+  threading = "on a {mm_text(2 * dowel_radius)} wooden dowel, with 1 at the bottom. Line up the pencil marks, and glue."
+
   <section>
     <h2>"To build it"</h2>
     <ol>
@@ -125,10 +139,20 @@ view Instructions() {
       <li>"Print at 100%, and measure the ruler."</li>
       <li>"Paste the sheets on cardboard. Cut out each slice and its hole."</li>
       <li>"Carry each arrow over the cut edge with a pencil."</li>
-      <li>
-        "Thread them on a {mm_text(2 * dowel_radius)} wooden dowel, with 1 at the bottom. Line up the pencil marks, and glue."
-      </li>
-      <li>"Cut the dowel off level with the top and the bottom."</li>
+      if workshop.vase.well is some(well) {
+        <li>"Thread slices 1 to {well.slices_below} {threading}"</li>
+        <li>
+          "Cut the dowel off level with the top of slice {well.slices_below}, and with the bottom."
+        </li>
+        <li>
+          "Stand the tube on slice {well.slices_below}. Line up slices {well.slices_below + 1} to {well.top_slice} around it, and glue them to the stack. "
+          "Don’t glue the tube in."
+        </li>
+        <li>"Lift the tube out to fill it."</li>
+      } else {
+        <li>"Thread them {threading}"</li>
+        <li>"Cut the dowel off level with the top and the bottom."</li>
+      }
     </ol>
   </section>
 }

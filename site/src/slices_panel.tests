@@ -1,11 +1,12 @@
-import test_tabs { BrowserTab, css, role }
+import test_tabs { BoundingBox, BrowserTab, css, role }
 import ./design { Design, Person }
 import ./face { Face }
 import ./links
-import ./looking { canvas, is_inside, open_page }
+import ./looking { canvas, hold_flower, is_inside, open_page }
 import ./outline { HeightMm, Proportions }
-import ./reading { Drawing, read_drawing }
+import ./reading { Drawing, corners, length, read_drawing }
 import ./sheets { Paper }
+import ./well { Tube }
 
 with test_tabs
 
@@ -147,7 +148,8 @@ test "the SVG file has the same slices as the sheets, each once" {
 
 // cutting_file.tests checks that what's in the file is right.
 test "every printed slice has the edge, hole, mark and number that it has in the SVG file" {
-  tab = open_design(Design { thickness: 6000, paper: :letter })
+  set_time_limit(120s)
+  tab = open_design(Design { thickness: 6000, paper: :letter, holds_flower: each(false, true) })
   pages = saved_drawing(tab).pages
   tab.set_printing(true)
   expect tab.count(css(".printout svg")) == pages.size and tab.count(css(".printout .cutout")) == 30
@@ -174,12 +176,14 @@ test "every printed slice has the edge, hole, mark and number that it has in the
 test "each printed number fits beside its hole, even with three digits on the thinnest neck" {
   person = Person { face: Face { nose_length: 50, nose_height: 50 } }
   proportions = Proportions { height_mm: 220, spacing: 0 }
-  tab = open_design(Design { first: person, second: person, proportions, thickness: 1000 })
+  design = Design { first: person, second: person, proportions, thickness: 1000 }
+  (holds_flower, neck) = each((false, 20.1), (true, 25.1))
+  tab = open_design(Design { ..design, holds_flower, tube: Tube { width_mm: 10, length_mm: 150 } })
   tab.set_printing(true)
   edges = tab.bounding_boxes(css(".printout ellipse"))
   holes = tab.bounding_boxes(css(".printout circle"))
   numbers = tab.bounding_boxes(css(".printout .cutout text"))
-  expect numbers.size == 220 and edges[99..].any(edge => edge.width < 20.1 * 96.0 / 25.4)
+  expect numbers.size == 220 and edges[99..].any(edge => edge.width < neck * 96.0 / 25.4)
   for i, number in numbers {
     expect edges[i].x < number.x and number.x + number.width < holes[i].x
     expect (number.y + number.height / 2.0).is_near(holes[i].y + holes[i].height / 2.0, 1.0)
@@ -262,4 +266,102 @@ test "the warning changes nothing, and isn't printed or saved" {
   expect not tab.downloads()[0].text().contains("may be lost")
   tab.set_printing(true)
   expect tab.count(css(".printout .cutout")) == 17 and not tab.screen().contains("may be lost")
+}
+
+test "the well's slices, its size and the dowel's length are given next to the totals" {
+  set_time_limit(120s)
+  tab = open_slices()
+  expect tab.count(css("#well")) == 0
+  for (width, long, words) in [
+    (16, 100, "27 to 60 make a well 17 mm wide and 102 mm deep. Cut the dowel to 78 mm."),
+    (25, 87, "32 to 60 make a well 26 mm wide and 87 mm deep. Cut the dowel to 93 mm."),
+    (25, 88, "31 to 60 make a well 26 mm wide and 90 mm deep. Cut the dowel to 90 mm."),
+    (25, 150, "11 to 60 make a well 26 mm wide and 150 mm deep. Cut the dowel to 30 mm."),
+    (10, 150, "11 to 60 make a well 11 mm wide and 150 mm deep. Cut the dowel to 30 mm."),
+  ] {
+    hold_flower(tab, width, long)
+    tab.click(role(:tab, "Slices"))
+    expect tab.texts(css("#totals + #well")) == ["Slices {words}"]
+  }
+}
+
+// In the last case the well is 70.104 mm deep, the dowel 30.48 mm, and the tube is 29.896 mm over.
+test "a tube that's longer than its well is said to stand out, and lengths are rounded up" {
+  (thickness, words, warnings) = each(
+    (
+      3000,
+      "11 to 34 make a well 17 mm wide and 72 mm deep. Cut the dowel to 30 mm. The tube stands 28 mm",
+      1,
+    ),
+    (
+      4000,
+      "9 to 25 make a well 17 mm wide and 68 mm deep. Cut the dowel to 32 mm. The tube stands 32 mm",
+      1,
+    ),
+    (
+      1016,
+      "31 to 99 make a well 17 mm wide and 70.2 mm deep. Cut the dowel to 30.5 mm. The tube stands 29.9 mm",
+      0,
+    ),
+  )
+  tab = open_design(Design {
+    proportions: Proportions { height_mm: 100 },
+    thickness,
+    holds_flower: true,
+  })
+
+  expect tab.texts(css("#well")) == ["Slices {words} above the top slice."]
+  expect tab.count(css("#few-slices")) == warnings
+}
+
+test "the steps say which slices go on the dowel, and to leave the tube loose" {
+  dowel = "on a 6 mm wooden dowel, with 1 at the bottom. Line up the pencil marks, and glue."
+  expect open_slices().texts(css("ol li"))[4] == "Thread them {dowel}"
+  expect open_design(Design { holds_flower: true }).texts(css("ol li"))[4..] == [
+    "Thread slices 1 to 26 {dowel}",
+    "Cut the dowel off level with the top of slice 26, and with the bottom.",
+    "Stand the tube on slice 26. Line up slices 27 to 60 around it, and glue them to the stack. Don’t glue the tube in.",
+    "Lift the tube out to fill it.",
+  ]
+}
+
+test "the SVG file has the dowel's hole up to the floor, and the well's from there" {
+  pieces = saved_drawing(open_design(Design { holds_flower: true })).pieces()
+  expect pieces.map(it => length(it.hole, "r")) == List.filled(26, 3.0) + List.filled(34, 8.5)
+  for piece in pieces[26..] {
+    expect corners(piece.mark)[0].0.is_near(length(piece.hole, "cx") + 8.5, 1e-9)
+  }
+}
+
+test "the widest vase's slices are inside the margins, and no number touches a hole or an edge" {
+  person = Person { face: Face { forehead: -50, throat: -50, nose_bridge: 50, nose_length: 50 } }
+  tab = open_design(Design {
+    first: person,
+    second: person,
+    proportions: Proportions { height_mm: 220, spacing: 0 },
+    thickness: 6000,
+    paper: each(Paper.all),
+    holds_flower: true,
+    tube: Tube { width_mm: 25, length_mm: 150 },
+  })
+
+  expect tab.has_text(css("#well"), "Slices 13 to 37 make a well")
+  tab.set_printing(true)
+  margin = 9.8 * 96.0 / 25.4  // Half of a line's width may be in the margin.
+  insides = tab.bounding_boxes(css(".printout svg")).map(it => BoundingBox {
+    x: it.x + margin,
+    y: it.y + margin,
+    width: it.width - 2.0 * margin,
+    height: it.height - 2.0 * margin,
+  })
+
+  edges = tab.bounding_boxes(css(".printout ellipse"))
+  holes = tab.bounding_boxes(css(".printout circle"))
+  numbers = tab.bounding_boxes(css(".printout .cutout text"))
+  expect edges.size == 37 and edges.all(edge => insides.any(inside => is_inside(edge, inside)))
+  for i, number in numbers {
+    (across, down) = (edges[i].width / 2.0, edges[i].height / 2.0)
+    expect ((edges[i].x + across - number.x) / across).hypot(number.height / 2.0 / down) < 1.0
+    expect number.x + number.width < holes[i].x
+  }
 }
