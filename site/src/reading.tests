@@ -91,13 +91,21 @@ pub fn corners(path: Tag) -> List<(F64, F64)> {
 
 // How far the pieces can lean once they're stacked. A dowel fills their 6 mm holes, and its density
 // is a multiple of theirs. A full tube may stand on the last piece that's on the dowel.
-pub fn Drawing.tipping_degrees(self, thickness: F64, dowel_density: F64, tube: Tube? = none) -> F64 {
+pub fn Drawing.tipping_degrees(
+  self,
+  thickness: F64,
+  dowel_density: F64,
+  tube: Tube? = none,
+) -> F64 {
   pieces = @pieces()
   var weight = 0.0, moment = 0.0, floor = 0.0
   for i, piece in pieces {
     hole = length(piece.hole, "r").powi(2)
     var area = length(piece.edge, "rx") * length(piece.edge, "ry") - hole
-    if hole == 9.0 { (area, floor) = (area + dowel_density * hole, F64(i + 1) * thickness) }
+    if hole == 9.0 {
+      (area, floor) = (area + dowel_density * hole, F64(i + 1) * thickness)
+    }
+
     weight += area
     moment += area * (F64(i) + 0.5) * thickness
   }

@@ -10,7 +10,7 @@ import ./head { draw_head }
 import ./kiln { Kiln }
 import ./profile { row_count, row_height }
 import ./slices { Slice }
-import ./stack { draw_dowel, draw_stack }
+import ./stack { draw_stack }
 import ./surface { Surface }
 import ./turntable { Turntable }
 import ./vase { Vase, foot_levels }
@@ -45,8 +45,7 @@ pub fn draw_cardboard(
   draw_room(surface)
   if shows_faces and is_whole { draw_faces(surface.pen, camera, design, vase, wheel) }
   draw_wheel(surface.pen, camera, vase)
-  draw_stack(surface.pen, camera, slices[..count])
-  draw_dowel(surface.pen, camera, slices[count - 1].top, slices[slices.size - 1].top)
+  draw_stack(surface.pen, camera, slices, count)
 }
 
 fn draw_room(surface: Surface) {

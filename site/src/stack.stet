@@ -2,18 +2,48 @@
 import browser
 import math { pi }
 import ./camera { Camera, Oval }
+import ./ring { Ring }
 import ./slices { Slice, dowel_radius }
 
 const arc_steps = 32
 
-pub fn draw_stack(pen: CanvasRenderingContext2D, camera: Camera, slices: [Slice]) {
-  for slice in slices {
-    draw_edge(pen, camera, slice)
-    draw_top(pen, camera, slice)
-    draw_mark(pen, camera, slice)
-  }
+// Draws the lowest `count` slices, and the dowel. A well's slices come after that, since they hide
+// its end.
+pub fn draw_stack(pen: CanvasRenderingContext2D, camera: Camera, slices: [Slice], count: Int) {
+  on_dowel = slices.count(slice => not is_in_well(slice))
+  threaded = min(count, on_dowel)
+  for slice in slices[..threaded] { draw_slice(pen, camera, slice) }
+  if count == threaded { draw_number(pen, camera, slices[count - 1]) }
+  draw_dowel(pen, camera, slices[threaded - 1].top, slices[on_dowel - 1].top)
+  for slice in slices[threaded..count] { draw_slice(pen, camera, slice) }
+  if count > threaded { draw_number_beside_well(pen, camera, slices[count - 1]) }
+}
 
-  draw_number(pen, camera, slices.last() else return)
+fn is_in_well(slice: Slice) -> Bool { slice.hole_radius > dowel_radius }
+
+fn hole_of(camera: Camera, slice: Slice) -> Oval {
+  camera.oval(Ring { first: slice.hole_radius, second: slice.hole_radius })
+}
+
+fn draw_slice(pen: CanvasRenderingContext2D, camera: Camera, slice: Slice) {
+  if is_in_well(slice) { draw_inside(pen, camera, slice) }
+  draw_edge(pen, camera, slice)
+  draw_top(pen, camera, slice)
+  draw_mark(pen, camera, slice)
+}
+
+// The far side of a well's hole, which is in shadow.
+fn draw_inside(pen: CanvasRenderingContext2D, camera: Camera, slice: Slice) {
+  hole = hole_of(camera, slice)
+  pen.begin_path()
+  trace_arc(pen, camera, hole, slice.top, pi, 2.0 * pi)
+  trace_arc(pen, camera, hole, slice.bottom, 2.0 * pi, pi)
+  pen.close_path()
+  pen.fill_style = "#4a3018"
+  pen.fill()
+  pen.stroke_style = "#382310"
+  pen.line_width = 0.7
+  pen.stroke()
 }
 
 fn draw_edge(pen: CanvasRenderingContext2D, camera: Camera, slice: Slice) {
@@ -39,6 +69,12 @@ fn draw_top(pen: CanvasRenderingContext2D, camera: Camera, slice: Slice) {
   pen.begin_path()
   trace_arc(pen, camera, oval, slice.top, 0.0, pi)
   trace_arc(pen, camera, oval, slice.top, pi, 2.0 * pi)
+
+  // Going round the hole the other way leaves it open.
+  if is_in_well(slice) {
+    trace_arc(pen, camera, hole_of(camera, slice), slice.top, 2.0 * pi, 0.0)
+  }
+
   pen.fill_style = "#e8cda2"
   pen.fill()
 }
@@ -80,15 +116,30 @@ fn draw_mark(pen: CanvasRenderingContext2D, camera: Camera, slice: Slice) {
 fn draw_number(pen: CanvasRenderingContext2D, camera: Camera, slice: Slice) {
   bulge = camera.oval(slice.ring).bulge
   if bulge < 5.0 { return }
-  pen.fill_style = "#1c4fd1"
-  pen.font = "600 {min(0.6 * bulge, 20.0)}px sans-serif"
-  pen.text_align = :center
-  pen.text_baseline = :middle
+  choose_digits(pen, 0.6 * bulge)
   pen.fill_text("{slice.number}", camera.x, camera.y_at(F64(slice.top)) + 0.55 * bulge)
 }
 
+// The wall in front of a well can look too thin for a number, so that goes beside the hole, on the
+// side away from the mark.
+fn draw_number_beside_well(pen: CanvasRenderingContext2D, camera: Camera, slice: Slice) {
+  if camera.tilt <= 0.05 { return }
+  wall = F64(slice.ring.narrowest() - slice.hole_radius) * camera.scale
+  out = F64(slice.hole_radius) * camera.scale + 0.43 * wall
+  x = if camera.turn.cos() >= 0.0 { camera.x - out } else { camera.x + out }
+  choose_digits(pen, 1.8 * wall * camera.tilt.sin())
+  pen.fill_text("{slice.number}", x, camera.y_at(F64(slice.top)), 0.66 * wall)
+}
+
+fn choose_digits(pen: CanvasRenderingContext2D, size: F64) {
+  pen.fill_style = "#1c4fd1"
+  pen.font = "600 {min(size, 20.0)}px sans-serif"
+  pen.text_align = :center
+  pen.text_baseline = :middle
+}
+
 // Draws the part of the dowel that's still bare.
-pub fn draw_dowel(pen: CanvasRenderingContext2D, camera: Camera, from: Int, to: Int) {
+fn draw_dowel(pen: CanvasRenderingContext2D, camera: Camera, from: Int, to: Int) {
   radius = F64(dowel_radius) * camera.scale
   bulge = radius * camera.tilt.sin()
   pen.begin_path()

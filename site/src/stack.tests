@@ -1,5 +1,5 @@
 import test_tabs { BrowserTab, role }
-import ./looking { canvas, open_page }
+import ./looking { canvas, hold_flower, open_page }
 import ./presets { Preset }
 import ./profile { profile_of }
 
@@ -56,4 +56,47 @@ test "the marks line up down one side of the stack" {
     middles = heights.map(y => tab.color_at(canvas, box.width / 2.0, y))
     expect middles.count(color => color.b > color.r) == marks
   }
+}
+
+// The first design, with a well in slices 27 to 60.
+fn open_partial_stack(count: Int, angle: Str) -> BrowserTab {
+  tab = open_page()
+  hold_flower(tab, 16, 100)
+  tab.click(role(:tab, "Slices"))
+  tab.type("Stack up to slice", "{count}")
+  tab.type("Angle", angle)
+  tab
+}
+
+type Paint = room | shadow | wood | card | ink
+
+// What's painted this many millimeters to the right of the axis, and up it.
+fn paint_at(tab: BrowserTab, right: F64, up: F64) -> Paint {
+  box = tab.bounding_box(canvas)
+  scale = 0.7 * box.height / 180.0
+  color = tab.color_at(
+    canvas,
+    box.width / 2.0 + right * scale,
+    0.82 * box.height - up * scale * (0.27).cos(),
+  )
+  if color.b > color.r { return :ink }
+  if color.r > 220 { return :card }
+  if color.r > 150 { return :wood }
+  if color.r - color.b > 30 { :shadow } else { :room }
+}
+
+test "the dowel ends at the well's floor" {
+  tab = open_partial_stack(20, "0")
+  expect [70.0, 77.0, 80.0, 170.0].map(up => paint_at(tab, 0.0, up))
+    == [Paint.wood, :wood, :room, :room]
+}
+
+test "a slice of the well shows its hole, its mark and its number, and no dowel or tube" {
+  (angle, toward_mark) = each(("0", 1.0), ("180", -1.0))
+  tab = open_partial_stack(40, angle)
+  across = [-9.3, -7.7, 0.0, 7.7, 9.3, 30.0].map(out => paint_at(tab, toward_mark * out, 120.0))
+  expect across == [Paint.card, :shadow, :shadow, :shadow, :ink, :ink]
+  expect [124.0, 135.0, 170.0].map(up => paint_at(tab, 0.0, up)) == [Paint.card, :room, :room]
+  beside = List.filled_by(20, i => paint_at(tab, -toward_mark * (14.0 + F64(i) / 2.0), 120.0))
+  expect beside.has(:ink) and beside.has(:card)
 }
