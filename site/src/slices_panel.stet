@@ -145,7 +145,7 @@ view Instructions() {
           "Cut the dowel off level with the top of slice {well.slices_below}, and with the bottom."
         </li>
         <li>
-          "Stand the tube on slice {well.slices_below}. Line up slices {well.slices_below + 1} to {well.top_slice} around it, and glue them to the stack. "
+          "Stand the tube on slice {well.slices_below}. Line up slices {well.slices_below + 1} to {well.top_slice} around it by their marks, and glue them to the stack. "
           "Don’t glue the tube in."
         </li>
         <li>"Lift the tube out to fill it."</li>

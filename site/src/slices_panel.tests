@@ -320,7 +320,7 @@ test "the steps say which slices go on the dowel, and to leave the tube loose" {
   expect open_design(Design { holds_flower: true }).texts(css("ol li"))[4..] == [
     "Thread slices 1 to 26 {dowel}",
     "Cut the dowel off level with the top of slice 26, and with the bottom.",
-    "Stand the tube on slice 26. Line up slices 27 to 60 around it, and glue them to the stack. Don’t glue the tube in.",
+    "Stand the tube on slice 26. Line up slices 27 to 60 around it by their marks, and glue them to the stack. Don’t glue the tube in.",
     "Lift the tube out to fill it.",
   ]
 }
