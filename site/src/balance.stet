@@ -146,6 +146,7 @@ pub fn is_steady_with(layers: [Ring], well: Well, filling: Filling) -> Bool {
   require layers.size == well.top_slice
   claim result == stands_with_tube(layers, well, filling.density)
 
+  proof well_is_a_cylinder(layers, well)
   mass = mass_of(layers, well, filling)
   mass.moment * steady_slope_percent <= mass.weight * 2 * 100 * layers[0].narrowest()
 }
@@ -155,4 +156,48 @@ pub fn tipping_degrees_with(layers: [Ring], well: Well, filling: Filling) -> Int
 
   mass = mass_of(layers, well, filling)
   lean_of(layers[0], F64(mass.moment) / F64(mass.weight) / 2.0)
+}
+
+// Taking the hole out of each layer is the same as taking one cylinder out of the stack.
+proof fn well_is_a_cylinder(layers: [Ring], well: Well) {
+  spec (hole, below) = (well.radius() * well.radius(), min(well.slices_below, layers.size))
+  claim hollow_weight(layers, well) == total_weight(layers) - hole * (layers.size - below)
+  claim hollow_moment(layers, well)
+    == total_moment(layers) - hole * (layers.size * layers.size - below * below)
+
+  if layers.size > 0 { well_is_a_cylinder(layers[..layers.size - 1], well) }
+}
+
+spec fn surrounds(layers: [Ring], well: Well) -> Bool {
+  every layer in well.slices_below..layers.size {
+    layers[layer].first >= well.radius() and layers[layer].second >= well.radius()
+  }
+}
+
+// As in a solid stack on the widest foot, the center of gravity is below the top layer.
+proof fn hollow_center_is_low(layers: [Ring], well: Well) {
+  require layers.size > 0 and layers[0] == Ring { first: max_radius, second: max_radius }
+  require surrounds(layers, well)
+  claim hollow_weight(layers, well) >= max_radius * max_radius
+  claim if layers.size > 1 {
+    hollow_moment(layers, well) <= 2 * (layers.size - 1) * hollow_weight(layers, well)
+  }
+
+  if layers.size > 1 { hollow_center_is_low(layers[..layers.size - 1], well) }
+}
+
+// The widest foot does wherever the cardboard's weight and the tube's are both under 220 mm up.
+pub proof fn widest_foot_holds_any_tube(layers: [Ring], well: Well, density: Size) {
+  require has_widest_foot(layers) and surrounds(layers, well)
+  require (layers.size - 1) * well.thickness <= 220_000
+  require 2 * well.floor() + well.tube.length() <= 2 * 220_000
+  claim stands_with_tube(layers, well, density)
+
+  hollow_center_is_low(layers, well)
+  spec cardboard = hollow_weight(layers, well) * well.thickness
+  prove hollow_moment(layers, well) * well.thickness <= 2 * (layers.size - 1) * cardboard
+  prove hollow_moment(layers, well) * well.thickness * well.thickness <= 2 * 220_000 * cardboard
+  spec tube =
+    density * (well.tube.width_mm * 500) * (well.tube.width_mm * 500) * (well.tube.length_mm * 1000)
+  prove tube * (2 * well.floor() + well.tube.length_mm * 1000) <= 2 * 220_000 * tube
 }

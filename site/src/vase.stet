@@ -176,6 +176,12 @@ fn on_steady_foot(
   well: Well?,
 ) -> List<Ring> {
   proved require body.size == level_count - foot_levels and every ring in body { is_solid(ring) }
+  proved require if well is some(it) {
+    it == well_for(it.tube, proportions, thickness) and every row, ring in body {
+      if is_above_floor(foot_levels + row, proportions, it) { wall_of(ring, it) >= 7 * mm }
+    }
+  }
+
   claim result.size == level_count and result[foot_levels..] == body
   claim every ring in result { is_solid(ring) }
   claim stands_both_ways(result, proportions, thickness, well)
@@ -198,6 +204,11 @@ fn on_steady_foot(
     // The widest foot always does, since the lowest layer is cut from the sole.
     prove layers[0] == rings[0]
     prove layers.size > 1 and (layers.size - 1) * thickness < proportions.height()
+    proof if sole == max_radius and well is some(it) {
+      balance.widest_foot_holds_any_tube(layers, it, 0)
+      balance.widest_foot_holds_any_tube(layers, it, 8)
+    }
+
     is_stack_steady = match well {
       none => is_steady(layers, thickness)
       some(it) => is_steady_with(layers, it, :empty) and is_steady_with(layers, it, :full_tube)
