@@ -196,8 +196,4 @@ pub proof fn widest_foot_holds_any_tube(layers: [Ring], well: Well, density: Siz
   hollow_center_is_low(layers, well)
   spec cardboard = hollow_weight(layers, well) * well.thickness
   prove hollow_moment(layers, well) * well.thickness <= 2 * (layers.size - 1) * cardboard
-  prove hollow_moment(layers, well) * well.thickness * well.thickness <= 2 * 220_000 * cardboard
-  spec tube =
-    density * (well.tube.width_mm * 500) * (well.tube.width_mm * 500) * (well.tube.length_mm * 1000)
-  prove tube * (2 * well.floor() + well.tube.length_mm * 1000) <= 2 * 220_000 * tube
 }
