@@ -1,5 +1,6 @@
 import codec
 import sha256
+import ./balance
 import ./cutouts { sheets_of }
 import ./design { Design, Person }
 import ./face { Face }
@@ -155,6 +156,17 @@ fn expect_steady_stack(design: Design) {
 
 test "the stacked pieces can lean as far as the page says" (design: Design) {
   expect_steady_stack(design)
+}
+
+test "with a well, the angle is the least of the smooth vase's, the empty stack's and the full one's" (
+  dry: Design,
+) {
+  design = Design { ..dry, holds_flower: true }
+  (vase, drawing, thickness) = (design.vase(), drawing_of(design), F64(design.thickness) / 1000.0)
+  smooth = F64(balance.tipping_degrees(vase.rings, design.proportions.level_height()))
+  empty = drawing.tipping_degrees(thickness, 1.0)
+  full = drawing.tipping_degrees(thickness, 1.0, design.tube)
+  expect F64(vase.tipping_degrees()) == min(smooth, min(empty, full)).floor()
 }
 
 // A heavy dowel does most harm where the foot is narrow and the weight is low.
