@@ -16,10 +16,11 @@ only been tried in Chromium.
 2. **Finish the vase.** Choose its glaze, its height and the space between the faces. Switch on "Hold
    a flower" to sink a glass test tube into it, for water. Save a picture of both pairs, or a film of
    one turn. Drag the vase to turn it, and hide the faces to see whether a friend can find them.
-3. **Build it.** Set your cardboard's thickness, counting any paper that you'll paste on it, and
-   print the sheets or save them as one SVG file. Cut out the slices, thread them on a 6 mm wooden
-   dowel, line up their marks, and cut the dowel off level. With a tube, only the lower slices go on
-   the dowel. Line up the rest around the tube without gluing it in, and lift it out to fill it.
+3. **Build it.** Set your cardboard's thickness, counting any paper that you'll paste on it, and your
+   wooden dowel's width. Print the sheets or save them as one SVG file. Cut out the slices, thread
+   them on the dowel, line up their marks, and cut the dowel off level. With a tube, only the lower
+   slices go on the dowel. Line up the rest around the tube without gluing it in, and lift it out to
+   fill it.
 
 The design is kept in the browser, even through a crash, and has Undo and Redo until the page is
 reloaded. "Copy link" puts all of it, with the names, in a link. Opening someone's link leaves your
@@ -39,7 +40,14 @@ one that an earlier version saved.
 ## Its rules
 
 - The neck is at least 20 mm across, and the vase can lean 23°. Nobody has yet built one to try them.
-- The dowel is wood, and the foot doesn't allow for a heavier one.
+- The dowel is 3 to 13 mm wide, in tenths of a millimeter, and that's part of the design. Older links
+  and saved vases open at 6 mm. A link with a width out of range is damaged.
+- Each slice on the dowel has a hole of exactly that width, and its mark starts there. The picture of
+  the stack shows the dowel to scale, with the latest slice's number clear of it.
+- Every hole has at least 7 mm of cardboard all round it. So wherever a dowel over 6 mm runs, the
+  vase is at least 14 mm wider than the dowel, and the faces move apart if they must.
+- The dowel is wood, and the foot doesn't allow for a heavier one. A dowel over 6 mm gets a wider foot
+  if its weight, or its holes with no dowel in them, would keep the stack from leaning 23°.
 - The glazed vase shares the stack's foot, so that the two look alike.
 - A traced photo doesn't outlast a reload, so that none is left on the device.
 - With fewer than 45 slices, the Slices tab warns that the lips may be lost. It names the thickest
@@ -55,9 +63,11 @@ With "Hold a flower" on, it has these too. With it off, the tube changes nothing
   vases open with it off. A link with a size out of range is damaged, even if its switch is off.
 - **The well** is a round hole, 1 mm wider than the tube, in the fewest top slices that add up to the
   tube's length. But at least 30 mm of slices stay below, on the dowel. The tube stands on those, which
-  are the well's floor, and may stick out.
+  are the well's floor, and may stick out. Unless it stands at least 10 mm above the top slice, the
+  last step says to lift it out by a loop of thread.
 - **The wall** is at least 7 mm thick all round the hole, at every height from the floor up. The faces
-  move apart for it as they do for the neck. Below the floor, the neck only needs its 20 mm.
+  move apart for it as they do for the neck. Below the floor, the neck only needs its 20 mm and the
+  dowel's 7 mm. Above it, the dowel needs no room, even if it's wider than the well.
 - **The foot** is steady for the smooth, solid vase, for the stack with its well empty, and for the
   stack with a full tube. That counts as a cylinder of the tube's width and whole length, eight times
   as dense as the cardboard. The page reports the least of the three angles. **The flower isn't
