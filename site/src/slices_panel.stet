@@ -148,7 +148,11 @@ view Instructions() {
           "Stand the tube on slice {well.slices_below}. Line up slices {well.slices_below + 1} to {well.top_slice} around it by their marks, and glue them to the stack. "
           "Don’t glue the tube in."
         </li>
-        <li>"Lift the tube out to fill it."</li>
+        if well.is_tube_easy_to_grip() {
+          <li>"Lift the tube out to fill it."</li>
+        } else {
+          <li>"Tape a loop of thread to the tube, and lift it out by that to fill it."</li>
+        }
       } else {
         <li>"Thread them {threading}"</li>
         <li>"Cut the dowel off level with the top and the bottom."</li>

@@ -321,8 +321,25 @@ test "the steps say which slices go on the dowel, and to leave the tube loose" {
     "Thread slices 1 to 26 {dowel}",
     "Cut the dowel off level with the top of slice 26, and with the bottom.",
     "Stand the tube on slice 26. Line up slices 27 to 60 around it by their marks, and glue them to the stack. Don’t glue the tube in.",
-    "Lift the tube out to fill it.",
+    "Tape a loop of thread to the tube, and lift it out by that to fill it.",
   ]
+}
+
+test "a tube that stands less than 10 mm above the top slice is lifted by a loop of thread" {
+  by_thread = "Tape a loop of thread to the tube, and lift it out by that to fill it."
+  tab = open_page()
+  for (height, long, ending, last_step) in [
+    (180, 100, "Cut the dowel to 78 mm.", by_thread),
+    (120, 100, "stands 10 mm above the top slice.", "Lift the tube out to fill it."),
+    (120, 99, "stands 9 mm above the top slice.", by_thread),
+    (120, 90, "Cut the dowel to 30 mm.", by_thread),
+  ] {
+    hold_flower(tab, 16, long)
+    tab.type("Height", "{height}")
+    tab.click(role(:tab, "Slices"))
+    expect tab.texts(css("#well"))[0].ends_with(ending)
+    expect tab.texts(css("ol li"))[7..] == [last_step]
+  }
 }
 
 test "the SVG file has the dowel's hole up to the floor, and the well's from there" {

@@ -28,6 +28,9 @@ pub const min_wall = 7 * mm
 // At least this much of the stack stays on the dowel.
 const min_floor = 30 * mm
 
+// Fingers need this much of the tube to lift it by.
+const min_grip = 10 * mm
+
 // No slice is thinner than a millimeter.
 type SliceCount = Int where 1 <= it <= max_height_mm
 
@@ -53,6 +56,12 @@ pub fn Well.tube_showing(self) -> Size? {
   claim if result is some(showing) { @depth() + showing == @tube.length_mm * 1000 }
 
   if @tube.length() > @depth() { @tube.length() - @depth() } else { none }
+}
+
+pub fn Well.is_tube_easy_to_grip(self) -> Bool {
+  claim result == (@floor() + @tube.length_mm * 1000 >= @top_slice * @thickness + 10_000)
+
+  @tube_showing() is some(showing) and showing >= min_grip
 }
 
 pub fn well_for(tube: Tube, proportions: Proportions, thickness: Thickness) -> Well {
