@@ -73,6 +73,8 @@ fn count_on_dowel(design: Design) -> Int {
   left
 }
 
+fn dowel_radius(design: Design) -> F64 { F64(design.dowel.width_tenths) / 20.0 }
+
 fn well_radius(design: Design) -> F64 { F64(design.tube.width_mm + 1) / 2.0 }
 
 // In thousandths of the vase's height, the faces start 68 up, and each of their rows takes 2.
@@ -88,6 +90,8 @@ test "the pieces are as wide as the first face, and as tall as the second" (desi
     for row, out in asked {
       shift = max(shift, 10.0 - out)
       is_above_floor = (70 + 2 * row) * height_mm > count_on_dowel(design) * design.thickness
+      is_below_floor = (68 + 2 * row) * height_mm < count_on_dowel(design) * design.thickness
+      if is_below_floor { shift = max(shift, dowel_radius(design) + 7.0 - out) }
       if design.holds_flower and is_above_floor {
         shift = max(shift, well_radius(design) + 7.0 - out)
       }
@@ -208,5 +212,20 @@ test "with the switch off, the file is as it always was, whatever tube is rememb
     "4ce2ad31de69da240b2960ea186213485320b5ffb58d548abf3c21356db91b25",
     "9d1ae9a56a4151d94de001770ff87ffc1fab78c5c12966b17daa5907a347fe0c",
     "caa751dd13ad413f02216ba33aa726e495e9dae2b7fca86a4466953c46875bc1",
+  ]
+}
+
+// These digests are of files that the page wrote before the dowel had a width.
+test "with a 6 mm dowel, the file of a vase with a well is as it always was" {
+  heavy = Person { face: Face { forehead: -50, chin_jut: 50, throat: 50, nose_length: 50 } }
+  proportions = Proportions { height_mm: 115, spacing: 0 }
+  tube = Tube { width_mm: 10, length_mm: 50 }
+  designs = [
+    Design { holds_flower: true },
+    Design { first: heavy, second: heavy, proportions, thickness: 1000, holds_flower: true, tube },
+  ]
+  expect designs.map(design => codec.hex(sha256.sha256(file_of(design)))) == [
+    "9667372e984769fe64a9312c1e5c2229ea105d3c5f4a7308f5018f514d2a5928",
+    "519edb57083dfd106bf7bae3b42b6d7cfa67ca0401a04063f17518b51eb0f9e7",
   ]
 }

@@ -1,6 +1,7 @@
 // Everything that a couple chooses.
 import json { Json }
 import unicode
+import ./dowel { Dowel }
 import ./face { Face }
 import ./glaze { Glaze }
 import ./layers { Thickness }
@@ -25,7 +26,7 @@ pub spec fn Side.has_mark_at(self, degrees: F64) -> Bool {
   }
 }
 
-// How far each of this side's two faces stepped back to leave a solid neck, and the well's wall.
+// How far each of this side's two faces stepped back to leave a solid neck, and each hole's wall.
 pub fn Side.shift_in(self, vase: Vase) -> Int {
   if self == :first { vase.first_shift } else { vase.second_shift }
 }
@@ -48,6 +49,7 @@ pub data Design is Json {
   holds_flower: Bool = false,
   // This is remembered while the vase holds no flower.
   tube: Tube = Tube {},
+  dowel: Dowel = Dowel {},
 }
 
 pub fn Design.person(self, side: Side) -> edit Person {
@@ -76,6 +78,7 @@ pub fn Design.title(self) -> Text {
 
 pub fn Design.vase(self) -> Vase {
   claim result.proportions == @proportions and result.thickness == @thickness
+  claim result.dowel == @dowel
   claim result.well?.tube == (if @holds_flower { some(@tube) } else { none })
 
   // Each person's profile is along their own radius, and the move that's reported is their own.
@@ -88,5 +91,5 @@ pub fn Design.vase(self) -> Vase {
   }
 
   tube = if @holds_flower { some(@tube) } else { none }
-  Vase(profile_of(@first.face), profile_of(@second.face), @proportions, @thickness, tube)
+  Vase(profile_of(@first.face), profile_of(@second.face), @proportions, @thickness, tube, @dowel)
 }

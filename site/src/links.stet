@@ -36,3 +36,13 @@ test "a link's tube has to be in range, whether or not it's switched on" {
   text = "\{\"holds_flower\":{each(false, true)},\"tube\":\{{size}}}"
   expect (design_in(codec.base64_url(text)) is not none) == is_sound
 }
+
+// Older links say nothing of the dowel.
+expect design_in(codec.base64_url(`{"glaze":"honey"}`))?.dowel.width_tenths == 60
+
+test "a link's dowel has to be in range, and in whole tenths of a millimeter" {
+  (tenths, is_sound) =
+    each(("29", false), ("30", true), ("63.5", false), ("130", true), ("131", false))
+  text = "\{\"dowel\":\{\"width_tenths\":{tenths}}}"
+  expect (design_in(codec.base64_url(text)) is not none) == is_sound
+}

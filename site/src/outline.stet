@@ -3,7 +3,8 @@ import json { Json }
 import ./lengths { Radius, mm }
 import ./profile { Depth, Profile, depths_per_unit, row_count, row_height }
 
-// A solid neck has room for a 6 mm dowel, with 7 mm of cardboard all round it.
+// A solid neck has room for a 6 mm dowel, with 7 mm of cardboard all round it. A thicker dowel
+// needs a clearance too.
 pub const min_neck_width = 20 * mm
 
 // The widest well needs this much room, with its wall.
@@ -39,18 +40,21 @@ pub fn Proportions.asked_radius(self, depth: Depth) -> Int {
 // step back.
 pub data Outline { radii: List<Radius>, shift: Radius } where radii.size == row_count
 
-// The room that a face has to leave beside the axis, from this row up.
-pub data Clearance { row: Size = 0, radius: Size = 0 }
-  where row < row_count and radius <= max_clearance
+// The room that a face has to leave beside the axis, from one row up to, but not including,
+// another.
+pub data Clearance { from: Size = 0, to: Size = row_count, radius: Size = 0 }
+  where from < to <= row_count and radius <= max_clearance
 
 pub fn outline_of(
   profile: Profile,
   proportions: Proportions,
-  clearance: Clearance = Clearance {},
+  well: Clearance = Clearance {},
+  dowel: Clearance = Clearance {},
 ) -> Outline {
-  // The neck is solid, and the clearance is left.
+  // The neck is solid, and both clearances are left.
   claim every radius in result.radii { 2 * radius >= min_neck_width }
-  claim every row in clearance.row..row_count { result.radii[row] >= clearance.radius }
+  claim every row in well.from..well.to { result.radii[row] >= well.radius }
+  claim every row in dowel.from..dowel.to { result.radii[row] >= dowel.radius }
 
   // Every row moves by the same distance, so the face isn't reshaped.
   claim every row, depth in profile.depths {
@@ -60,13 +64,19 @@ pub fn outline_of(
   // The faces only move if they have to, and no further.
   claim result.shift == 0
     or (any radius in result.radii { 2 * radius == min_neck_width })
-    or (any row in clearance.row..row_count { result.radii[row] == clearance.radius })
+    or (any row in well.from..well.to { result.radii[row] == well.radius })
+    or (any row in dowel.from..dowel.to { result.radii[row] == dowel.radius })
 
   asked = profile.depths.map(depth => proportions.asked_radius(depth))
   narrowest = asked.min() else panic("a profile has rows")
-  narrowest_above = asked[clearance.row..].min() else panic("a clearance has rows")
-  shift = max(max(min_neck_width / 2 - narrowest, clearance.radius - narrowest_above), 0)
+  for_holes = max(shortfall(asked, well), shortfall(asked, dowel))
+  shift = max(max(min_neck_width / 2 - narrowest, for_holes), 0)
   Outline { radii: asked.map(radius => Radius(radius + shift)), shift }
+}
+
+fn shortfall(radii: [Int], clearance: Clearance) -> Int {
+  narrowest = radii[clearance.from..clearance.to].min() else panic("a clearance has rows")
+  clearance.radius - narrowest
 }
 
 pub fn Outline.neck_width(self) -> Int { 2 * (@radii.min() else panic("an outline has rows")) }

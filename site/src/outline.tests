@@ -34,8 +34,17 @@ test "a face has the same shape at any spacing" (face: Face, proportions: Propor
 test "a clearance moves a face from its own row up, and the neck still counts below that" {
   proportions = Proportions { height_mm: 200, spacing: 10 }
   shifts = [200, 201].map(row => {
-    outline_of(spike(1000), proportions, Clearance { row, radius: 15 * mm }).shift
+    outline_of(spike(1000), proportions, Clearance { from: row, radius: 15 * mm }).shift
   })
 
   expect shifts == [11 * mm, 6 * mm]
+}
+
+test "a clearance moves a face only below the row that it ends at" {
+  proportions = Proportions { height_mm: 200, spacing: 10 }
+  shifts = [200, 201].map(row => {
+    outline_of(spike(1000), proportions, dowel: Clearance { to: row, radius: 13 * mm }).shift
+  })
+
+  expect shifts == [6 * mm, 9 * mm]
 }

@@ -1,5 +1,6 @@
 // Builds the vase from two profiles. From the bottom up, it has a foot, the faces and a rim.
 import ./balance { is_steady, is_steady_with, stands_steadily, stands_with_tube }
+import ./dowel { Dowel }
 import ./layers { Thickness, layers_of }
 import ./lengths { Radius, max_radius, mm }
 import ./outline { Clearance, Outline, Proportions, level_count, min_neck_width, outline_of }
@@ -17,17 +18,19 @@ pub type Vase {
   pub readonly proportions: Proportions,
   // The cardboard that it's to be built from.
   pub readonly thickness: Thickness,
+  pub readonly dowel: Dowel,
   // This is none unless it holds a flower.
   pub readonly well: Well?,
   // There's a ring for each level, from the bottom up.
   pub readonly rings: List<Ring>,
-  // How far the faces of each pair stepped back to leave a solid neck, and the well's wall.
+  // How far the faces of each pair stepped back to leave a solid neck, and each hole's wall.
   pub readonly first_shift: Radius,
   pub readonly second_shift: Radius,
 }
   claim @rings.size == level_count
   claim every ring in @rings { is_solid(ring) }
   claim if @well is some(well) { has_well(@rings, @proportions, @thickness, well) }
+  claim has_room_for_dowel(@rings, @proportions, @dowel, @well)
   claim stands_both_ways(@rings, @proportions, @thickness, @well)
 
 // The well is the one for this stack, and is walled in at each level that reaches above its floor.
@@ -44,6 +47,29 @@ spec fn has_well(
 
 spec fn is_above_floor(level: Int, proportions: Proportions, well: Well) -> Bool {
   (level + 1) * proportions.height_mm * mm > well.floor() * level_count
+}
+
+// The dowel is walled in at each level that it reaches.
+spec fn has_room_for_dowel(
+  rings: [Ring],
+  proportions: Proportions,
+  dowel: Dowel,
+  well: Well?,
+) -> Bool {
+  every level, ring in rings {
+    if is_on_dowel(level, proportions, well) {
+      min(ring.first, ring.second) - dowel.radius() >= 7 * mm
+    }
+  }
+}
+
+// The dowel ends at a well's floor, which may be partway up a level.
+spec fn is_on_dowel(level: Int, proportions: Proportions, well: Well?) -> Bool {
+  if well is some(it) {
+    level * proportions.height_mm * mm < it.floor() * level_count
+  } else {
+    true
+  }
 }
 
 // An ellipse comes nearest to its middle along its narrower radius.
@@ -80,11 +106,12 @@ pub fn Vase.new(
   proportions: Proportions,
   thickness: Thickness,
   tube: Tube? = none,
+  dowel: Dowel = Dowel {},
 ) -> Vase {
   claim result.proportions == proportions and result.thickness == thickness
-  claim result.well?.tube == tube
+  claim result.well?.tube == tube and result.dowel == dowel
 
-  // Any two profiles make a vase, with any tube.
+  // Any two profiles make a vase, with any tube and any dowel.
   claim never panics
   claim terminates
 
@@ -97,11 +124,11 @@ pub fn Vase.new(
 
   // A pair only moves if it has to, and no further.
   claim result.first_shift == 0 or any level in foot_levels..foot_levels + row_count {
-    is_tight(result.rings[level].first, level, proportions, result.well)
+    is_tight(result.rings[level].first, level, proportions, dowel, result.well)
   }
 
   claim result.second_shift == 0 or any level in foot_levels..foot_levels + row_count {
-    is_tight(result.rings[level].second, level, proportions, result.well)
+    is_tight(result.rings[level].second, level, proportions, dowel, result.well)
   }
 
   // The rim goes straight up from the tops of the foreheads.
@@ -120,16 +147,32 @@ pub fn Vase.new(
   claim every level in 0..foot_levels { covers(result.rings[level], result.rings[level + 1]) }
 
   well = tube.map(it => well_for(it, proportions, thickness))
-  clearance = well.map(it => clearance_for(it, proportions)) else Clearance {}
-  one = outline_of(first, proportions, clearance)
-  other = outline_of(second, proportions, clearance)
+  round_well = well.map(it => clearance_for(it, proportions)) else Clearance {}
+  round_dowel = dowel_clearance(dowel, well, proportions)
+  one = outline_of(first, proportions, round_well, round_dowel)
+  other = outline_of(second, proportions, round_well, round_dowel)
   rings = on_steady_foot(body(one, other), proportions, thickness, well)
-  Vase { proportions, thickness, well, rings, first_shift: one.shift, second_shift: other.shift }
+  Vase {
+    proportions,
+    thickness,
+    dowel,
+    well,
+    rings,
+    first_shift: one.shift,
+    second_shift: other.shift,
+  }
 }
 
 // Any less than this radius would leave too thin a neck, or too thin a wall.
-spec fn is_tight(radius: Int, level: Int, proportions: Proportions, well: Well?) -> Bool {
+spec fn is_tight(
+  radius: Int,
+  level: Int,
+  proportions: Proportions,
+  dowel: Dowel,
+  well: Well?,
+) -> Bool {
   2 * radius == 20 * mm
+    or (is_on_dowel(level, proportions, well) and radius == dowel.radius() + 7 * mm)
     or (well is some(it)
       and is_above_floor(level, proportions, it)
       and radius == it.radius() + 7 * mm)
@@ -137,8 +180,14 @@ spec fn is_tight(radius: Int, level: Int, proportions: Proportions, well: Well?)
 
 // A well's floor is always level with the faces, above the foot and below the rim.
 fn clearance_for(well: Well, proportions: Proportions) -> Clearance {
-  row = well.floor() / proportions.level_height() - foot_levels
-  Clearance { row, radius: well.radius() + min_wall }
+  from = well.floor() / proportions.level_height() - foot_levels
+  Clearance { from, radius: well.radius() + min_wall }
+}
+
+// A dowel can be wider than the well, and needs no room above its floor.
+fn dowel_clearance(dowel: Dowel, well: Well?, proportions: Proportions) -> Clearance {
+  to = well.map(it => it.floor().ceil_div(proportions.level_height()) - foot_levels) else row_count
+  Clearance { to, radius: dowel.radius() + min_wall }
 }
 
 spec fn covers(ring: Ring, other: Ring) -> Bool {
@@ -282,12 +331,13 @@ pub proof fn faces_keep_their_shape(
   proportions: Proportions,
   thickness: Thickness,
   tube: Tube?,
+  dowel: Dowel,
   row: Size,
   other_row: Size,
 ) {
   require row < row_count, other_row < row_count
 
-  spec rings = Vase(first, second, proportions, thickness, tube).rings[foot_levels..]
+  spec rings = Vase(first, second, proportions, thickness, tube, dowel).rings[foot_levels..]
   claim is_to_scale(
     rings[row].first - rings[other_row].first,
     first.depths[row] - first.depths[other_row],

@@ -9,8 +9,9 @@ fn vase_of(
   proportions: Proportions = Proportions {},
   thickness: Thickness = 3 * mm,
   tube: Tube? = none,
+  dowel: Dowel = Dowel {},
 ) -> Vase {
-  Vase(profile_of(first), profile_of(second), proportions, thickness, tube)
+  Vase(profile_of(first), profile_of(second), proportions, thickness, tube, dowel)
 }
 
 test "two average faces need no help to stand" {
@@ -37,8 +38,9 @@ test "any two faces make a sound vase" (
   proportions: Proportions,
   thickness: Thickness,
   tube: Tube?,
+  dowel: Dowel,
 ) {
-  vase = vase_of(first, second, proportions, thickness, tube)
+  vase = vase_of(first, second, proportions, thickness, tube, dowel)
   expect vase.neck_width() >= 20 * mm and vase.tipping_degrees() >= 23
 }
 
@@ -121,4 +123,24 @@ test "a short, wide tube of water gets a wider foot" {
   expect (dry.tipping_degrees(), dry.foot_widening()) == (25, 0)
   expect (wet.tipping_degrees(), wet.foot_widening()) == (23, 5 * mm)
   expect wet.rings[foot_levels..] == dry.rings[foot_levels..]
+}
+
+// These faces would pinch the neck, so it's as narrow as it may be.
+fn neck_on(width_tenths: Int, tube: Tube?) -> Int {
+  nosy = Face { nose_length: 50 }
+  proportions = Proportions { height_mm: 100, spacing: 0 }
+  vase_of(nosy, nosy, proportions, tube: tube, dowel: Dowel { width_tenths }).neck_width()
+}
+
+test neck_on {
+  30, none  => 20_000
+  60, none  => 20_000
+  61, none  => 20_100
+  130, none => 27_000
+}
+
+// The noses are above the long tube's floor, and below the short one's.
+test "a dowel that's wider than the well only moves the faces for what's below the floor" {
+  expect neck_on(130, Tube { width_mm: 10, length_mm: 50 }) == 27 * mm
+  expect neck_on(130, Tube { width_mm: 10, length_mm: 100 }) == 25 * mm
 }
