@@ -1,10 +1,11 @@
 // What's drawn on a sheet, in microns from its top left corner.
+import ./dowel { usual_dowel_radius }
 import ./lengths { exact_mm_text, in_mm, mm }
 import ./ring { Ring }
 import ./sheets {
   Paper, Placement, fills_sheets_in_order, margin, on_sheet, sheet_count, up_to_sheet,
 }
-import ./slices { dowel_radius, has_wall, hole_width_at, is_markable, slices_of }
+import ./slices { has_wall, hole_width_at, is_markable, slices_of }
 import ./vase { Vase, is_solid, stack_stands }
 
 // The mark and the number are level with the hole, which is at `x` and `y`.
@@ -77,7 +78,7 @@ fn cutout_of(placement: Placement) -> Cutout {
   Placement { slice, x, y, .. } = placement
 
   // A wider hole leaves the number the room that it would have on a slice that much narrower.
-  room = slice.ring.narrowest() - (slice.hole_radius - dowel_radius)
+  room = slice.ring.narrowest() - (slice.hole_radius - usual_dowel_radius)
   Cutout {
     number: slice.number,
     x,
@@ -131,7 +132,7 @@ pub proof fn the_cutouts_build_the_vase(vase: Vase, paper: Paper) {
   }
 
   claim every i, piece in pieces {
-    2 * piece.hole_radius == hole_width_at(i * vase.thickness, vase.well)
+    2 * piece.hole_radius == hole_width_at(i * vase.thickness, vase.dowel, vase.well)
   }
 
   claim every piece in pieces { is_solid(piece.ring) and is_ready_to_stack(piece) }

@@ -3,6 +3,7 @@ import sha256
 import ./balance
 import ./cutouts { sheets_of }
 import ./design { Design, Person }
+import ./dowel { Dowel }
 import ./face { Face }
 import ./outline { Proportions }
 import ./profile { profile_of }
@@ -24,15 +25,20 @@ fn ellipse_of(piece: Piece) -> (F64, F64, F64, F64) {
   (length(edge, "cx"), length(edge, "cy"), length(edge, "rx"), length(edge, "ry"))
 }
 
-test "every layer has a piece, with a hole in its middle, a mark and its number" (design: Design) {
+fn expect_marked_pieces(design: Design) {
   pieces = drawing_of(design).pieces()
   expect pieces.size == (design.proportions.height_mm * 1000).ceil_div(design.thickness)
   for i, piece in pieces {
     Piece { edge, hole, mark, label, number } = piece
     (x, y, radius_x, radius_y) = ellipse_of(piece)
-    hole_radius = if i < count_on_dowel(design) { 3.0 } else { well_radius(design) }
+    hole_radius = if i < count_on_dowel(design) {
+      dowel_radius(design)
+    } else {
+      well_radius(design)
+    }
+
     expect (length(hole, "cx"), length(hole, "cy"), length(hole, "r")) == (x, y, hole_radius)
-    expect min(radius_x, radius_y) - hole_radius >= 7.0
+    expect (min(radius_x, radius_y) - hole_radius).round_to(3) >= 7.0
 
     // The mark is an arrow from the hole to the right-hand edge.
     [start, tip, barb, point, other_barb] = corners(mark) else panic("a mark is an arrow")
@@ -60,6 +66,24 @@ test "every layer has a piece, with a hole in its middle, a mark and its number"
     expect edge.get("stroke") == "black" and hole.get("stroke") == "black"
     expect mark.get("stroke") == "blue" and label.get("fill") == "blue"
   }
+}
+
+test "every layer has a piece, with a hole in its middle, a mark and its number" (design: Design) {
+  expect_marked_pieces(design)
+}
+
+// The narrowest well is 11 mm wide, so these dowels are thinner than it, the same and thicker.
+test "so has every layer of the thinnest neck, on any dowel" {
+  person = Person { face: Face { nose_length: 50 } }
+  expect_marked_pieces(Design {
+    first: person,
+    second: person,
+    proportions: Proportions { height_mm: 120, spacing: 0 },
+    thickness: 1000,
+    holds_flower: each(false, true),
+    tube: Tube { width_mm: 10, length_mm: each(50, 66, 150) },
+    dowel: Dowel { width_tenths: each(30, 64, 110, 130) },
+  })
 }
 
 // How many slices go on the dowel, counted down from the top one at a time.
@@ -147,14 +171,15 @@ test "the cardboard that each sheet names stacks up to the vase's height" (desig
 
 fn expect_steady_stack(design: Design) {
   (drawing, thickness) = (drawing_of(design), F64(design.thickness) / 1000.0)
+  on_dowel = count_on_dowel(design)
   reported = F64(design.vase().tipping_degrees())
   fillings: List<Tube?> = if design.holds_flower { [none, design.tube] } else { [none] }
   for tube in fillings {
-    expect drawing.tipping_degrees(thickness, 1.0, tube) >= reported >= 23.0
-    expect drawing.tipping_degrees(thickness, 0.0, tube) >= 23.0
+    expect drawing.tipping_degrees(thickness, on_dowel, 1.0, tube) >= reported >= 23.0
+    expect drawing.tipping_degrees(thickness, on_dowel, 0.0, tube) >= 23.0
 
     // Hardwood is about six times as dense as corrugated cardboard.
-    expect drawing.tipping_degrees(thickness, 6.0, tube) >= 23.0
+    expect drawing.tipping_degrees(thickness, on_dowel, 6.0, tube) >= 23.0
   }
 }
 
@@ -168,8 +193,8 @@ test "with a well, the angle is the least of the smooth vase's, the empty stack'
   design = Design { ..dry, holds_flower: true }
   (vase, drawing, thickness) = (design.vase(), drawing_of(design), F64(design.thickness) / 1000.0)
   smooth = F64(balance.tipping_degrees(vase.rings, design.proportions.level_height()))
-  empty = drawing.tipping_degrees(thickness, 1.0)
-  full = drawing.tipping_degrees(thickness, 1.0, design.tube)
+  empty = drawing.tipping_degrees(thickness, count_on_dowel(design), 1.0)
+  full = drawing.tipping_degrees(thickness, count_on_dowel(design), 1.0, design.tube)
   expect F64(vase.tipping_degrees()) == min(smooth, min(empty, full)).floor()
 }
 

@@ -5,6 +5,9 @@ import ./lengths { Radius, mm }
 pub const min_dowel_tenths = 30
 pub const max_dowel_tenths = 130
 
+// The slices' numbers are sized for a dowel of 6 mm.
+pub const usual_dowel_radius = 3 * mm
+
 pub type DowelTenths = Int where min_dowel_tenths <= it <= max_dowel_tenths
 
 // The width is in tenths of a millimeter.

@@ -89,11 +89,12 @@ pub fn corners(path: Tag) -> List<(F64, F64)> {
   points
 }
 
-// How far the pieces can lean once they're stacked. A dowel fills their 6 mm holes, and its density
+// How far the pieces can lean once they're stacked. A dowel fills the lowest holes, and its density
 // is a multiple of theirs. A full tube may stand on the last piece that's on the dowel.
 pub fn Drawing.tipping_degrees(
   self,
   thickness: F64,
+  count_on_dowel: Int,
   dowel_density: F64,
   tube: Tube? = none,
 ) -> F64 {
@@ -102,7 +103,7 @@ pub fn Drawing.tipping_degrees(
   for i, piece in pieces {
     hole = length(piece.hole, "r").powi(2)
     var area = length(piece.edge, "rx") * length(piece.edge, "ry") - hole
-    if hole == 9.0 {
+    if i < count_on_dowel {
       (area, floor) = (area + dowel_density * hole, F64(i + 1) * thickness)
     }
 

@@ -8,6 +8,7 @@ fn places(radii: [(Int, Int)], paper: Paper) -> List<(Int, Int, Int)> {
     bottom: 0,
     top: 1,
     ring: Ring { first: 0, second: 0 },
+    is_in_well: false,
     hole_radius: 0,
     mark: Mark { from: 0, to: 0 },
   }

@@ -1,14 +1,11 @@
 // Cuts the vase into layers of cardboard.
+import ./dowel { Dowel }
 import ./layers { Thickness }
 import ./lengths { Radius, mm }
 import ./outline { level_count }
 import ./ring { Ring }
 import ./vase { Vase, is_solid, stack_stands }
 import ./well { Well }
-
-// The slices are threaded on a dowel, through a hole in the middle of each. Those of a well have
-// its hole instead.
-pub const dowel_radius = 3 * mm
 
 // An alignment mark is a line along a ring's first radius. Its ends are measured from the middle.
 pub data Mark { from: Radius, to: Radius }
@@ -19,13 +16,14 @@ pub data Slice {
   bottom: Size,
   top: Size,
   ring: Ring,
+  // A well's hole may be wider than the dowel's, narrower or the same.
+  is_in_well: Bool,
   hole_radius: Radius,
   mark: Mark,
 } where bottom < top
 
 pub spec fn is_markable(slice: Slice) -> Bool {
-  slice.hole_radius >= dowel_radius
-    and has_wall(slice.ring, slice.hole_radius)
+  has_wall(slice.ring, slice.hole_radius)
     and slice.mark == Mark { from: slice.hole_radius, to: slice.ring.first }
 }
 
@@ -35,8 +33,12 @@ pub spec fn has_wall(ring: Ring, hole_radius: Int) -> Bool {
 }
 
 // How wide the hole is in a slice that starts at this height.
-pub spec fn hole_width_at(bottom: Int, well: Well?) -> Int {
-  if well is some(it) and bottom >= it.floor() { (it.tube.width_mm + 1) * mm } else { 6 * mm }
+pub spec fn hole_width_at(bottom: Int, dowel: Dowel, well: Well?) -> Int {
+  if well is some(it) and bottom >= it.floor() {
+    (it.tube.width_mm + 1) * mm
+  } else {
+    dowel.width_tenths * 100
+  }
 }
 
 pub fn slices_of(vase: Vase) -> List<Slice> {
@@ -65,8 +67,12 @@ pub fn slices_of(vase: Vase) -> List<Slice> {
 
   // A well is unbroken from its floor to the top, and no hole comes near an edge.
   claim every slice in result {
-    2 * slice.hole_radius == hole_width_at(slice.bottom, vase.well)
+    2 * slice.hole_radius == hole_width_at(slice.bottom, vase.dowel, vase.well)
       and has_wall(slice.ring, slice.hole_radius)
+  }
+
+  claim every slice in result {
+    slice.is_in_well == (vase.well is some(well) and slice.bottom >= well.floor())
   }
 
   // Each mark runs from the hole to the edge, and is long enough to see.
@@ -81,7 +87,10 @@ pub fn slices_of(vase: Vase) -> List<Slice> {
   claim stack_stands(result.map(slice => slice.ring), thickness, vase.well)
 
   layers = vase.layers()
-  List.filled_by(layers.size, layer => slice_for(layers[layer], vase.thickness, vase.well, layer))
+  List.filled_by(
+    layers.size,
+    layer => slice_for(layers[layer], vase.thickness, vase.dowel, vase.well, layer),
+  )
 }
 
 // The levels share the vase's height equally. This says so without `ring_at`, which the code uses.
@@ -90,16 +99,16 @@ spec fn is_in_level(height: Int, level: Int, vase: Vase) -> Bool {
   level * whole <= height * level_count < (level + 1) * whole
 }
 
-fn slice_for(ring: Ring, thickness: Thickness, well: Well?, layer: Int) -> Slice {
+fn slice_for(ring: Ring, thickness: Thickness, dowel: Dowel, well: Well?, layer: Int) -> Slice {
   (bottom, top) = (layer * thickness, (layer + 1) * thickness)
-  hole_radius: Radius = if well is some(it) and layer >= it.slices_below {
-    it.radius()
+  (is_in_well, hole_radius) = if well is some(it) and layer >= it.slices_below {
+    (true, it.radius())
   } else {
-    dowel_radius
+    (false, dowel.radius())
   }
 
   mark = Mark { from: hole_radius, to: ring.first }
-  Slice { number: layer + 1, bottom, top, ring, hole_radius, mark }
+  Slice { number: layer + 1, bottom, top, ring, is_in_well, hole_radius, mark }
 }
 
 pub proof fn every_height_has_one_slice(vase: Vase, height: Int) {

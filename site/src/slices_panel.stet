@@ -7,7 +7,6 @@ import ./lengths { exact_mm_text, mm_text }
 import ./lips { advised_thickness, enough_slices }
 import ./sheet_view { SheetView }
 import ./sheets { Paper }
-import ./slices { dowel_radius }
 import ./slider { Slider }
 import ./viewing
 import ./well { Well }
@@ -130,7 +129,7 @@ fn download() {
 }
 
 view Instructions() {
-  threading = "on a {mm_text(2 * dowel_radius)} wooden dowel, with 1 at the bottom. Line up the pencil marks, and glue."
+  threading = "on a wooden dowel {mm_text(2 * workshop.vase.dowel.radius())} wide, with 1 at the bottom. Line up the pencil marks, and glue."
 
   <section>
     <h2>"To build it"</h2>

@@ -197,7 +197,7 @@ test "the slices that are saved for a top-heavy stack can lean as far as the pag
   tab.type("Cardboard thickness", "6000")
   expect tab.texts(css("#foot p"))
     == ["It can lean 23° without toppling. The foot was made 10 mm wider."]
-  expect saved_drawing(tab).tipping_degrees(6.0, 1.0).is_near(23.61, 0.01)
+  expect saved_drawing(tab).tipping_degrees(6.0, 20, 1.0).is_near(23.61, 0.01)
 }
 
 test "a thickness that's between the slider's steps is named as it is" {
@@ -315,7 +315,7 @@ test "a tube that's longer than its well is said to stand out, and lengths are r
 }
 
 test "the steps say which slices go on the dowel, and to leave the tube loose" {
-  dowel = "on a 6 mm wooden dowel, with 1 at the bottom. Line up the pencil marks, and glue."
+  dowel = "on a wooden dowel 6 mm wide, with 1 at the bottom. Line up the pencil marks, and glue."
   expect open_slices().texts(css("ol li"))[4] == "Thread them {dowel}"
   expect open_design(Design { holds_flower: true }).texts(css("ol li"))[4..] == [
     "Thread slices 1 to 26 {dowel}",

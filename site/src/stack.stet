@@ -3,30 +3,28 @@ import browser
 import math { pi }
 import ./camera { Camera, Oval }
 import ./ring { Ring }
-import ./slices { Slice, dowel_radius }
+import ./slices { Slice }
 
 const arc_steps = 32
 
 // Draws the lowest `count` slices, and the dowel. A well's slices come after that, since they hide
 // its end.
 pub fn draw_stack(pen: CanvasRenderingContext2D, camera: Camera, slices: [Slice], count: Int) {
-  on_dowel = slices.count(slice => not is_in_well(slice))
+  on_dowel = slices.count(slice => not slice.is_in_well)
   threaded = min(count, on_dowel)
   for slice in slices[..threaded] { draw_slice(pen, camera, slice) }
   if count == threaded { draw_number(pen, camera, slices[count - 1]) }
-  draw_dowel(pen, camera, slices[threaded - 1].top, slices[on_dowel - 1].top)
+  draw_dowel(pen, camera, slices[threaded - 1], slices[on_dowel - 1].top)
   for slice in slices[threaded..count] { draw_slice(pen, camera, slice) }
   if count > threaded { draw_number_beside_well(pen, camera, slices[count - 1]) }
 }
-
-fn is_in_well(slice: Slice) -> Bool { slice.hole_radius > dowel_radius }
 
 fn hole_of(camera: Camera, slice: Slice) -> Oval {
   camera.oval(Ring { first: slice.hole_radius, second: slice.hole_radius })
 }
 
 fn draw_slice(pen: CanvasRenderingContext2D, camera: Camera, slice: Slice) {
-  if is_in_well(slice) { draw_inside(pen, camera, slice) }
+  if slice.is_in_well { draw_inside(pen, camera, slice) }
   draw_edge(pen, camera, slice)
   draw_top(pen, camera, slice)
   draw_mark(pen, camera, slice)
@@ -71,7 +69,7 @@ fn draw_top(pen: CanvasRenderingContext2D, camera: Camera, slice: Slice) {
   trace_arc(pen, camera, oval, slice.top, pi, 2.0 * pi)
 
   // Going round the hole the other way leaves it open.
-  if is_in_well(slice) {
+  if slice.is_in_well {
     trace_arc(pen, camera, hole_of(camera, slice), slice.top, 2.0 * pi, 0.0)
   }
 
@@ -138,12 +136,12 @@ fn choose_digits(pen: CanvasRenderingContext2D, size: F64) {
   pen.text_baseline = :middle
 }
 
-// Draws the part of the dowel that's still bare.
-fn draw_dowel(pen: CanvasRenderingContext2D, camera: Camera, from: Int, to: Int) {
-  radius = F64(dowel_radius) * camera.scale
+// Draws the part of the dowel that's still bare, which fills the latest slice's hole.
+fn draw_dowel(pen: CanvasRenderingContext2D, camera: Camera, latest: Slice, to: Int) {
+  radius = F64(latest.hole_radius) * camera.scale
   bulge = radius * camera.tilt.sin()
   pen.begin_path()
-  pen.ellipse(camera.x, camera.y_at(F64(from)), radius, bulge, 0, 0, pi)
+  pen.ellipse(camera.x, camera.y_at(F64(latest.top)), radius, bulge, 0, 0, pi)
   pen.ellipse(camera.x, camera.y_at(F64(to)), radius, bulge, 0, pi, 2.0 * pi)
   pen.fill_style = "#b98a55"
   pen.fill()

@@ -1,7 +1,11 @@
 import test_tabs { BrowserTab, role }
+import ./design { Design }
+import ./dowel { Dowel }
+import ./links
 import ./looking { canvas, hold_flower, open_page }
 import ./presets { Preset }
 import ./profile { profile_of }
+import ./well { Tube }
 
 with test_tabs
 
@@ -99,4 +103,28 @@ test "a slice of the well shows its hole, its mark and its number, and no dowel 
   expect [124.0, 135.0, 170.0].map(up => paint_at(tab, 0.0, up)) == [Paint.card, :room, :room]
   beside = List.filled_by(20, i => paint_at(tab, -toward_mark * (14.0 + F64(i) / 2.0), 120.0))
   expect beside.has(:ink) and beside.has(:card)
+}
+
+fn open_on_dowel(design: Design, width_tenths: Int, count: Int, angle: Str) -> BrowserTab {
+  tab = open_page("/#{links.fragment_for(Design { ..design, dowel: Dowel { width_tenths } })}")
+  tab.click(role(:tab, "Slices"))
+  tab.type("Stack up to slice", "{count}")
+  tab.type("Angle", angle)
+  tab
+}
+
+test "the dowel is drawn at its real width" {
+  width_tenths = each(30, 60, 120)
+  tab = open_on_dowel(Design {}, width_tenths, 20, "0")
+  edge = F64(width_tenths) / 20.0
+  across = [-edge - 0.6, -edge + 0.6, edge - 0.6, edge + 0.6].map(out => paint_at(tab, out, 120.0))
+  expect across == [Paint.room, :wood, :wood, :room]
+}
+
+test "a dowel that's as wide as the well, or wider, still ends at the floor" {
+  design = Design { holds_flower: true, tube: Tube { width_mm: 10 } }
+  tab = open_on_dowel(design, each(110, 130), 20, "0")
+  expect [77.0, 82.0].map(up => paint_at(tab, 0.0, up)) == [Paint.wood, :room]
+  tab.type("Stack up to slice", "40")
+  expect [0.0, -4.7, -6.2].map(out => paint_at(tab, out, 120.0)) == [Paint.shadow, :shadow, :card]
 }
