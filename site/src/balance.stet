@@ -1,4 +1,7 @@
-// Works out whether a stack of rings stands steadily on its lowest one, solid or with a well.
+// Works out whether a stack of rings stands steadily on its lowest one, solid or with a well, and
+// on a thick dowel.
+import ./dowel { Dowel }
+import ./layers { Thickness }
 import ./lengths { Radius, max_radius }
 import ./ring { Ring }
 import ./well { Well }
@@ -196,4 +199,120 @@ pub proof fn widest_foot_holds_any_tube(layers: [Ring], well: Well, density: Siz
   hollow_center_is_low(layers, well)
   spec cardboard = hollow_weight(layers, well) * well.thickness
   prove hollow_moment(layers, well) * well.thickness <= 2 * (layers.size - 1) * cardboard
+}
+
+// The 43% has a little to spare, which covers a dowel of up to 6 mm. A thicker one is weighed, and
+// then the stack only has to meet the tangent itself, rounded up to this.
+const weighed_slope_per_mille = 425
+
+// What the dowel's holes have in them. Hardwood is about six times as dense as the cardboard.
+table Core | density: u8 {
+  empty    | 0
+  hardwood | 6
+}
+
+// What a layer weighs once its hole is cut. Below any well, a dowel of this density fills that.
+spec fn threaded_area(ring: Ring, layer: Int, dowel: Dowel, density: Int, well: Well?) -> Int {
+  if well is some(it) and layer >= it.slices_below { return area(ring) - it.radius() * it.radius() }
+  area(ring) + (density - 1) * dowel.radius() * dowel.radius()
+}
+
+spec fn threaded_weight(layers: [Ring], dowel: Dowel, density: Int, well: Well?) -> Int {
+  if layers.is_empty() { return 0 }
+  top = layers.size - 1
+  threaded_weight(layers[..top], dowel, density, well)
+    + threaded_area(layers[top], top, dowel, density, well)
+}
+
+spec fn threaded_moment(layers: [Ring], dowel: Dowel, density: Int, well: Well?) -> Int {
+  if layers.is_empty() { return 0 }
+  top = layers.size - 1
+  threaded_moment(layers[..top], dowel, density, well)
+    + threaded_area(layers[top], top, dowel, density, well) * (2 * top + 1)
+}
+
+// As `stands_with_tube`, with the dowel weighed too. There's no tube unless there's a well.
+spec fn stands_threaded(
+  layers: [Ring],
+  thickness: Thickness,
+  dowel: Dowel,
+  density: Int,
+  well: Well?,
+  tube_density: Int,
+) -> Bool {
+  (tube, tube_moment) = if well is some(it) {
+    (radius, length) = (it.tube.width_mm * 500, it.tube.length_mm * 1000)
+    weighs = tube_density * radius * radius * length
+    (weighs, weighs * (2 * it.floor() + length))
+  } else {
+    (0, 0)
+  }
+
+  weight_in_all = threaded_weight(layers, dowel, density, well) * thickness + tube
+  moment = threaded_moment(layers, dowel, density, well) * thickness * thickness + tube_moment
+  layers.size > 0
+    and 425 * moment <= 1000 * min(layers[0].first, layers[0].second) * 2 * weight_in_all
+}
+
+// The stack stands with no dowel and with a hardwood one, whether a well is empty or has its tube.
+pub spec fn stands_on_dowel(
+  layers: [Ring],
+  thickness: Thickness,
+  dowel: Dowel,
+  well: Well?,
+) -> Bool {
+  stands_threaded(layers, thickness, dowel, 0, well, 0)
+    and stands_threaded(layers, thickness, dowel, 0, well, 8)
+    and stands_threaded(layers, thickness, dowel, 6, well, 0)
+    and stands_threaded(layers, thickness, dowel, 6, well, 8)
+}
+
+fn threaded_load(layers: [Ring], dowel: Dowel, core: Core, well: Well?) -> Load {
+  claim result.weight == threaded_weight(layers, dowel, core.density, well)
+  claim result.moment == threaded_moment(layers, dowel, core.density, well)
+
+  var total = 0, moment = 0
+  for layer, ring in layers {
+    invariant total == threaded_weight(layers[..layer], dowel, core.density, well)
+    invariant moment == threaded_moment(layers[..layer], dowel, core.density, well)
+
+    (hole, density) = if well is some(it) and layer >= it.slices_below {
+      (it.radius(), 0)
+    } else {
+      (dowel.radius(), Int(core.density))
+    }
+
+    weighs = weight(ring) + (density - 1) * hole * hole
+    total += weighs
+    moment += weighs * (2 * layer + 1)
+  }
+
+  Load { weight: total, moment }
+}
+
+fn is_steady_threaded(
+  layers: [Ring],
+  thickness: Thickness,
+  dowel: Dowel,
+  core: Core,
+  well: Well?,
+  filling: Filling,
+) -> Bool {
+  require layers.size > 0
+  claim result == stands_threaded(layers, thickness, dowel, core.density, well, filling.density)
+
+  load = threaded_load(layers, dowel, core, well)
+  tube = well.map(it => cylinder(it.tube.radius(), it.floor(), it.tube.length(), filling.density))
+    else Mass { weight: 0, moment: 0 }
+  (i128(load.moment) * thickness * thickness + tube.moment) * weighed_slope_per_mille
+    <= (i128(load.weight) * thickness + tube.weight) * 2 * 1000 * layers[0].narrowest()
+}
+
+pub fn is_steady_on_dowel(layers: [Ring], thickness: Thickness, dowel: Dowel, well: Well?) -> Bool {
+  require layers.size > 0
+  claim result == stands_on_dowel(layers, thickness, dowel, well)
+
+  Core.all.all(core => {
+    Filling.all.all(filling => is_steady_threaded(layers, thickness, dowel, core, well, filling))
+  })
 }

@@ -43,3 +43,19 @@ test "a well lowers the center of gravity, and a full tube that sticks out raise
   expect Filling.all.map(it => tipping_degrees_with(layers, well, it)) == [23, 13]
   expect Filling.all.map(it => is_steady_with(layers, well, it)) == [true, false]
 }
+
+// The stack is 100 mm tall, and its radius is 20 mm below halfway and 10 mm above. In mm², but for
+// pi, each half is 400 or 100. A 10 mm hole takes 25 from both, and hardwood puts 150 back.
+test "a dowel raises a low center of gravity, and its empty holes lower it" {
+  (layers, dowel) = ([circle(20_000), circle(10_000)], Dowel { width_tenths: 100 })
+  loads = Core.all.map(core => threaded_load(layers, dowel, core, none))
+  expect loads.map(it => (it.weight / 1_000_000, it.moment / 1_000_000))
+    == [(375 + 75, 375 + 3 * 75), (525 + 225, 525 + 3 * 225)]
+}
+
+test "steady on a dowel means at least 23 degrees" {
+  expect F64(weighed_slope_per_mille) / 1000.0 >= F64(steady_degrees).to_radians().tan()
+  dowel = Dowel { width_tenths: 130 }
+  expect is_steady_on_dowel(List.filled(100, circle(21_250)), 1000, dowel, none)
+  expect not is_steady_on_dowel(List.filled(100, circle(21_249)), 1000, dowel, none)
+}

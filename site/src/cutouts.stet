@@ -136,5 +136,5 @@ pub proof fn the_cutouts_build_the_vase(vase: Vase, paper: Paper) {
   }
 
   claim every piece in pieces { is_solid(piece.ring) and is_ready_to_stack(piece) }
-  claim stack_stands(pieces.map(piece => piece.ring), vase.thickness, vase.well)
+  claim stack_stands(pieces.map(piece => piece.ring), vase.thickness, vase.dowel, vase.well)
 }

@@ -203,7 +203,8 @@ test "small stacks with little weight at the top are steady" {
   person = Person { face: Face { forehead: 50, brow_ridge: 50, chin_jut: 50, throat: 50 } }
   proportions = Proportions { height_mm: each(100, 120, 143), spacing: 0 }
   thickness = each(1000, 3000, 6000)
-  expect_steady_stack(Design { first: person, second: person, proportions, thickness })
+  dowel = Dowel { width_tenths: each(30, 60, 130) }
+  expect_steady_stack(Design { first: person, second: person, proportions, thickness, dowel })
 }
 
 // Few generated designs are this top-heavy.
@@ -211,7 +212,8 @@ test "top-heavy stacks are steady, however far they stand above the rim" {
   person = Person { face: Face { forehead: -50, chin_jut: 50, throat: 50 } }
   proportions = Proportions { height_mm: each(100, 103, 115, 120, 217, 220), spacing: 0 }
   thickness = each(1000, 4700, 5945, 6000)
-  expect_steady_stack(Design { first: person, second: person, proportions, thickness })
+  dowel = Dowel { width_tenths: each(30, 60, 130) }
+  expect_steady_stack(Design { first: person, second: person, proportions, thickness, dowel })
 }
 
 test "stacks on narrow throats are steady with any well, empty or full" {
@@ -220,7 +222,41 @@ test "stacks on narrow throats are steady with any well, empty or full" {
   proportions = Proportions { height_mm: each(100, 115, 220), spacing: 0 }
   tube = Tube { width_mm: each(10, 25), length_mm: each(50, 150) }
   design = Design { first: person, second: person, proportions, thickness: each(1000, 5945, 6000) }
-  expect_steady_stack(Design { ..design, holds_flower: true, tube })
+  dowel = Dowel { width_tenths: each(60, 130) }
+  expect_steady_stack(Design { ..design, holds_flower: true, tube, dowel })
+}
+
+// A search found these. On the foot that a solid stack needs, the first leans 22.9° on its dowel,
+// and so does the second with a full tube and no dowel.
+test "stacks that only just stand are steady on the thickest dowel, and without it" {
+  brainy = Face { forehead: 50, nose_length: -50 }
+  low = Design {
+    first: Person { face: Face { ..brainy, chin_height: 45, throat: -42 } },
+    second: Person { face: Face { ..brainy, throat: 50 } },
+    proportions: Proportions { height_mm: 186, spacing: 0 },
+    thickness: 1900,
+  }
+
+  jawed = Face { chin_jut: 50, chin_height: 31, throat: 43, lower_lip: 50 }
+  high = Design {
+    first: Person {
+      face: Face {
+        forehead: 41,
+        nose_bridge: 49,
+        nose_length: -34,
+        chin_jut: 33,
+        chin_height: -28,
+        throat: 50,
+      },
+    },
+    second: Person { face: Face { ..jawed, forehead: 27, nose_length: -44 } },
+    proportions: Proportions { height_mm: 100, spacing: 0 },
+    thickness: 5900,
+    holds_flower: true,
+    tube: Tube { width_mm: 10, length_mm: 86 },
+  }
+
+  expect_steady_stack(Design { ..each(low, high), dowel: Dowel { width_tenths: 130 } })
 }
 
 // These digests are of files that the page wrote before a vase could hold a flower.

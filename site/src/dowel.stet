@@ -5,7 +5,7 @@ import ./lengths { Radius, mm }
 pub const min_dowel_tenths = 30
 pub const max_dowel_tenths = 130
 
-// The slices' numbers are sized for a dowel of 6 mm.
+// The slices' numbers and the foot's margin were chosen for a dowel of 6 mm.
 pub const usual_dowel_radius = 3 * mm
 
 pub type DowelTenths = Int where min_dowel_tenths <= it <= max_dowel_tenths
@@ -18,3 +18,5 @@ pub fn Dowel.radius(self) -> Radius {
 
   @width_tenths * mm / 20
 }
+
+pub fn Dowel.is_thick(self) -> Bool { @radius() > usual_dowel_radius }

@@ -84,7 +84,7 @@ pub fn slices_of(vase: Vase) -> List<Slice> {
   claim every slice in result { is_solid(slice.ring) }
 
   // The stack is what gets built, so it has to be steady too.
-  claim stack_stands(result.map(slice => slice.ring), thickness, vase.well)
+  claim stack_stands(result.map(slice => slice.ring), thickness, vase.dowel, vase.well)
 
   layers = vase.layers()
   List.filled_by(

@@ -1,5 +1,7 @@
 // Builds the vase from two profiles. From the bottom up, it has a foot, the faces and a rim.
-import ./balance { is_steady, is_steady_with, stands_steadily, stands_with_tube }
+import ./balance {
+  is_steady, is_steady_on_dowel, is_steady_with, stands_on_dowel, stands_steadily, stands_with_tube,
+}
 import ./dowel { Dowel }
 import ./layers { Thickness, layers_of }
 import ./lengths { Radius, max_radius, mm }
@@ -31,7 +33,7 @@ pub type Vase {
   claim every ring in @rings { is_solid(ring) }
   claim if @well is some(well) { has_well(@rings, @proportions, @thickness, well) }
   claim has_room_for_dowel(@rings, @proportions, @dowel, @well)
-  claim stands_both_ways(@rings, @proportions, @thickness, @well)
+  claim stands_both_ways(@rings, @proportions, @thickness, @dowel, @well)
 
 // The well is the one for this stack, and is walled in at each level that reaches above its floor.
 spec fn has_well(
@@ -80,16 +82,22 @@ spec fn stands_both_ways(
   rings: [Ring],
   proportions: Proportions,
   thickness: Thickness,
+  dowel: Dowel,
   well: Well?,
 ) -> Bool {
   require rings.size == level_count
 
   stands_steadily(rings, proportions.level_height())
-    and stack_stands(layers_of(rings, proportions, thickness), thickness, well)
+    and stack_stands(layers_of(rings, proportions, thickness), thickness, dowel, well)
 }
 
 // A stack with a well is steady when that's empty, and with a tube that's eight times as dense.
-pub spec fn stack_stands(layers: [Ring], thickness: Thickness, well: Well?) -> Bool {
+// A dowel that's over 6 mm wide has to be weighed as well.
+pub spec fn stack_stands(layers: [Ring], thickness: Thickness, dowel: Dowel, well: Well?) -> Bool {
+  if dowel.width_tenths > 60 and not stands_on_dowel(layers, thickness, dowel, well) {
+    return false
+  }
+
   match well {
     none => stands_steadily(layers, thickness)
     some(it) => stands_with_tube(layers, it, 0) and stands_with_tube(layers, it, 8)
@@ -137,7 +145,7 @@ pub fn Vase.new(
   }
 
   // The foot is only widened if it has to be, and by the fewest whole millimeters that will do.
-  claim has_least_foot(result.rings, proportions, thickness, result.well)
+  claim has_least_foot(result.rings, proportions, thickness, dowel, result.well)
 
   // It only spreads in a direction that's too narrow, and never overhangs.
   spec throats = result.rings[foot_levels]
@@ -151,7 +159,7 @@ pub fn Vase.new(
   round_dowel = dowel_clearance(dowel, well, proportions)
   one = outline_of(first, proportions, round_well, round_dowel)
   other = outline_of(second, proportions, round_well, round_dowel)
-  rings = on_steady_foot(body(one, other), proportions, thickness, well)
+  rings = on_steady_foot(body(one, other), proportions, thickness, dowel, well)
   Vase {
     proportions,
     thickness,
@@ -199,13 +207,20 @@ spec fn has_least_foot(
   rings: [Ring],
   proportions: Proportions,
   thickness: Thickness,
+  dowel: Dowel,
   well: Well?,
 ) -> Bool {
   require rings.size == level_count
 
   throats = rings[foot_levels]
   every sole in throats.narrowest()..rings[0].narrowest() by mm / 2 {
-    not stands_both_ways(foot(throats, sole) + rings[foot_levels..], proportions, thickness, well)
+    not stands_both_ways(
+      foot(throats, sole) + rings[foot_levels..],
+      proportions,
+      thickness,
+      dowel,
+      well,
+    )
   }
 }
 
@@ -222,6 +237,7 @@ fn on_steady_foot(
   body: [Ring],
   proportions: Proportions,
   thickness: Thickness,
+  dowel: Dowel,
   well: Well?,
 ) -> List<Ring> {
   proved require body.size == level_count - foot_levels and every ring in body { is_solid(ring) }
@@ -233,9 +249,9 @@ fn on_steady_foot(
 
   claim result.size == level_count and result[foot_levels..] == body
   claim every ring in result { is_solid(ring) }
-  claim stands_both_ways(result, proportions, thickness, well)
+  claim stands_both_ways(result, proportions, thickness, dowel, well)
   claim result[..foot_levels] == foot(body[0], result[0].narrowest())
-  claim has_least_foot(result, proportions, thickness, well)
+  claim has_least_foot(result, proportions, thickness, dowel, well)
   claim terminates
 
   var sole = body[0].narrowest()
@@ -244,7 +260,7 @@ fn on_steady_foot(
     invariant sole >= body[0].narrowest()
     invariant sole == max_radius or (sole - body[0].narrowest()) % (mm / 2) == 0
     invariant every tried in body[0].narrowest()..sole by mm / 2 {
-      not stands_both_ways(foot(body[0], tried) + body, proportions, thickness, well)
+      not stands_both_ways(foot(body[0], tried) + body, proportions, thickness, dowel, well)
     }
 
     rings = foot(body[0], sole) + body
@@ -263,7 +279,9 @@ fn on_steady_foot(
       some(it) => is_steady_with(layers, it, :empty) and is_steady_with(layers, it, :full_tube)
     }
 
-    if is_steady(rings, proportions.level_height()) and is_stack_steady { return rings }
+    if is_steady(rings, proportions.level_height()) and is_stack_steady {
+      if not dowel.is_thick() or is_steady_on_dowel(layers, thickness, dowel, well) { return rings }
+    }
 
     sole = min(sole + mm / 2, max_radius)
   }

@@ -68,7 +68,7 @@ test "a plate on a stalk can be made to stand" {
   })
 
   proportions = Proportions { height_mm: 220 }
-  layers = layers_of(on_steady_foot(plate, proportions, 5945, none), proportions, 5945)
+  layers = layers_of(on_steady_foot(plate, proportions, 5945, Dowel {}, none), proportions, 5945)
   expect layers.size == 38 and balance.tipping_degrees(layers, 5945) == 23
 }
 
