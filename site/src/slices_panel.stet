@@ -2,6 +2,7 @@
 import icons { Icon }
 import extra/zoomable { Zoomable }
 import ./cutting_file { svg_of }
+import ./dowel { max_dowel_tenths, min_dowel_tenths }
 import ./layers { max_thickness, min_thickness }
 import ./lengths { exact_mm_text, mm_text }
 import ./lips { advised_thickness, enough_slices }
@@ -25,6 +26,14 @@ pub view SlicesPanel() {
         step={100}
         reading={exact_mm_text(workshop.design.thickness)}
         on.slide={workshop.adjust("thickness", it => it.thickness = value)}
+      />
+      <Slider
+        label="Dowel width"
+        amount={workshop.design.dowel.width_tenths}
+        low={min_dowel_tenths}
+        high={max_dowel_tenths}
+        reading={mm_text(2 * workshop.design.dowel.radius())}
+        on.slide={workshop.adjust("dowel", it => it.dowel.width_tenths = value)}
       />
       <Slider
         label="Stack up to slice"
@@ -129,7 +138,7 @@ fn download() {
 }
 
 view Instructions() {
-  threading = "on a wooden dowel {mm_text(2 * workshop.vase.dowel.radius())} wide, with 1 at the bottom. Line up the pencil marks, and glue."
+  threading = "on a wooden dowel {mm_text(2 * workshop.design.dowel.radius())} wide, with 1 at the bottom. Line up the pencil marks, and glue."
 
   <section>
     <h2>"To build it"</h2>

@@ -1,8 +1,9 @@
 import test_tabs { BoundingBox, BrowserTab, css, role }
 import ./design { Design, Person }
+import ./dowel { Dowel }
 import ./face { Face }
 import ./links
-import ./looking { canvas, hold_flower, is_inside, open_page }
+import ./looking { are_apart, canvas, hold_flower, is_inside, open_page }
 import ./outline { HeightMm, Proportions }
 import ./reading { Drawing, corners, length, read_drawing }
 import ./sheets { Paper }
@@ -19,8 +20,9 @@ fn open_slices(address: Str = "/") -> BrowserTab {
 fn open_design(design: Design) -> BrowserTab { open_slices("/#{links.fragment_for(design)}") }
 
 fn saved_drawing(tab: BrowserTab) -> Drawing {
+  earlier = tab.downloads().size
   tab.click("Save as SVG")
-  [file] = tab.downloads() else panic("one file was asked for")
+  [file] = tab.downloads()[earlier..] else panic("one file was asked for")
   read_drawing(file.text())
 }
 
@@ -149,7 +151,9 @@ test "the SVG file has the same slices as the sheets, each once" {
 // cutting_file.tests checks that what's in the file is right.
 test "every printed slice has the edge, hole, mark and number that it has in the SVG file" {
   set_time_limit(120s)
-  tab = open_design(Design { thickness: 6000, paper: :letter, holds_flower: each(false, true) })
+  (holds_flower, width_tenths) = each((false, 60), (true, 60), (true, 80))
+  dowel = Dowel { width_tenths }
+  tab = open_design(Design { thickness: 6000, paper: :letter, holds_flower, dowel })
   pages = saved_drawing(tab).pages
   tab.set_printing(true)
   expect tab.count(css(".printout svg")) == pages.size and tab.count(css(".printout .cutout")) == 30
@@ -381,4 +385,61 @@ test "the widest vase's slices are inside the margins, and no number touches a h
     expect ((edges[i].x + across - number.x) / across).hypot(number.height / 2.0 / down) < 1.0
     expect number.x + number.width < holes[i].x
   }
+}
+
+test "the dowel's slider is under the cardboard's, starts at 6 mm, and fits a narrow window" {
+  tab = open_slices()
+  expect tab.texts(css(".sliders .slider span"))[..4]
+    == ["Cardboard thickness", "3 mm", "Dowel width", "6 mm"]
+  expect ["min", "max", "step"].map(name => tab.attribute("Dowel width", name) else "")
+    == ["30", "130", "1"]
+  tab.type("Dowel width", "129")
+  tab.resize(320, 800)
+  parts = tab.bounding_boxes(css(".sliders .slider:nth-child(2) > *"))
+  expect parts.size == 3 and parts.all(it => 0.0 <= it.x and it.x + it.width <= 320.0)
+  expect are_apart(parts) and not tab.overflows_horizontally(css("html"))
+}
+
+test "the dowel's width is on its slider, in the steps, and in every hole and mark, but moves no edge" {
+  set_time_limit(120s)
+  (tenths, reading, radius) = each(("80", "8 mm", 4.0), ("64", "6.4 mm", 3.2), ("30", "3 mm", 1.5))
+  tab = open_slices()
+  edges = saved_drawing(tab).pieces().map(it => it.edge)
+  tab.type("Dowel width", tenths)
+  expect tab.texts(css(".sliders .reading"))[1] == reading
+  expect tab.texts(css("ol li"))[4]
+    == "Thread them on a wooden dowel {reading} wide, with 1 at the bottom. Line up the pencil marks, and glue."
+
+  drawing = saved_drawing(tab)
+  expect drawing.pages.size == 13 and edges.size == 60
+  expect drawing.pieces().map(it => it.edge) == edges
+  for piece in drawing.pieces() {
+    expect length(piece.hole, "r") == radius
+    expect corners(piece.mark)[0].0.is_near(length(piece.hole, "cx") + radius, 1e-9)
+  }
+
+  expect measure(tab, ".preview .cutout:first-of-type circle", "r") == radius
+  expect tab.texts(css("#neck p")) == ["27.7 mm across at its narrowest."]
+  expect tab.texts(css("#foot p")) == ["It can lean 35° without toppling."]
+  tab.set_printing(true)
+  expect tab.count(css(".printout circle[r='{radius}']")) == 60
+}
+
+test "a well keeps the tube's hole on another dowel" {
+  tab = open_design(Design { holds_flower: true })
+  tab.type("Dowel width", "80")
+  pieces = saved_drawing(tab).pieces()
+  expect pieces.map(it => length(it.hole, "r")) == List.filled(26, 4.0) + List.filled(34, 8.5)
+  expect tab.texts(css("#well"))
+    == ["Slices 27 to 60 make a well 17 mm wide and 102 mm deep. Cut the dowel to 78 mm."]
+  expect tab.texts(css("ol li"))[4]
+    .starts_with("Thread slices 1 to 26 on a wooden dowel 8 mm wide,")
+}
+
+test "a neck that's too thin for the dowel is widened, and the page says so" {
+  tab = open_design(Design { proportions: Proportions { height_mm: 150 } })
+  expect tab.texts(css("#neck p")) == ["23.1 mm across at its narrowest."]
+  tab.type("Dowel width", "130")
+  expect tab.texts(css("#neck p"))
+    == ["27 mm across at its narrowest. The first pair moved 4 mm apart."]
 }

@@ -309,3 +309,43 @@ test "a link whose tube is out of range is damaged" {
   expect tab.is_visible("That link is damaged, so this is your own vase.")
   expect tube_shown(tab) is none
 }
+
+fn dowel_shown(tab: BrowserTab) -> Text? {
+  tab.click(role(:tab, "Slices"))
+  tab.attribute("Dowel width", "aria-valuetext")
+}
+
+test "the dowel outlasts a reload, goes in a link, and is a step for Undo" {
+  tab = open_page()
+  expect dowel_shown(tab) == "6 mm"
+  tab.type("Dowel width", "95")
+  tab.reload()
+  expect dowel_shown(tab) == "9.5 mm"
+  tab.click("Copy link")
+  link = tab.copied() else panic("nothing was copied")
+  expect dowel_shown(open_tab("/#{link.cut('#').1 else ""}", browser: "friend")) == "9.5 mm"
+  tab.type("Dowel width", "40")
+  tab.click("Undo")
+  expect dowel_shown(tab) == "9.5 mm"
+  tab.click("Redo")
+  expect dowel_shown(tab) == "4 mm"
+}
+
+test "links and saved vases from before the dowel had a width open at 6 mm" {
+  older =
+    tubeless_design.replace(`"a4"`, `"a4","holds_flower":true,"tube":{"width_mm":20,"length_mm":75}`)
+  tab = open_page("/#{codec.base64_url(older)}")
+  expect tab.value("Name") == "Ada" and dowel_shown(tab) == "6 mm"
+  others = ["Bo", "Cy"].map(name => older.replace("Ada", name)).join(",")
+  tab.store(:unsent, "shelf", "\{\"current\":{older},\"others\":[{others}]}", is_heard: false)
+  tab.click("Back to mine")
+  tab.reload()
+  expect dowel_shown(tab) == "6 mm" and tube_shown(tab) == ("20", "75") and notices(tab) == []
+  expect names_kept(tab) == ["Ada", "Bo", "Cy"] and dowel_shown(tab) == "6 mm"
+}
+
+test "a link whose dowel is out of range is damaged" {
+  tab = open_page("/#{codec.base64_url("\{\"dowel\":\{\"width_tenths\":{each(29, 131)}}}")}")
+  expect tab.is_visible("That link is damaged, so this is your own vase.")
+  expect dowel_shown(tab) == "6 mm"
+}
