@@ -16,7 +16,7 @@ pub fn draw_stack(pen: CanvasRenderingContext2D, camera: Camera, slices: [Slice]
   if count == threaded { draw_number(pen, camera, slices[count - 1]) }
   draw_dowel(pen, camera, slices[threaded - 1], slices[on_dowel - 1].top)
   for slice in slices[threaded..count] { draw_slice(pen, camera, slice) }
-  if count > threaded { draw_number_beside_well(pen, camera, slices[count - 1]) }
+  if count > threaded { draw_number_beside_hole(pen, camera, slices[count - 1]) }
 }
 
 fn hole_of(camera: Camera, slice: Slice) -> Oval {
@@ -110,17 +110,22 @@ fn draw_mark(pen: CanvasRenderingContext2D, camera: Camera, slice: Slice) {
   pen.stroke()
 }
 
-// The number stays in front of the dowel, where it can be read.
+// The number stays in front of the dowel, where it can be read, unless a thick one would cover it.
 fn draw_number(pen: CanvasRenderingContext2D, camera: Camera, slice: Slice) {
+  if 100 * slice.hole_radius > 30 * slice.ring.narrowest() {
+    draw_number_beside_hole(pen, camera, slice)
+    return
+  }
+
   bulge = camera.oval(slice.ring).bulge
   if bulge < 5.0 { return }
   choose_digits(pen, 0.6 * bulge)
   pen.fill_text("{slice.number}", camera.x, camera.y_at(F64(slice.top)) + 0.55 * bulge)
 }
 
-// The wall in front of a well can look too thin for a number, so that goes beside the hole, on the
-// side away from the mark.
-fn draw_number_beside_well(pen: CanvasRenderingContext2D, camera: Camera, slice: Slice) {
+// The wall in front of a wide hole can look too thin for a number, so that goes beside the hole, on
+// the side away from the mark.
+fn draw_number_beside_hole(pen: CanvasRenderingContext2D, camera: Camera, slice: Slice) {
   if camera.tilt <= 0.05 { return }
   wall = F64(slice.ring.narrowest() - slice.hole_radius) * camera.scale
   out = F64(slice.hole_radius) * camera.scale + 0.43 * wall

@@ -128,3 +128,20 @@ test "a dowel that's as wide as the well, or wider, still ends at the floor" {
   tab.type("Stack up to slice", "40")
   expect [0.0, -4.7, -6.2].map(out => paint_at(tab, out, 120.0)) == [Paint.shadow, :shadow, :card]
 }
+
+// The colors in a patch of the latest slice's top, from this far to the right of the axis.
+fn patch_of(tab: BrowserTab, right: F64, up: F64) -> List<Paint> {
+  List.filled_by(60, i => paint_at(tab, right + 0.4 * F64(i % 12), up - 0.4 * F64(i / 12)))
+}
+
+test "a 12 mm dowel covers none of slice 20's number" {
+  set_time_limit(120s)
+  patches = [60, 120].map(tenths => patch_of(open_on_dowel(Design {}, tenths, 20, "0"), -2.2, 57.6))
+  expect patches[0].has(:ink) and patches[1] == patches[0]
+}
+
+test "where a thick dowel would cover the number, that goes beside it" {
+  set_time_limit(120s)
+  expect not patch_of(open_on_dowel(Design {}, 60, 27, "0"), -12.0, 81.8).has(:ink)
+  expect patch_of(open_on_dowel(Design {}, 130, 27, "0"), -12.0, 81.8).has(:ink)
+}
