@@ -3,6 +3,7 @@
 import ./dowel { Dowel }
 import ./layers { Thickness }
 import ./lengths { Radius, max_radius }
+import ./outline { max_height_mm }
 import ./ring { Ring }
 import ./well { Well }
 
@@ -267,7 +268,11 @@ pub spec fn stands_on_dowel(
     and stands_threaded(layers, thickness, dowel, 6, well, 8)
 }
 
+// No layer weighs more than this, even with its dowel.
+const max_layer_weight = 2 * max_radius * max_radius
+
 fn threaded_load(layers: [Ring], dowel: Dowel, core: Core, well: Well?) -> Load {
+  require layers.size <= max_height_mm
   claim result.weight == threaded_weight(layers, dowel, core.density, well)
   claim result.moment == threaded_moment(layers, dowel, core.density, well)
 
@@ -275,6 +280,8 @@ fn threaded_load(layers: [Ring], dowel: Dowel, core: Core, well: Well?) -> Load 
   for layer, ring in layers {
     invariant total == threaded_weight(layers[..layer], dowel, core.density, well)
     invariant moment == threaded_moment(layers[..layer], dowel, core.density, well)
+    invariant total.abs() <= layer * max_layer_weight
+    invariant moment.abs() <= layer * 2 * max_height_mm * max_layer_weight
 
     (hole, density) = if well is some(it) and layer >= it.slices_below {
       (it.radius(), 0)
@@ -298,7 +305,7 @@ fn is_steady_threaded(
   well: Well?,
   filling: Filling,
 ) -> Bool {
-  require layers.size > 0
+  require 0 < layers.size <= max_height_mm
   claim result == stands_threaded(layers, thickness, dowel, core.density, well, filling.density)
 
   load = threaded_load(layers, dowel, core, well)
@@ -309,10 +316,54 @@ fn is_steady_threaded(
 }
 
 pub fn is_steady_on_dowel(layers: [Ring], thickness: Thickness, dowel: Dowel, well: Well?) -> Bool {
-  require layers.size > 0
+  require 0 < layers.size <= max_height_mm
   claim result == stands_on_dowel(layers, thickness, dowel, well)
 
   Core.all.all(core => {
     Filling.all.all(filling => is_steady_threaded(layers, thickness, dowel, core, well, filling))
   })
+}
+
+// Every hole is inside its layer.
+spec fn surrounds_holes(layers: [Ring], dowel: Dowel, well: Well?) -> Bool {
+  (every ring in layers {
+    ring.first >= dowel.radius() and ring.second >= dowel.radius()
+  }) and if well is some(it) { surrounds(layers, it) }
+}
+
+// No layer weighs less than nothing, so the center of gravity is no higher than the top one's
+// middle.
+proof fn threaded_center_is_low(layers: [Ring], dowel: Dowel, density: Size, well: Well?) {
+  require surrounds_holes(layers, dowel, well)
+
+  spec weighs = threaded_weight(layers, dowel, density, well)
+  claim weighs >= 0
+  claim threaded_moment(layers, dowel, density, well) <= (2 * layers.size - 1) * weighs
+
+  if layers.size > 0 {
+    threaded_center_is_low(layers[..layers.size - 1], dowel, density, well)
+  }
+}
+
+// The widest foot does for a weight that's 223 mm up, which no layer's middle is above.
+pub proof fn widest_foot_holds_any_dowel(
+  layers: [Ring],
+  thickness: Thickness,
+  dowel: Dowel,
+  density: Size,
+  well: Well?,
+) {
+  require has_widest_foot(layers) and surrounds_holes(layers, dowel, well)
+  require (layers.size - 1) * thickness <= 220_000
+  require if well is some(it) { 2 * it.floor() + it.tube.length() <= 2 * 220_000 }
+  claim stands_threaded(layers, thickness, dowel, density, well, 0)
+  claim stands_threaded(layers, thickness, dowel, density, well, 8)
+
+  threaded_center_is_low(layers, dowel, density, well)
+  spec weighs = threaded_weight(layers, dowel, density, well)
+  spec moment = threaded_moment(layers, dowel, density, well)
+  prove (2 * layers.size - 1) * thickness <= 2 * 223_000
+  prove moment * thickness <= (2 * layers.size - 1) * thickness * weighs
+  prove moment * thickness <= 2 * 223_000 * weighs
+  prove moment * thickness * thickness <= 2 * 223_000 * weighs * thickness
 }

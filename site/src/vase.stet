@@ -194,6 +194,12 @@ fn clearance_for(well: Well, proportions: Proportions) -> Clearance {
 
 // A dowel can be wider than the well, and needs no room above its floor.
 fn dowel_clearance(dowel: Dowel, well: Well?, proportions: Proportions) -> Clearance {
+  proved require if well is some(it) { it == well_for(it.tube, proportions, it.thickness) }
+  claim result.from == 0 and result.radius == dowel.radius() + 7 * mm
+  claim every row in 0..row_count {
+    (row < result.to) == is_on_dowel(foot_levels + row, proportions, well)
+  }
+
   to = well.map(it => it.floor().ceil_div(proportions.level_height()) - foot_levels) else row_count
   Clearance { to, radius: dowel.radius() + min_wall }
 }
@@ -251,6 +257,7 @@ fn on_steady_foot(
   claim every ring in result { is_solid(ring) }
   claim stands_both_ways(result, proportions, thickness, dowel, well)
   claim result[..foot_levels] == foot(body[0], result[0].narrowest())
+  claim every level in 0..foot_levels { covers(result[level], result[level + 1]) }
   claim has_least_foot(result, proportions, thickness, dowel, well)
   claim terminates
 
@@ -272,6 +279,11 @@ fn on_steady_foot(
     proof if sole == max_radius and well is some(it) {
       balance.widest_foot_holds_any_tube(layers, it, 0)
       balance.widest_foot_holds_any_tube(layers, it, 8)
+    }
+
+    proof if sole == max_radius {
+      balance.widest_foot_holds_any_dowel(layers, thickness, dowel, 0, well)
+      balance.widest_foot_holds_any_dowel(layers, thickness, dowel, 6, well)
     }
 
     is_stack_steady = match well {

@@ -332,8 +332,10 @@ test "the dowel outlasts a reload, goes in a link, and is a step for Undo" {
 }
 
 test "links and saved vases from before the dowel had a width open at 6 mm" {
-  older =
-    tubeless_design.replace(`"a4"`, `"a4","holds_flower":true,"tube":{"width_mm":20,"length_mm":75}`)
+  older = tubeless_design.replace(
+    `"a4"`,
+    `"a4","holds_flower":true,"tube":{"width_mm":20,"length_mm":75}`,
+  )
   tab = open_page("/#{codec.base64_url(older)}")
   expect tab.value("Name") == "Ada" and dowel_shown(tab) == "6 mm"
   others = ["Bo", "Cy"].map(name => older.replace("Ada", name)).join(",")
