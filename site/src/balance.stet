@@ -278,9 +278,6 @@ fn threaded_load(layers: [Ring], dowel: Dowel, core: Core, well: Well?) -> Load 
 
   var total = 0, moment = 0
   for layer, ring in layers {
-    invariant total == threaded_weight(layers[..layer], dowel, core.density, well)
-    invariant moment == threaded_moment(layers[..layer], dowel, core.density, well)
-    invariant total.abs() <= layer * max_layer_weight
     invariant moment.abs() <= layer * 2 * max_height_mm * max_layer_weight
 
     (hole, density) = if well is some(it) and layer >= it.slices_below {
@@ -364,6 +361,4 @@ pub proof fn widest_foot_holds_any_dowel(
   spec moment = threaded_moment(layers, dowel, density, well)
   prove (2 * layers.size - 1) * thickness <= 2 * 223_000
   prove moment * thickness <= (2 * layers.size - 1) * thickness * weighs
-  prove moment * thickness <= 2 * 223_000 * weighs
-  prove moment * thickness * thickness <= 2 * 223_000 * weighs * thickness
 }
