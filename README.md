@@ -85,30 +85,38 @@ stack that's only partly built.
 | Rule | Proved, for every design | Only tested |
 |-|-|-|
 | At each mark, the outline follows the chosen profile. | Each person's profile is along their own radius, row for row, to scale and within a micron. At each mark, the camera is level and turned by that angle, and the turntable names the right person. | Drawing a curve from the dials, coming to rest exactly on a mark, which radius the camera then sees, and the painted pixels of the vase and the stack. |
-| The neck is solid. | The vase and its slices are at least 20 mm across at every height. Its narrowest and widest places are measured exactly. | Rounding those figures up to 0.1 mm, and showing them. |
+| The neck is solid. | The vase and its slices are at least 20 mm across at every height, measured outside. Its narrowest and widest places are measured exactly. | Rounding those figures up to 0.1 mm, and showing them. |
 | The holes fit the dowel. | Every slice on the dowel has a hole of exactly the chosen width. Wherever the dowel runs, the vase and each of its slices have at least 7 mm all round it. | The slider, the step that names the width, and the dowel's picture. That the width is saved, linked and undone, and that 6 mm gives the SVG files that there were before. |
-| The well fits its tube. | There's a well exactly when the switch is on. It's 1 mm wider than the tube, and unbroken from its floor to the top slice. It has no slice to spare, leaves at least 30 mm below, and is shallower than the tube only if one more slice would leave less. The tube counts as easy to grip exactly when it stands at least 10 mm above the top slice. | The sentences and steps that describe it, and its picture. That the tube is saved, linked and undone, and that switching it off gives the SVG file that there was before. |
-| The well has a wall. | From the floor up, the vase and each of its slices have at least 7 mm all round the hole. | Drawing the slices from those measurements. |
-| Faces move apart, and aren't reshaped. | Every row of a face moves by the same distance, only if its neck would be under 20 mm or the wall round a well or the dowel under 7 mm, and no further than it must. Each pair moves by itself. | The report of how far. |
+| The well fits its tube. | There's a well exactly when the switch is on. Every slice above its floor has a hole 1 mm wider than the tube. It has no slice to spare, and leaves at least 30 mm below. It's shallower than the tube only if one more slice would leave less than that. The tube counts as easy to grip exactly when it stands at least 10 mm above the top slice. | The sentences and steps that describe it, and its picture. That the tube is saved, linked and undone, and that switching it off gives the SVG file that there was before. |
+| The well has a wall. | Above the floor, the vase and each of its slices have at least 7 mm all round the hole. | Drawing the slices from those measurements. |
+| Faces move apart, and aren't reshaped. | A whole face moves by one distance, and no further than it must. It moves only if the neck would be under 20 mm, or the wall round a well or the dowel under 7 mm. Each pair moves by itself. | The report of how far. |
 | The foot is steady. | For both the smooth vase and the stack of its slices, the foot's narrower radius is at least 43% of the height of the center of gravity. A stack with a well meets that both empty and with a full tube. With a dowel over 6 mm, the stack also meets 42.5%, both with nothing in the dowel's holes and on wood that's six times as dense as the cardboard. Such a foot is found for any two profiles and any dowel, with any tube or none. | That those figures allow a lean of 23°, that the 43% has enough to spare for a dowel of up to 6 mm or its empty holes, and the angle on the page. |
 | The foot and the rim add no more than they must. | A foot is widened only if the vase or its stack falls short of those figures, and by the fewest whole millimeters that will do. It spreads only where it's too narrow, never overhangs and never touches a face. The rim goes straight up from the foreheads. | The curve of the foot's slope, which the proof takes from the code, and the report of how much wider. |
 | Every layer has exactly one numbered slice, with an alignment mark. | Every height is in exactly one slice, which has the vase's shape at the middle of its layer, not counting any part above the rim. The sheets hold each slice once, numbered in order from 1. Each has the dowel's hole or the well's, a mark from there to its edge along the first face's radius, and room for its number on the other side. | Drawing them from those measurements, on the screen, on paper and in the SVG file, and that real digits fit that room. |
 | The sheets can be cut out. | Each slice is placed once, inside a sheet's margins, and at least 3 mm from any other. No sheet is blank. | That the sheets come out at their true size. |
-| Taking up another vase loses none of your own. | The shelf then has the chosen vase and all that it had, except the untouched one that the page starts with. | That changing a shared vase takes it up, and that the shelf is saved. Surviving a crash was tried only by hand. |
+| Taking up another vase loses none of your own. | You then have the chosen vase and all that you had before, except the untouched one that the page starts with. | That changing a shared vase takes it up, and that your vases are saved. Surviving a crash was tried only by hand. |
 | Removing a kept vase removes it alone. | The vase that's open, and all the others in their order, stay as they were. | That each button removes its own line, and Undo, Redo, reloads and other tabs. |
-| Kept vases can be told apart. | Lines that are found to read the same count up from 1, from the top, so no two share a number. | Finding which read the same, writing their numbers, and the pictures. |
+| Kept vases can be told apart. | Lines of the menu that are found to read the same are numbered from the top, and no two of them share a number. | Finding which read the same, writing their numbers, and the pictures. |
 | Too few slices get a warning. | There's advice exactly when there are fewer than 45 slices. It's in whole tenths of a millimeter. At that height, that cardboard or any thinner gives at least 45, and a tenth more doesn't. | Showing it, and its words. That 45 slices nearly always keep the lips is the owner's finding, and isn't checked. |
+
+**It isn't proved or tested that a stack with a well holds together, and some don't.** The neck and the
+wall are measured on each slice alone. Nothing checks that the slice under the well is wider than the
+well's hole, so the slices above may have little or nothing to be glued to. It takes a wide tube whose
+floor is just above two steep noses, and is worst in thick cardboard. The page gives no warning, so
+compare those two slices before you cut. REVIEWS.md has an example.
 
 The proofs start at a profile, and stop at the camera and at the sheets' measurements. They assume
 that the dials give a profile without a panic. That's only tested, and so is the page's passing of
-the chosen design from one step to the next.
+the chosen design from one step to the next. The proofs also take the 43%, the margins and the 3 mm
+between slices from the code, so only tests would notice if one of those figures changed.
 
-Apart from a stack's well, its tube and a dowel over 6 mm, balance is worked out for a solid of one
-material, though the glazed picture shows a hollow mouth. It leaves out the flower and the glue. The
-angle on the page counts any dowel as cardboard. It's tested that a stack still leans 23° on a
-level-cut dowel that's six times as dense, though it may then lean less than the page says, by about a
-degree at 6 mm and about two at 13 mm. A vase is 100 to 220 mm tall, so that its widest slice always
-fits on A4 or Letter.
+Balance is worked out as if the vase were solid and all of one material, though the glazed picture
+shows a hollow mouth. A stack's well, its tube and a dowel over 6 mm are allowed for, but the flower and
+the glue aren't. The angle on the page counts any dowel as cardboard. So on a hardwood dowel, six times
+as dense, a stack may lean less than the page says: by about 1° at 6 mm, and 2.5° at 13 mm. It's tested
+that it still leans 23°, if the dowel is cut off level.
+
+A vase is 100 to 220 mm tall, so that its widest slice always fits on A4 or Letter.
 
 The cardboard stack follows the vase in steps, and may be taller by less than one slice. The two share
 a foot, so changing the cardboard can change the glazed vase's foot too. It also moves a well's floor,
