@@ -57,3 +57,62 @@ README.md names the first three as gaps. The leans are worked out, and nothing w
   none of the six opens. The first change after that replaces them all. Their text is copied to another
   key in the browser, but the page has no way to open it, and the notice doesn't warn of this.
 - **How wide must the joint in bug 1 be?** The well's wall is 7 mm, but no rule covers what it rests on.
+
+## 2027-01-08, of 23f4100
+
+Two more bugs were found, the second a small one. The program wasn't changed, so the bug above is still
+there. As the issue asked, README.md's list of what's proved wasn't checked again.
+
+### What was tried
+
+All of it was on the built site, in Chromium. Touch was emulated, and no real phone was used.
+
+- The glazed picture of 60 designs, many with dials at their ends, against a separate model of the
+  profiles. At all four marks, in six windows from 320 to 2,560 px, both edges were within a pixel.
+- Scrolling and turning the sheets by touch. Double clicks in the menu, a drag that leaves the portrait,
+  Ctrl+Z in and out of a name, typing through a Japanese input method, and 500 random clicks, drags and keys.
+- Back to a page that wasn't cached, a restored browser session, the site in a subfolder, and opening
+  your own link. A shelf of 300 vases, whose menu opened in 0.35 s.
+- Photos that are stored sideways, of 108 megapixels or one pixel tall, and the same photo twice.
+- Playing the film back, and changing the glaze while filming. Memory didn't build up over 400 changes
+  of tab and nearly three minutes of spinning.
+- The parting of the lips at 45 slices or more, in the model and then on the sheets.
+
+### Bugs
+
+**1. On a phone, scrolling the page changes the design, and saves it.**
+
+- **Input.** In a fresh browser with a 390 by 800 px touch screen, open the Slices tab. Put a finger on
+  the track of "Dowel width", three quarters of the way along and well clear of its knob. Swipe straight
+  up by 150 px, to scroll down to "Save as SVG", and save.
+- **The right answer** is that the page scrolls, and the holes stay 6 mm wide. Nobody chose another dowel.
+- **What it did.** The page scrolled, and the dowel became 10.6 mm, with no notice. Every hole in the SVG
+  file was 10.6 mm wide, so the slices would be loose on the 6 mm dowel, which is what centers them.
+- **How far it goes.** The same swipe took the cardboard from 3 to 4.8 mm, the height from 180 to 129 mm,
+  and Nose length from +25 to -38. On a shared vase, it changed the nose and took the vase up, so that
+  "A shared vase" and the link's address were gone. Undo takes a swipe back if it's noticed before a reload.
+- **It's easy to do.** On a face's tab, the sliders take up 46% of the height of the dials' column, and a
+  swipe on the portrait beside them doesn't scroll. A plain slider on an empty page does the same in
+  this Chromium.
+
+**2. The saved film starts with an empty frame.**
+
+- **Input.** On the Vase tab, press "Film a turn", and open vase.webm in a video player on a web page.
+- **The right answer** is a film that starts on the vase, since a player shows the first frame until
+  it's started.
+- **What it did.** In three films of three, the first frame was clear, with no vase or room in it, and
+  lasted about 0.2 s. The rest of the film that was looked through was right.
+
+### For the owner to decide
+
+- **Should changing your own link keep the vase that you had?** Make a vase, copy its link, and open that
+  in the same browser. The page says "A shared vase" and offers "Back to mine". Choose Craggy, and reload.
+  There's no "My other vases", and only the link still has the vase as it was. Likewise, changing a link
+  to a kept vase takes that one off the menu. It looks deliberate, but README.md says "the one that you
+  had is kept", and a partner may well send a link back unchanged.
+- **Should the warning of lost lips look at the faces?** README.md says that 45 slices isn't checked. By
+  the model, it holds for the five presets at every height and thickness. But give the first face Button,
+  with Upper lip +30 and Lower lip -30, at 180 mm in 4 mm cardboard. The glazed vase has a parting 1.6 mm
+  deep. The 45 slices have none, since 13 to 17 only get narrower, and there's no warning. For 40 random
+  faces with dials within 30 of the middle, the model lost the parting in 6% of the stacks of 45 to 49
+  slices, and under 1% of those of 50 to 59.
