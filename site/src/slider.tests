@@ -1,6 +1,8 @@
+import codec
 import test_tabs { BrowserTab, css, open_blank_tab, role, wait }
 import ./design { Design }
 import ./links
+import ./looking { canvas }
 import ./reading { length, read_drawing }
 
 with test_tabs
@@ -94,4 +96,135 @@ test "a swipe leaves a shared vase shared" {
     expect tab.value(slider) == setting and tab.is_visible("A shared vase")
     expect tab.address() == link
   }
+}
+
+// The name of each slider that's showing.
+fn sliders(tab: BrowserTab) -> List<Text> {
+  names = ["Angle"] + tab.texts(css(".slider > :first-child"))
+  expect names.size == tab.count(css("input[type=range]"))
+  names
+}
+
+// All that the page shows, which includes its address and its sliders, and all that it has saved.
+fn state_of(tab: BrowserTab) -> (Text, Text?) { (tab.screen(), tab.stored(:unsent, "shelf")) }
+
+// This PNG is two pixels square.
+const photo = "iVBORw0KGgoAAAANSUhEUgAAAAIAAAACCAIAAAD91JpzAAAAE0lEQVR42mNg"
+  + "YGD4zwAm/v9nAAAT+gP9AIvz3gAAAABJRU5ErkJggg=="
+
+test "scrolling from any slider changes nothing, and a tap then sets it" {
+  set_time_limit(240s)
+  tab = open_phone("/#{links.fragment_for(Design { holds_flower: true })}")
+  tab.add_file("me.png", "image/png", codec.from_base64(photo) else panic("it's base64"))
+  tab.type(css("input[type=file]"), "me.png")
+  tab.click(role(:tab, each("First face", "Vase", "Slices")))
+  tab.type("Angle", "5")
+  (names, before) = (sliders(tab), state_of(tab))
+  for slider in names {
+    swipe(tab, slider, down: if page_top(tab) < -100.0 { 60.0 } else { -60.0 })
+    expect state_of(tab) == before
+  }
+
+  for slider in names {
+    setting = tab.value(slider)
+    tap_track(tab, slider)
+    expect tab.value(slider) != setting
+  }
+}
+
+// Each is a finger's way from where it landed. Chromium scrolls for all of them.
+const ways_to_scroll: List<List<(F64, F64)>> = [
+  [(-20.0, -90.0)],
+  [(60.0, -60.0)],  // Here Chromium's own slider follows the finger, even as the page scrolls.
+  [(-60.0, 61.0)],
+  [(12.0, 0.0), (12.0, -90.0)],
+  [(0.0, 40.0), (-150.0, 40.0)],
+  [(0.0, -90.0), (0.0, 0.0)],
+]
+
+test "however a finger scrolls from a slider or from the vase, it changes nothing" {
+  set_time_limit(240s)
+  target = each("Nose length", canvas)
+  tab = open_phone()
+  tab.type("Throat", "10")
+  tab.click("Craggy")
+  tab.click("Undo")
+  tab.type("Angle", "5")
+  before = state_of(tab)
+  for way in ways_to_scroll {
+    (x, y) = spot(tab, target, 0.5)
+    tab.finger_down(target, x, y)
+    for (across, down) in way {
+      tab.finger_move(target, x + across, y + down)
+      expect state_of(tab) == before
+    }
+
+    tab.finger_up()
+    wait(1s)
+    expect state_of(tab) == before
+  }
+}
+
+test "a second finger that lands on a slider while the first scrolls changes nothing" {
+  tab = open_phone()
+  tab.click("Pause")
+  before = state_of(tab)
+  tab.finger_down("Nose length", 100.0, 10.0)
+  tab.finger_move("Nose length", 100.0, -40.0)
+  tab.finger_down("Nose tilt", 160.0, 10.0, finger: 2)
+  tab.finger_up(finger: 2)
+  tab.finger_up()
+  expect state_of(tab) == before
+}
+
+test "a touch that's interrupted changes nothing, and the keys still work" {
+  tab = open_phone()
+  tab.finger_down("Nose length", 100.0, 10.0)
+  tab.cancel_touch()
+  expect tab.value("Nose length") == "25" and tab.is_disabled("Undo")
+  tab.press_in("Nose length", "right")
+  expect tab.value("Nose length") == "26"
+}
+
+// The knob is 16 px wide, so its middle has 350 px to go, which is 35 px for a millimeter.
+test "a finger or the mouse drags a knob as it goes, and each drag is one step" {
+  set_time_limit(120s)
+  is_finger = each(true, false)
+  tab = open_phone()
+  tab.click(role(:tab, "Slices"))
+  for drag in [
+    [(113.0, "6 mm"), (148.0, "7 mm"), (253.0, "10 mm"), (183.0, "8 mm")],
+    [(183.0, "8 mm"), (43.0, "4 mm")],
+  ] {
+    if is_finger {
+      tab.finger_down(dowel, drag[0].0, 12.0)
+    } else {
+      tab.point_at(dowel, drag[0].0, 12.0)
+      tab.pointer_down()
+    }
+
+    for (x, reading) in drag[1..] {
+      if is_finger { tab.finger_move(dowel, x, 18.0) } else { tab.point_at(dowel, x, 18.0) }
+      expect dowel_shown(tab).0 == reading
+    }
+
+    if is_finger { tab.finger_up() } else { tab.pointer_up() }
+  }
+
+  for reading in ["8 mm", "6 mm"] {
+    tab.click("Undo")
+    expect dowel_shown(tab).0 == reading
+  }
+
+  expect tab.is_disabled("Undo")
+}
+
+test "a finger that goes sideways turns the vase, which settles on a mark that's near" {
+  tab = open_phone()
+  tab.finger_down(canvas, 100.0, 200.0)
+  tab.finger_move(canvas, 264.0, 210.0)
+  expect tab.value("Angle") == "82"
+  tab.finger_up()
+  wait(1.5s)
+  expect tab.value("Angle") == "90"
 }
