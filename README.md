@@ -56,6 +56,10 @@ one that an earlier version saved.
   advice: it changes nothing, stops nothing, and isn't on the sheets.
 - From 320 px up, the picture's buttons are wholly inside it, and a name that doesn't fit ends in "…".
   No button covers a previewed sheet.
+- Scrolling never changes a design. A finger sets a slider when it lifts without having scrolled, or
+  once it has gone over 16 px further sideways than up or down, and either is one step for Undo. It
+  has to go that far to turn the vase too. A tap that only stops a coasting page sets nothing. All of
+  this is only tested, with emulated touch, and that last tap was only tried by hand.
 
 With "Hold a flower" on, it has these too. With it off, the tube changes nothing.
 
@@ -134,7 +138,7 @@ It's all in site/src.
 - **The pictures** are put together in `scene`. `kiln` shades the glaze a pixel at a time, as Wasm,
   for a 2D canvas, and `stack` draws the cardboard.
 - **The state** is in `workshop` for the design, `viewing` for the turntable, and `photos`.
-- **The views** start at `app`.
+- **The views** start at `app`. Every slider is a `slider.Track`, which lets a finger scroll past it.
 
 The page uses Stet's look, tabs, menus, toasts, shortcuts, icons, uploads, undo, gestures and
 zoomable. It leaves zoomable's cropper, because a traced photo has to be turned and flipped under dots

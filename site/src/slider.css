@@ -8,7 +8,7 @@
 
 .slider > * { grid-column: auto }
 
-input { width: 100%; min-width: 0; max-width: none; height: 1.7rem; min-height: 0 }
+.slider > input { width: 100%; min-width: 0; max-width: none; height: 1.7rem; min-height: 0 }
 
 .reading { text-align: end; font-variant-numeric: tabular-nums }
 

@@ -16,8 +16,10 @@ fn open_phone(address: Str = "/") -> BrowserTab {
   tab
 }
 
-// A point this far along a slider's track.
+// Brings a slider toward the middle of the screen, and gives a point this far along its track.
 fn spot(tab: BrowserTab, slider: Str, share: F64) -> (F64, F64) {
+  tab.hover(slider)
+  tab.scroll_by(slider, 0.0, tab.bounding_box(slider).y - 400.0)
   box = tab.bounding_box(slider)
   (share * box.width, box.height / 2.0)
 }
@@ -121,7 +123,8 @@ test "scrolling from any slider changes nothing, and a tap then sets it" {
   tab.type("Angle", "5")
   (names, before) = (sliders(tab), state_of(tab))
   for slider in names {
-    swipe(tab, slider, down: if page_top(tab) < -100.0 { 60.0 } else { -60.0 })
+    // The page has room to scroll one way or the other.
+    swipe(tab, slider, down: if slider == "Angle" { -20.0 } else { 20.0 })
     expect state_of(tab) == before
   }
 
@@ -132,14 +135,14 @@ test "scrolling from any slider changes nothing, and a tap then sets it" {
   }
 }
 
-// Each is a finger's way from where it landed. Chromium scrolls for all of them.
+// Each is a finger's way from the spot that it landed on, which moves with the page.
 const ways_to_scroll: List<List<(F64, F64)>> = [
   [(-20.0, -90.0)],
-  [(60.0, -60.0)],  // Here Chromium's own slider follows the finger, even as the page scrolls.
-  [(-60.0, 61.0)],
-  [(12.0, 0.0), (12.0, -90.0)],
-  [(0.0, 40.0), (-150.0, 40.0)],
-  [(0.0, -90.0), (0.0, 0.0)],
+  [(60.0, -62.0)],
+  [(-60.0, -62.0)],
+  [(10.0, 0.0), (10.0, -120.0)],
+  [(0.0, -40.0), (-80.0, -40.0)],
+  [(0.0, -90.0), (0.0, 40.0)],
 ]
 
 test "however a finger scrolls from a slider or from the vase, it changes nothing" {
@@ -154,12 +157,15 @@ test "however a finger scrolls from a slider or from the vase, it changes nothin
   for way in ways_to_scroll {
     (x, y) = spot(tab, target, 0.5)
     tab.finger_down(target, x, y)
+    top = page_top(tab)
+    expect state_of(tab) == before
     for (across, down) in way {
       tab.finger_move(target, x + across, y + down)
       expect state_of(tab) == before
     }
 
     tab.finger_up()
+    expect page_top(tab) != top
     wait(1s)
     expect state_of(tab) == before
   }

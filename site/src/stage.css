@@ -53,6 +53,6 @@ canvas {
 
 /* The slider overhangs by half its thumb at each end, so that the thumb lands on the marks. */
 .angle { position: relative; flex: 1; display: flex; align-items: center; margin-inline: 0.5rem }
-.angle input { position: relative; flex: 1; min-width: 0; max-width: none; margin-inline: -0.5rem }
+.angle :global(input) { position: relative; flex: 1; min-width: 0; max-width: none; margin-inline: -0.5rem }
 .mark { position: absolute; width: 2px; height: 0.9rem; background: #e8b84f }
 .degrees { width: 2.3rem; text-align: end; font-variant-numeric: tabular-nums }

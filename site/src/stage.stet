@@ -5,7 +5,9 @@ import extra/gestures
 import ./design { Side }
 import ./kiln { Kiln }
 import ./scene
+import ./slider { Track }
 import ./surface
+import ./swipes { is_drag }
 import ./viewing
 import ./workshop
 
@@ -14,6 +16,9 @@ const degrees_per_pixel = 0.5
 pub view Stage() {
   var size = (0, 0)
   var pointers = gestures.Pointers.new()
+
+  // Where a finger or a pen landed, for as long as it may only be scrolling the page.
+  var landing: (F64, F64)? = none
   live pose = (viewing.wheel.angle, viewing.wheel.is_turning())
   live slices_shown = if viewing.step == :slices { some(viewing.stacked) } else { none }
   live subject = (@size, @pose, @slices_shown, viewing.shows_faces, workshop.design)
@@ -26,6 +31,17 @@ pub view Stage() {
       paint(document.element("canvas#stage"), kiln)
       await until @subject != painted
     }
+  }
+
+  fn press(event: PointerEvent) {
+    @pointers.press(event)
+    @landing = if event.touch or event.pen { (event.x, event.y) } else { none }
+  }
+
+  fn move(event: PointerEvent) {
+    if @landing is some((x, y)) and not is_drag(event.x - x, event.y - y) { return }
+    @landing = none
+    if @pointers.move(event) is some(motion) { viewing.turn_by(motion.dx * degrees_per_pixel) }
   }
 
   fn let_go(event: PointerEvent) {
@@ -41,12 +57,10 @@ pub view Stage() {
       aria-label="The vase"
       on.mount={ResizeObserver(_ => @size = (element.client_width, element.client_height))
         .observe(element)}
-      on.pointerdown={@pointers.press(event)}
-      on.pointermove={
-        if @pointers.move(event) is some(motion) { viewing.turn_by(motion.dx * degrees_per_pixel) }
-      }
+      on.pointerdown={press(event)}
+      on.pointermove={move(event)}
       on.pointerup={let_go(event)}
-      on.pointercancel={let_go(event)}
+      on.pointercancel={if @landing is none { let_go(event) } else { @pointers.cancel(event) }}
     ></canvas>
     <Views/>
     <Turning/>
@@ -91,13 +105,12 @@ view Turning() {
     </button>
     <div class="angle">
       for mark in 0..4 { <span class="mark" style.left="{mark * 25}%"></span> }
-      <input
-        type="range"
+      <Track
         aria-label="Angle"
         min="0"
         max="359"
-        value={@degrees}
-        on.input={viewing.stop_at(F64(value))}
+        amount={@degrees}
+        on.slide={viewing.stop_at(F64(value))}
       />
     </div>
     <span class="degrees">"{@degrees}°"</span>
