@@ -86,6 +86,38 @@ test "so has every layer of the thinnest neck, on any dowel" {
   })
 }
 
+// The dowel fills the holes that it's in, so the piece above its end can rest on that too.
+fn expect_wide_joints(design: Design) {
+  pieces = drawing_of(design).pieces()
+  for i in 1..pieces.size {
+    (upper, lower) = (pieces[i], pieces[i - 1])
+    gap_below = if i == count_on_dowel(design) { 0.0 } else { length(lower.hole, "r") }
+    inside = max(length(upper.hole, "r"), gap_below)
+    for edge in [upper.edge, lower.edge] {
+      expect (min(length(edge, "rx"), length(edge, "ry")) - inside).round_to(3) >= 7.0
+    }
+  }
+}
+
+test "every piece rests on what's below it, over a ring that's 7 mm wide" (design: Design) {
+  expect_wide_joints(design)
+}
+
+// Few generated designs have their well's floor near the noses. These move it up past them.
+test "so does every piece of a vase with steep noses, wherever its well starts" {
+  steep = Face { nose_root: -50, nose_bridge: 50, nose_length: 50, nose_height: 50, nose_tilt: 50 }
+  (first, second) = each((steep, Face {}), (Face {}, steep))
+  expect_wide_joints(Design {
+    first: Person { face: first },
+    second: Person { face: second },
+    proportions: Proportions { height_mm: 140, spacing: 0 },
+    thickness: each(3000, 6000),
+    holds_flower: true,
+    tube: Tube { width_mm: each(10, 25), length_mm: 50 + 6 * each(0..7) },
+    dowel: Dowel { width_tenths: each(30, 130) },
+  })
+}
+
 // How many slices go on the dowel, counted down from the top one at a time.
 fn count_on_dowel(design: Design) -> Int {
   var left = (design.proportions.height_mm * 1000).ceil_div(design.thickness), depth = 0

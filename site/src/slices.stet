@@ -32,6 +32,14 @@ pub spec fn has_wall(ring: Ring, hole_radius: Int) -> Bool {
   ring.first - hole_radius >= 7 * mm and ring.second - hole_radius >= 7 * mm
 }
 
+// Two slices meet over a ring that's 7 mm wide, from the upper one's hole outward. Where the lower
+// one's hole is wider, the ring is partly on the dowel's end, which is level with the top of it.
+spec fn rests_on(upper: Slice, lower: Slice) -> Bool {
+  outside = min(min(upper.ring.first, upper.ring.second), min(lower.ring.first, lower.ring.second))
+  is_on_dowel_end = upper.is_in_well and not lower.is_in_well
+  outside - upper.hole_radius >= 7 * mm and (lower.hole_radius <= upper.hole_radius or is_on_dowel_end)
+}
+
 // How wide the hole is in a slice that starts at this height.
 pub spec fn hole_width_at(bottom: Int, dowel: Dowel, well: Well?) -> Int {
   if well is some(it) and bottom >= it.floor() {
@@ -82,6 +90,9 @@ pub fn slices_of(vase: Vase) -> List<Slice> {
   }
 
   claim every slice in result { is_solid(slice.ring) }
+
+  // The stack holds together.
+  claim every i in 1..result.size { rests_on(result[i], result[i - 1]) }
 
   // The stack is what gets built, so it has to be steady too.
   claim stack_stands(result.map(slice => slice.ring), thickness, vase.dowel, vase.well)
