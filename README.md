@@ -47,6 +47,7 @@ one that an earlier version saved.
   it would be covered there.
 - Every hole has at least 7 mm of cardboard all round it. So wherever a dowel over 6 mm runs, the
   vase is at least 14 mm wider than the dowel, and the faces move apart if they must.
+- Every slice rests on the one below, or on the dowel's end, over a ring that's at least 7 mm wide.
 - The dowel is wood, and the foot doesn't allow for a heavier one. A dowel over 6 mm gets a wider foot
   if its weight, or its holes with no dowel in them, would keep the stack from leaning 23°.
 - The glazed vase shares the stack's foot, so that the two look alike.
@@ -71,8 +72,10 @@ With "Hold a flower" on, it has these too. With it off, the tube changes nothing
   are the well's floor, and may stick out. Unless it stands at least 10 mm above the top slice, the
   last step says to lift it out by a loop of thread.
 - **The wall** is at least 7 mm thick all round the hole, at every height from the floor up. The faces
-  move apart for it as they do for the neck. Below the floor, the neck only needs its 20 mm and the
-  dowel's 7 mm. Above it, the dowel needs no room, even if it's wider than the well.
+  move apart for it as they do for the neck. Above the floor, the dowel needs no room, even if it's
+  wider than the well.
+- **The slice that the tube stands on** is at least 14 mm wider than the well's hole, both ways, and the
+  faces move apart for that too. Below it, the neck only needs its 20 mm and the dowel's 7 mm.
 - **The foot** is steady for the smooth, solid vase, for the stack with its well empty, and for the
   stack with a full tube. That counts as a cylinder of the tube's width and whole length, eight times
   as dense as the cardboard. The page reports the least of the three angles. **The flower isn't
@@ -93,7 +96,8 @@ stack that's only partly built.
 | The holes fit the dowel. | Every slice on the dowel has a hole of exactly the chosen width. Wherever the dowel runs, the vase and each of its slices have at least 7 mm all round it. | The slider, the step that names the width, and the dowel's picture. That the width is saved, linked and undone, and that 6 mm gives the SVG files that there were before. |
 | The well fits its tube. | There's a well exactly when the switch is on. Every slice above its floor has a hole 1 mm wider than the tube. It has no slice to spare, and leaves at least 30 mm below. It's shallower than the tube only if one more slice would leave less than that. The tube counts as easy to grip exactly when it stands at least 10 mm above the top slice. | The sentences and steps that describe it, and its picture. That the tube is saved, linked and undone, and that switching it off gives the SVG file that there was before. |
 | The well has a wall. | Above the floor, the vase and each of its slices have at least 7 mm all round the hole. | Drawing the slices from those measurements. |
-| Faces move apart, and aren't reshaped. | A whole face moves by one distance, and no further than it must. It moves only if the neck would be under 20 mm, or the wall round a well or the dowel under 7 mm. Each pair moves by itself. | The report of how far. |
+| The stack holds together. | Each slice meets the one below over a ring at least 7 mm wide, from its own hole outward. Where the dowel is wider than the well, part of that ring may be the dowel's end. | Drawing the slices from those measurements. Nothing checks how strong the glue is. |
+| Faces move apart, and aren't reshaped. | A whole face moves by one distance, and no further than it must. It moves only if the neck would be under 20 mm, the wall round a well or the dowel under 7 mm, or the slice under a well less than 14 mm wider than its hole. Each pair moves by itself. | The report of how far. |
 | The foot is steady. | For both the smooth vase and the stack of its slices, the foot's narrower radius is at least 43% of the height of the center of gravity. A stack with a well meets that both empty and with a full tube. With a dowel over 6 mm, the stack also meets 42.5%, both with nothing in the dowel's holes and on wood that's six times as dense as the cardboard. Such a foot is found for any two profiles and any dowel, with any tube or none. | That those figures allow a lean of 23°, that the 43% has enough to spare for a dowel of up to 6 mm or its empty holes, and the angle on the page. |
 | The foot and the rim add no more than they must. | A foot is widened only if the vase or its stack falls short of those figures, and by the fewest whole millimeters that will do. It spreads only where it's too narrow, never overhangs and never touches a face. The rim goes straight up from the foreheads. | The curve of the foot's slope, which the proof takes from the code, and the report of how much wider. |
 | Every layer has exactly one numbered slice, with an alignment mark. | Every height is in exactly one slice, which has the vase's shape at the middle of its layer, not counting any part above the rim. The sheets hold each slice once, numbered in order from 1. Each has the dowel's hole or the well's, a mark from there to its edge along the first face's radius, and room for its number on the other side. | Drawing them from those measurements, on the screen, on paper and in the SVG file, and that real digits fit that room. |
@@ -102,12 +106,6 @@ stack that's only partly built.
 | Removing a kept vase removes it alone. | The vase that's open, and all the others in their order, stay as they were. | That each button removes its own line, and Undo, Redo, reloads and other tabs. |
 | Kept vases can be told apart. | Lines of the menu that are found to read the same are numbered from the top, and no two of them share a number. | Finding which read the same, writing their numbers, and the pictures. |
 | Too few slices get a warning. | There's advice exactly when there are fewer than 45 slices. It's in whole tenths of a millimeter. At that height, that cardboard or any thinner gives at least 45, and a tenth more doesn't. | Showing it, and its words. That 45 slices nearly always keep the lips is the owner's finding, and isn't checked. |
-
-**It isn't proved or tested that a stack with a well holds together, and some don't.** The neck and the
-wall are measured on each slice alone. Nothing checks that the slice under the well is wider than the
-well's hole, so the slices above may have little or nothing to be glued to. It takes a wide tube whose
-floor is just above two steep noses, and is worst in thick cardboard. The page gives no warning, so
-compare those two slices before you cut. REVIEWS.md has an example.
 
 The proofs start at a profile, and stop at the camera and at the sheets' measurements. They assume
 that the dials give a profile without a panic. That's only tested, and so is the page's passing of

@@ -148,7 +148,11 @@ test "the pieces are as wide as the first face, and as tall as the second" (desi
       is_above_floor = (70 + 2 * row) * height_mm > count_on_dowel(design) * design.thickness
       is_below_floor = (68 + 2 * row) * height_mm < count_on_dowel(design) * design.thickness
       if is_below_floor { shift = max(shift, dowel_radius(design) + 7.0 - out) }
-      if design.holds_flower and is_above_floor {
+
+      // This is twice the height of the middle of the slice that the tube stands on.
+      stand = (2 * count_on_dowel(design) - 1) * design.thickness
+      is_in_stand = 2 * (68 + 2 * row) * height_mm <= stand < 2 * (70 + 2 * row) * height_mm
+      if design.holds_flower and (is_above_floor or is_in_stand) {
         shift = max(shift, well_radius(design) + 7.0 - out)
       }
     }

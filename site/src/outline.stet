@@ -50,11 +50,13 @@ pub fn outline_of(
   proportions: Proportions,
   well: Clearance = Clearance {},
   dowel: Clearance = Clearance {},
+  floor: Clearance = Clearance {},
 ) -> Outline {
-  // The neck is solid, and both clearances are left.
+  // The neck is solid, and each clearance is left.
   claim every radius in result.radii { 2 * radius >= min_neck_width }
   claim every row in well.from..well.to { result.radii[row] >= well.radius }
   claim every row in dowel.from..dowel.to { result.radii[row] >= dowel.radius }
+  claim every row in floor.from..floor.to { result.radii[row] >= floor.radius }
 
   // Every row moves by the same distance, so the face isn't reshaped.
   claim every row, depth in profile.depths {
@@ -66,10 +68,11 @@ pub fn outline_of(
     or (any radius in result.radii { 2 * radius == min_neck_width })
     or (any row in well.from..well.to { result.radii[row] == well.radius })
     or (any row in dowel.from..dowel.to { result.radii[row] == dowel.radius })
+    or (any row in floor.from..floor.to { result.radii[row] == floor.radius })
 
   asked = profile.depths.map(depth => proportions.asked_radius(depth))
   narrowest = asked.min() else panic("a profile has rows")
-  for_holes = max(shortfall(asked, well), shortfall(asked, dowel))
+  for_holes = max(max(shortfall(asked, well), shortfall(asked, dowel)), shortfall(asked, floor))
   shift = max(max(min_neck_width / 2 - narrowest, for_holes), 0)
   Outline { radii: asked.map(radius => Radius(radius + shift)), shift }
 }

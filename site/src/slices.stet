@@ -37,7 +37,8 @@ pub spec fn has_wall(ring: Ring, hole_radius: Int) -> Bool {
 spec fn rests_on(upper: Slice, lower: Slice) -> Bool {
   outside = min(min(upper.ring.first, upper.ring.second), min(lower.ring.first, lower.ring.second))
   is_on_dowel_end = upper.is_in_well and not lower.is_in_well
-  outside - upper.hole_radius >= 7 * mm and (lower.hole_radius <= upper.hole_radius or is_on_dowel_end)
+  outside - upper.hole_radius >= 7 * mm
+    and (lower.hole_radius <= upper.hole_radius or is_on_dowel_end)
 }
 
 // How wide the hole is in a slice that starts at this height.

@@ -36,6 +36,7 @@ pub type Vase {
   claim stands_both_ways(@rings, @proportions, @thickness, @dowel, @well)
 
 // The well is the one for this stack, and is walled in at each level that reaches above its floor.
+// The slice that the tube stands on has room for all of that wall.
 spec fn has_well(
   rings: [Ring],
   proportions: Proportions,
@@ -43,8 +44,18 @@ spec fn has_well(
   well: Well,
 ) -> Bool {
   well == well_for(well.tube, proportions, thickness) and every level, ring in rings {
-    if is_above_floor(level, proportions, well) { wall_of(ring, well) >= 7 * mm }
+    if carries_wall(level, proportions, well) { wall_of(ring, well) >= 7 * mm }
   }
+}
+
+spec fn carries_wall(level: Int, proportions: Proportions, well: Well) -> Bool {
+  is_above_floor(level, proportions, well) or shapes_floor(level, proportions, well)
+}
+
+// The slice that the tube stands on has the shape of the level at its middle.
+spec fn shapes_floor(level: Int, proportions: Proportions, well: Well) -> Bool {
+  (middle, whole) = (well.floor() - well.thickness + well.thickness / 2, proportions.height_mm * mm)
+  level * whole <= middle * level_count < (level + 1) * whole
 }
 
 spec fn is_above_floor(level: Int, proportions: Proportions, well: Well) -> Bool {
@@ -157,8 +168,9 @@ pub fn Vase.new(
   well = tube.map(it => well_for(it, proportions, thickness))
   round_well = well.map(it => clearance_for(it, proportions)) else Clearance {}
   round_dowel = dowel_clearance(dowel, well, proportions)
-  one = outline_of(first, proportions, round_well, round_dowel)
-  other = outline_of(second, proportions, round_well, round_dowel)
+  under_well = well.map(it => floor_clearance(it, proportions)) else Clearance {}
+  one = outline_of(first, proportions, round_well, round_dowel, under_well)
+  other = outline_of(second, proportions, round_well, round_dowel, under_well)
   rings = on_steady_foot(body(one, other), proportions, thickness, dowel, well)
   Vase {
     proportions,
@@ -171,7 +183,7 @@ pub fn Vase.new(
   }
 }
 
-// Any less than this radius would leave too thin a neck, or too thin a wall.
+// Any less than this radius would leave too thin a neck or wall, or too little under a wall.
 spec fn is_tight(
   radius: Int,
   level: Int,
@@ -182,7 +194,7 @@ spec fn is_tight(
   2 * radius == 20 * mm
     or (is_on_dowel(level, proportions, well) and radius == dowel.radius() + 7 * mm)
     or (well is some(it)
-      and is_above_floor(level, proportions, it)
+      and carries_wall(level, proportions, it)
       and radius == it.radius() + 7 * mm)
 }
 
@@ -190,6 +202,18 @@ spec fn is_tight(
 fn clearance_for(well: Well, proportions: Proportions) -> Clearance {
   from = well.floor() / proportions.level_height() - foot_levels
   Clearance { from, radius: well.radius() + min_wall }
+}
+
+// The well's wall is glued to the slice below it, which is cut from the one row at its middle.
+fn floor_clearance(well: Well, proportions: Proportions) -> Clearance {
+  proved require well == well_for(well.tube, proportions, well.thickness)
+  claim result.to == result.from + 1 and result.radius == well.radius() + 7 * mm
+  claim every level in 0..level_count {
+    (level == foot_levels + result.from) == shapes_floor(level, proportions, well)
+  }
+
+  row = (2 * well.floor() - well.thickness) / 2 / proportions.level_height() - foot_levels
+  Clearance { from: row, to: row + 1, radius: well.radius() + min_wall }
 }
 
 // A dowel can be wider than the well, and needs no room above its floor.

@@ -82,11 +82,13 @@ fn moves_for(width_mm: Int, length_mm: Int, height_mm: Int) -> (Text, Text) {
   (mm_text(2 * vase.first_shift), mm_text(2 * vase.second_shift))
 }
 
-// At 87 mm long, the floor is just above the noses.
+// From 84 to 88 mm long, the tube stands on slices 32 to 30, which are just above the noses. With
+// no move, those are 42.67, 38.19 and 33.57 mm across the first pair's way.
 test moves_for {
   16, 100, 180 => ("3.4 mm", "0 mm")
-  25, 87, 180  => ("0 mm", "0 mm")
-  25, 88, 180  => ("4 mm", "0 mm")
+  25, 84, 180  => ("0 mm", "0 mm")
+  25, 87, 180  => ("1.9 mm", "0 mm")
+  25, 88, 180  => ("6.5 mm", "0 mm")
   25, 150, 180 => ("12.4 mm", "1.4 mm")
   10, 150, 180 => ("0 mm", "0 mm")
   16, 100, 100 => ("15.7 mm", "9.6 mm")
@@ -108,7 +110,8 @@ fn lean_for(width_mm: Int, length_mm: Int, height_mm: Int) -> Int {
 
 test lean_for {
   16, 100, 180 => 34
-  25, 87, 180  => 31
+  25, 84, 180  => 31
+  25, 87, 180  => 32
   25, 88, 180  => 32
   25, 150, 180 => 34
   10, 150, 180 => 35

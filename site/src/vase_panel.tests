@@ -103,8 +103,9 @@ test "the reports follow the tube's size, and so does the glazed vase" {
   set_time_limit(120s)
   tab = open_page()
   for (width, length, neck, lean) in [
-    (25, 87, "27.7 mm across at its narrowest.", 31),
-    (25, 88, "31.6 mm across at its narrowest. The first pair moved 4 mm apart.", 32),
+    (25, 84, "27.7 mm across at its narrowest.", 31),
+    (25, 87, "29.5 mm across at its narrowest. The first pair moved 1.9 mm apart.", 32),
+    (25, 88, "34.1 mm across at its narrowest. The first pair moved 6.5 mm apart.", 32),
     (10, 150, "27.7 mm across at its narrowest.", 35),
     (
       25,
