@@ -1,10 +1,12 @@
 import codec
+import json
 import sha256
 import test_tabs { BrowserTab, css, open_blank_tab, open_tab, role, wait }
 import ./design { Design, Person }
 import ./face { Face }
 import ./links
 import ./looking { hold_flower, open_page }
+import ./presets { Preset }
 
 with test_tabs
 
@@ -350,4 +352,55 @@ test "a link whose dowel is out of range is damaged" {
   tab = open_page("/#{codec.base64_url("\{\"dowel\":\{\"width_tenths\":{each(29, 131)}}}")}")
   expect tab.is_visible("That link is damaged, so this is your own vase.")
   expect dowel_shown(tab) == "6 mm"
+}
+
+// A vase that's the first design but for its first name.
+fn vase_of(name: Str) -> Design { Design { first: Person { name, face: Preset.roman.face() } } }
+
+fn craggy(take changed: Design) -> Design {
+  changed.first.face = Preset.craggy.face()
+  changed
+}
+
+fn saved_text(open: Design, kept: [Design]) -> Text {
+  "\{\"current\":{json.encode(open)},\"others\":{json.encode(kept.map(it => copy it))}}"
+}
+
+fn open_saved(text: Str, address: Str = "/") -> BrowserTab {
+  tab = open_page(address)
+  tab.store(:unsent, "shelf", text, is_heard: false)
+  tab.reload()
+  tab
+}
+
+// The first name on each line of "My other vases".
+fn menu(tab: BrowserTab) -> List<Text> {
+  if not tab.is_visible("My other vases") { return [] }
+  tab.click("My other vases")
+  lines = tab.texts(css(".kept .open"))
+  tab.press("escape")
+  lines.map(line => copy line.cut_text(" and ").0)
+}
+
+test "changing a link to your own vase keeps that vase as it was" {
+  tab = open_page()
+  tab.type("Name", "Ann")
+  tab.click("Copy link")
+  link = tab.copied() else panic("nothing was copied")
+  tab.visit("/#{link.cut('#').1 else ""}")
+  tab.click("Craggy")
+  tab.reload()
+  expect tab.attribute("Craggy", "aria-pressed") == "true" and menu(tab) == ["Ann"]
+  tab.click("My other vases")
+  tab.click(css(".kept .open"))
+  expect tab.value("Name") == "Ann" and tab.attribute("Roman", "aria-pressed") == "true"
+}
+
+test "changing a link to a kept vase keeps that too, in its place" {
+  (ann, bea, cy) = (vase_of("Ann"), vase_of("Bea"), vase_of("Cy"))
+  tab = open_saved(saved_text(ann, [bea, cy]), "/#{links.fragment_for(bea)}")
+  tab.click("Craggy")
+  tab.reload()
+  expect menu(tab) == ["Ann", "Bea", "Cy"]
+  expect tab.stored(:unsent, "shelf") == saved_text(craggy(bea), [ann, bea, cy])
 }
