@@ -404,3 +404,31 @@ test "changing a link to a kept vase keeps that too, in its place" {
   expect menu(tab) == ["Ann", "Bea", "Cy"]
   expect tab.stored(:unsent, "shelf") == saved_text(craggy(bea), [ann, bea, cy])
 }
+
+// These few vases give every way that a link's can be like the open one, a kept one or the first.
+test "whatever the link, changing its vase keeps all that you had, and Undo takes it all back" {
+  set_time_limit(240s)
+  (first, ann, bea) = (Design {}, vase_of("Ann"), vase_of("Bea"))
+  shelves: List<(Design, List<Design>)> = [
+    (first, []),
+    (first, [ann]),
+    (ann, [bea, first, ann, bea]),
+  ]
+  (open, kept) = each(shelves)
+  linked = each(first, ann, bea, vase_of("Cy"))
+  tab = open_saved(saved_text(open, kept), "/#{links.fragment_for(linked)}")
+  tab.click("Craggy")
+  had: List<Design> = if open == first { kept } else { [open] + kept }
+  expect tab.stored(:unsent, "shelf") == saved_text(craggy(linked), had)
+  while tab.is_enabled("Undo") { tab.click("Undo") }
+  expect tab.stored(:unsent, "shelf") == saved_text(open, kept)
+}
+
+test "a vase that's opened from the menu leaves it, and changing it keeps no copy" {
+  (ann, bea, cy) = (vase_of("Ann"), vase_of("Bea"), vase_of("Cy"))
+  tab = open_saved(saved_text(ann, [bea, cy]))
+  tab.click("My other vases")
+  tab.click(bea.title())
+  tab.click("Craggy")
+  expect tab.stored(:unsent, "shelf") == saved_text(craggy(bea), [ann, cy])
+}
