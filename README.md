@@ -24,8 +24,10 @@ only been tried in Chromium.
 
 The design is kept in the browser, even through a crash, and has Undo and Redo until the page is
 reloaded. "Copy link" puts all of it, with the names, in a link. Opening someone's link leaves your
-own design alone. If you change theirs, it becomes yours, and the one that you had is kept under "My
-other vases".
+own design alone. If you change a link's vase, it becomes yours, and every vase that you had is kept
+under "My other vases", even one that's just like the link's. The one that was open goes on top,
+unless it's the untouched one that the page starts with. One Undo takes back the change, and another
+puts your vases back as they were.
 
 Each line of that menu shows its vase's two profiles. Where lines would read the same, those below the
 top one end in " (2)", " (3)" and so on. Names that differ only in how a space or an
@@ -102,7 +104,7 @@ stack that's only partly built.
 | The foot and the rim add no more than they must. | A foot is widened only if the vase or its stack falls short of those figures, and by the fewest whole millimeters that will do. It spreads only where it's too narrow, never overhangs and never touches a face. The rim goes straight up from the foreheads. | The curve of the foot's slope, which the proof takes from the code, and the report of how much wider. |
 | Every layer has exactly one numbered slice, with an alignment mark. | Every height is in exactly one slice, which has the vase's shape at the middle of its layer, not counting any part above the rim. The sheets hold each slice once, numbered in order from 1. Each has the dowel's hole or the well's, a mark from there to its edge along the first face's radius, and room for its number on the other side. | Drawing them from those measurements, on the screen, on paper and in the SVG file, and that real digits fit that room. |
 | The sheets can be cut out. | Each slice is placed once, inside a sheet's margins, and at least 3 mm from any other. No sheet is blank. | That the sheets come out at their true size. |
-| Taking up another vase loses none of your own. | You then have the chosen vase and all that you had before, except the untouched one that the page starts with. | That changing a shared vase takes it up, and that your vases are saved. Surviving a crash was tried only by hand. |
+| Taking up another vase loses none of your own. | Taking up a link's vase leaves every kept vase in its place, and puts the open one on top, unless it's the untouched one that the page starts with. After opening a kept vase, you have all that you had before, except that untouched one, and extra copies of the vase that you opened. | That changing a link's vase takes it up first, Undo, and that your vases are saved. Surviving a crash was tried only by hand. |
 | Removing a kept vase removes it alone. | The vase that's open, and all the others in their order, stay as they were. | That each button removes its own line, and Undo, Redo, reloads and other tabs. |
 | Kept vases can be told apart. | Lines of the menu that are found to read the same are numbered from the top, and no two of them share a number. | Finding which read the same, writing their numbers, and the pictures. |
 | Too few slices get a warning. | There's advice exactly when there are fewer than 45 slices. It's in whole tenths of a millimeter. At that height, that cardboard or any thinner gives at least 45, and a tenth more doesn't. | Showing it, and its words. That 45 slices nearly always keep the lips is the owner's finding, and isn't checked. |

@@ -11,7 +11,17 @@ pub fn Shelf.new(current: Design) -> Shelf { Shelf { current, others: [] } }
 
 spec fn Shelf.has(self, design: Design) -> Bool { @current == design or @others.has(design) }
 
-// Starts work on a vase from a link, or on one of the others.
+// Starts work on a vase from a link. That's about to be changed, so it can't stand in for one of your
+// own that's just like it.
+pub fn Shelf.adopt(edit self, linked: Design) {
+  claim @current == linked
+  claim @others == if old @current == Design {} { old @others } else { [old @current] + old @others }
+
+  if @current != Design {} { @others.insert(0, @current) }
+  @current = linked
+}
+
+// Starts work on one of the others.
 pub fn Shelf.take_up(edit self, chosen: Design) {
   claim @current == chosen and not @others.has(chosen)
 
@@ -20,9 +30,8 @@ pub fn Shelf.take_up(edit self, chosen: Design) {
     design == Design {} or @has(design) == (design == chosen or (old self).has(design))
   }
 
-  if @current != Design {} { @others.insert(0, @current) }
+  @adopt(chosen)
   @others.retain(other => other != chosen)
-  @current = chosen
 }
 
 // This goes by place, since two of the others can be alike in every way.

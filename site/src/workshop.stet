@@ -51,7 +51,11 @@ pub fn adjust(control: Str, make_change: fn(edit Design)) {
   var changed = copy @design
   make_change(edit changed)
   if changed == @design { return }
-  if @is_shared { take_up(@design) }
+  if @shared is some(linked) {
+    change_shelf(it => it.adopt(linked))
+    leave_shared()
+  }
+
   var next = copy @saved.value
   if @gesture != control { @history.record(next) }
   @gesture = control
@@ -59,17 +63,14 @@ pub fn adjust(control: Str, make_change: fn(edit Design)) {
   @saved.set(next)
 }
 
-pub fn take_up(chosen: Design) {
-  var next = copy @saved.value
-  @history.change(edit next, it => it.take_up(chosen))
-  @saved.set(next)
-  end_gesture()
-  if @is_shared { leave_shared() }
-}
+pub fn take_up(chosen: Design) { change_shelf(it => it.take_up(chosen)) }
 
-pub fn remove_other(place: Size) {
+pub fn remove_other(place: Size) { change_shelf(it => it.remove(place)) }
+
+// Makes a change that's a step of its own for Undo.
+fn change_shelf(make_change: fn(edit Shelf)) {
   var next = copy @saved.value
-  @history.change(edit next, it => it.remove(place))
+  @history.change(edit next, make_change)
   @saved.set(next)
   end_gesture()
 }
