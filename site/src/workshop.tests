@@ -432,3 +432,38 @@ test "a vase that's opened from the menu leaves it, and changing it keeps no cop
   tab.click("Craggy")
   expect tab.stored(:unsent, "shelf") == saved_text(craggy(bea), [ann, cy])
 }
+
+const some_lost_notice: Text = "Some of your saved vases couldn’t be read."
+
+fn warnings(tab: BrowserTab) -> List<Text> { tab.texts(css(".toast")) }
+
+// Ann's vase is open, and one of the six is 999 mm tall.
+fn six_with_damage_to(name: Str) -> Text {
+  whole = saved_text(vase_of("Ann"), ["Bea", "Cy", "Di", "Ed", "Flo"].map(it => vase_of(it)))
+  sound = json.encode(vase_of(name))
+  whole.replace(sound, sound.replace(`"height_mm":180`, `"height_mm":999`))
+}
+
+test "one damaged vase leaves the others in the menu, before and after the next change" {
+  text = six_with_damage_to("Di")
+  tab = open_saved(text)
+  expect tab.value("Name") == "Ann" and menu(tab) == ["Bea", "Cy", "Ed", "Flo"]
+  wait(1m)
+  expect warnings(tab) == [some_lost_notice] and tab.stored(:unsent, "shelf") == text
+  tab.click("Craggy")
+  expect warnings(tab) == [some_lost_notice]
+  tab.click("Dismiss")
+  expect warnings(tab) == []
+  tab.reload()
+  expect menu(tab) == ["Bea", "Cy", "Ed", "Flo"] and warnings(tab) == []
+}
+
+test "if the open vase is damaged, the page starts a new one, with the rest in the menu" {
+  text = six_with_damage_to("Ann")
+  tab = open_saved(text)
+  expect tab.value("Name") == "" and tab.attribute("Roman", "aria-pressed") == "true"
+  expect menu(tab) == ["Bea", "Cy", "Di", "Ed", "Flo"] and warnings(tab) == [some_lost_notice]
+  tab.store(:unsent, "shelf", text.first_bytes(10), is_heard: false)
+  tab.reload()
+  expect menu(tab) == [] and warnings(tab) == [lost_notice]
+}
