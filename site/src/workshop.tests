@@ -192,12 +192,13 @@ test "saved vases that can't be read say so, and are left as they are" {
 }
 
 const short_notice: Text = "Your saved vases couldn’t be read."
+const some_lost_notice: Text = "Some of your saved vases couldn’t be read."
 const good_design = `{"first":{"name":"Ada","face":{}}}`
 const bad_design = `{"first":{"name":"Ada","face":{"throat":99}}}`
 const good_shelf = `{"current":{"first":{"name":"Bo","face":{}}},"others":[]}`
 
 fn notices(tab: BrowserTab) -> List<Text> {
-  [lost_notice, short_notice].filter(notice => tab.is_visible(notice))
+  [lost_notice, short_notice, some_lost_notice].filter(notice => tab.is_visible(notice))
 }
 
 // The design that an earlier version saved only counts until there's a shelf.
@@ -433,10 +434,6 @@ test "a vase that's opened from the menu leaves it, and changing it keeps no cop
   expect tab.stored(:unsent, "shelf") == saved_text(craggy(bea), [ann, cy])
 }
 
-const some_lost_notice: Text = "Some of your saved vases couldn’t be read."
-
-fn warnings(tab: BrowserTab) -> List<Text> { tab.texts(css(".toast")) }
-
 // Ann's vase is open, and one of the six is 999 mm tall.
 fn six_with_damage_to(name: Str) -> Text {
   whole = saved_text(vase_of("Ann"), ["Bea", "Cy", "Di", "Ed", "Flo"].map(it => vase_of(it)))
@@ -449,21 +446,83 @@ test "one damaged vase leaves the others in the menu, before and after the next 
   tab = open_saved(text)
   expect tab.value("Name") == "Ann" and menu(tab) == ["Bea", "Cy", "Ed", "Flo"]
   wait(1m)
-  expect warnings(tab) == [some_lost_notice] and tab.stored(:unsent, "shelf") == text
+  expect notices(tab) == [some_lost_notice] and tab.stored(:unsent, "shelf") == text
   tab.click("Craggy")
-  expect warnings(tab) == [some_lost_notice]
+  expect notices(tab) == [some_lost_notice]
   tab.click("Dismiss")
-  expect warnings(tab) == []
+  expect notices(tab) == []
   tab.reload()
-  expect menu(tab) == ["Bea", "Cy", "Ed", "Flo"] and warnings(tab) == []
+  expect menu(tab) == ["Bea", "Cy", "Ed", "Flo"] and notices(tab) == []
 }
 
 test "if the open vase is damaged, the page starts a new one, with the rest in the menu" {
   text = six_with_damage_to("Ann")
   tab = open_saved(text)
   expect tab.value("Name") == "" and tab.attribute("Roman", "aria-pressed") == "true"
-  expect menu(tab) == ["Bea", "Cy", "Di", "Ed", "Flo"] and warnings(tab) == [some_lost_notice]
+  expect menu(tab) == ["Bea", "Cy", "Di", "Ed", "Flo"] and notices(tab) == [some_lost_notice]
   tab.store(:unsent, "shelf", text.first_bytes(10), is_heard: false)
   tab.reload()
-  expect menu(tab) == [] and warnings(tab) == [lost_notice]
+  expect menu(tab) == [] and notices(tab) == [lost_notice]
+}
+
+// Each of these leaves the text as JSON, so the vases can still be told apart.
+table Damage  | from: Str         | to: Str {
+  too_tall    | `"height_mm":180` | `"height_mm":999`
+  huge_number | `"height_mm":180` | `"height_mm":1e999`
+  wrong_type  | `"throat":0`      | `"throat":[[null]]`
+  new_glaze   | `"cobalt"`        | `"tenmoku"`
+  no_face     | `"face"`          | `"fact"`
+  half_letter | `"name":"`        | `"name":"\ud800`
+}
+
+// A vase is sound, or is damaged in one way, or is something else altogether.
+type Fate = sound | damaged(Damage) | null
+type Fates = List<Fate> where it.size <= 5
+
+fn text_after(fate: Fate, name: Str) -> Text {
+  text = json.encode(vase_of(name))
+  match fate {
+    :sound => text
+    :damaged(damage) => text.replace(damage.from, damage.to)
+    :null => "null"
+  }
+}
+
+fn expect_sound_vases_kept(open: Fate, kept: [Fate]) {
+  others = List.filled_by(kept.size, i => text_after(kept[i], "{i}")).join(",")
+  text = "\{\"current\":{text_after(open, "Ann")},\"others\":[{others}]}"
+  var sound = List<Design>()
+  for i, fate in kept {
+    if fate == :sound { sound.push(vase_of("{i}")) }
+  }
+
+  tab = open_saved(text)
+  expected: List<Text> = if open == :sound and sound.size == kept.size {
+    []
+  } else if open == :sound or not sound.is_empty() {
+    [some_lost_notice]
+  } else {
+    [lost_notice]
+  }
+
+  expect notices(tab) == expected and tab.stored(:unsent, "shelf") == text
+  tab.click("Craggy")
+  expect tab.stored(:unsent, "shelf")
+    == saved_text(craggy(vase_of(if open == :sound { "Ann" } else { "" })), sound)
+
+  // The damaged text is put aside, in case it can be mended by hand.
+  if not expected.is_empty() { expect tab.stored(:unsent, "shelf.unread") == text }
+}
+
+test "whichever vases are damaged, and however, all the rest are kept in order" (
+  open: Fate,
+  kept: Fates,
+) {
+  set_time_limit(240s)
+  expect_sound_vases_kept(open, kept)
+}
+
+test "a sound vase is kept between every kind of damage" {
+  kept = Damage.all.flat_map(damage => [Fate.damaged(damage), :sound]) + [Fate.null]
+  expect_sound_vases_kept(each(Fate.sound, Fate.null), kept)
 }
