@@ -1,21 +1,27 @@
 // All of a browser's own vases: the one that's being worked on, and those that were put aside.
-import json { Json }
+import json { Json, RawJson }
 import ./design { Design }
 
-// `others` starts with the one that was put aside last.
-pub type Shelf { pub current: Design, pub readonly others: List<Design> }
+pub type Shelf {
+  pub current: Design,
+  // This starts with the one that was put aside last.
+  pub readonly others: List<Design>,
+  // Whether the saved text has more, which couldn't be read.
+  pub is_salvaged: Bool = false,
+}
 
-pub Shelf is Json
+pub Shelf is Json { skip is_salvaged }
 
 pub fn Shelf.new(current: Design) -> Shelf { Shelf { current, others: [] } }
 
 spec fn Shelf.has(self, design: Design) -> Bool { @current == design or @others.has(design) }
 
-// Starts work on a vase from a link. That's about to be changed, so it can't stand in for one of your
-// own that's just like it.
+// Starts work on a vase from a link. That's about to be changed, so it can't stand in for one of
+// your own that's just like it.
 pub fn Shelf.adopt(edit self, linked: Design) {
   claim @current == linked
-  claim @others == if old @current == Design {} { old @others } else { [old @current] + old @others }
+  claim @others
+    == if old @current == Design {} { old @others } else { [old @current] + old @others }
 
   if @current != Design {} { @others.insert(0, @current) }
   @current = linked
@@ -41,4 +47,36 @@ pub fn Shelf.remove(edit self, place: Size) {
   claim @others == (old @others)[..place] + (old @others)[place + 1..]
 
   _ = @others.remove(place)
+}
+
+pub fn shelf_in(text: Str) -> Shelf? { json.try_decode<Shelf>(text) else salvage(text) }
+
+// A saved shelf, split into parts that can each be read by itself.
+data Parts is Json { current: RawJson?, others: RawJson? }
+
+// What's left of a damaged shelf. It's none unless its vases can be told apart, and one can be
+// read.
+fn salvage(text: Str) -> Shelf? {
+  parts = try json.try_decode<Parts>(text)
+  others = json.try_decode<List<RawJson>>(parts.others?.text() else "") else []
+  shelf_of(design_in(parts.current), others.map(other => design_in(other)))
+}
+
+fn design_in(part: RawJson?) -> Design? { json.try_decode<Design>((try part).text()) }
+
+// A vase is none if it couldn't be read.
+fn shelf_of(current: Design?, others: [Design?]) -> Shelf? {
+  claim (result is none) == (current is none and every other in others { other is none })
+  claim if result is some(shelf) {
+    shelf.current == (current else Design {}) and shelf.others == others.filter_map(other => other)
+  }
+
+  // Damage to one vase costs no other.
+  claim every vase in [current] + others {
+    if vase is some(design) { result is some(shelf) and shelf.has(design) }
+  }
+
+  readable = others.filter_map(other => other)
+  if current is none and readable.is_empty() { return none }
+  Shelf { current: current else Design {}, others: readable, is_salvaged: true }
 }

@@ -7,7 +7,7 @@ import ./cutouts { sheets_of }
 import ./design { Design }
 import ./links
 import ./sheets { lay_out }
-import ./shelf { Shelf }
+import ./shelf { Shelf, shelf_in }
 import ./slices { slices_of }
 
 // Earlier versions of the page saved a single design, which a new shelf starts with.
@@ -17,6 +17,7 @@ live single_design = storage.slot("design", Design {})
 live saved = storage.slot(
   "shelf",
   Shelf(@single_design.value),
+  from_text: shelf_in,
   area: :unsent,
   on.outside_change: forget_history(),
 )
@@ -60,7 +61,7 @@ pub fn adjust(control: Str, make_change: fn(edit Design)) {
   if @gesture != control { @history.record(next) }
   @gesture = control
   next.current = changed
-  @saved.set(next)
+  save(next)
 }
 
 pub fn take_up(chosen: Design) { change_shelf(it => it.take_up(chosen)) }
@@ -71,8 +72,13 @@ pub fn remove_other(place: Size) { change_shelf(it => it.remove(place)) }
 fn change_shelf(make_change: fn(edit Shelf)) {
   var next = copy @saved.value
   @history.change(edit next, make_change)
-  @saved.set(next)
+  save(next)
   end_gesture()
+}
+
+fn save(take next: Shelf) {
+  next.is_salvaged = false
+  @saved.set(next)
 }
 
 pub fn leave_shared() { router.replace("#") }
@@ -95,6 +101,12 @@ task report_unreadable {
   toasts.show("Your saved vases couldn’t be read{ending}.", kind: :warning, duration: 0s)
 }
 
+task report_salvage {
+  run while @saved.value.is_salvaged
+
+  toasts.show("Some of your saved vases couldn’t be read.", kind: :warning, duration: 0s)
+}
+
 fn forget_history() {
   end_gesture()
   @history.clear()
@@ -106,7 +118,7 @@ pub fn step_back() {
   if not @can_undo { return }
   var earlier = copy @saved.value
   @history.undo(edit earlier)
-  @saved.set(earlier)
+  save(earlier)
   end_gesture()
 }
 
@@ -114,6 +126,6 @@ pub fn step_forward() {
   if not @can_redo { return }
   var later = copy @saved.value
   @history.redo(edit later)
-  @saved.set(later)
+  save(later)
   end_gesture()
 }

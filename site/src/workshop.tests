@@ -7,6 +7,7 @@ import ./face { Face }
 import ./links
 import ./looking { hold_flower, open_page }
 import ./presets { Preset }
+import ./shelf { Damage, Fate, saved_after, vase_of }
 
 with test_tabs
 
@@ -210,7 +211,10 @@ test "whatever was saved, the page either opens it or says that it couldn't, and
     (none, bad_design, "", [lost_notice]),
     (good_shelf, none, "Bo", []),
     (good_shelf, bad_design, "Bo", []),
-    (good_shelf.replace("[]", "[{bad_design}]"), none, "", [lost_notice]),
+    (good_shelf.replace("[]", "[{bad_design}]"), none, "Bo", [some_lost_notice]),
+    (good_shelf.replace("[]", "7"), none, "Bo", [some_lost_notice]),
+    ("\{\"others\":[{good_design}]}", good_design, "", [some_lost_notice]),
+    ("\{\"current\":{bad_design},\"others\":[{bad_design}]}", good_design, "Ada", [short_notice]),
     (good_shelf.first_bytes(30), none, "", [lost_notice]),
     ("", none, "", [lost_notice]),
     ("null", bad_design, "", [lost_notice]),
@@ -355,9 +359,6 @@ test "a link whose dowel is out of range is damaged" {
   expect dowel_shown(tab) == "6 mm"
 }
 
-// A vase that's the first design but for its first name.
-fn vase_of(name: Str) -> Design { Design { first: Person { name, face: Preset.roman.face() } } }
-
 fn craggy(take changed: Design) -> Design {
   changed.first.face = Preset.craggy.face()
   changed
@@ -465,64 +466,45 @@ test "if the open vase is damaged, the page starts a new one, with the rest in t
   expect menu(tab) == [] and notices(tab) == [lost_notice]
 }
 
-// Each of these leaves the text as JSON, so the vases can still be told apart.
-table Damage  | from: Str         | to: Str {
-  too_tall    | `"height_mm":180` | `"height_mm":999`
-  huge_number | `"height_mm":180` | `"height_mm":1e999`
-  wrong_type  | `"throat":0`      | `"throat":[[null]]`
-  new_glaze   | `"cobalt"`        | `"tenmoku"`
-  no_face     | `"face"`          | `"fact"`
-  half_letter | `"name":"`        | `"name":"\ud800`
-}
-
-// A vase is sound, or is damaged in one way, or is something else altogether.
-type Fate = sound | damaged(Damage) | null
-type Fates = List<Fate> where it.size <= 5
-
-fn text_after(fate: Fate, name: Str) -> Text {
-  text = json.encode(vase_of(name))
-  match fate {
-    :sound => text
-    :damaged(damage) => text.replace(damage.from, damage.to)
-    :null => "null"
-  }
-}
-
-fn expect_sound_vases_kept(open: Fate, kept: [Fate]) {
-  others = List.filled_by(kept.size, i => text_after(kept[i], "{i}")).join(",")
-  text = "\{\"current\":{text_after(open, "Ann")},\"others\":[{others}]}"
-  var sound = List<Design>()
-  for i, fate in kept {
-    if fate == :sound { sound.push(vase_of("{i}")) }
+test "sound vases are saved again, between every kind of damage, and the damaged text is put aside" {
+  set_time_limit(120s)
+  damaged = Damage.all.map(damage => Fate.damaged(damage)) + [Fate.null]
+  (open, kept) =
+    (each(Fate.sound, Fate.null), each(damaged, damaged.flat_map(fate => [fate, :sound])))
+  (text, sound) = saved_after(open, kept)
+  (notice, aside) = if open == :sound or not sound.is_empty() {
+    (some_lost_notice, "shelf.replaced")
+  } else {
+    (lost_notice, "shelf.unread")
   }
 
   tab = open_saved(text)
-  expected: List<Text> = if open == :sound and sound.size == kept.size {
-    []
-  } else if open == :sound or not sound.is_empty() {
-    [some_lost_notice]
-  } else {
-    [lost_notice]
-  }
-
-  expect notices(tab) == expected and tab.stored(:unsent, "shelf") == text
+  expect notices(tab) == [notice] and tab.stored(:unsent, "shelf") == text
   tab.click("Craggy")
-  expect tab.stored(:unsent, "shelf")
-    == saved_text(craggy(vase_of(if open == :sound { "Ann" } else { "" })), sound)
-
-  // The damaged text is put aside, in case it can be mended by hand.
-  if not expected.is_empty() { expect tab.stored(:unsent, "shelf.unread") == text }
+  changed = craggy(if open == :sound { vase_of("Ann") } else { Design {} })
+  expect tab.stored(:unsent, "shelf") == saved_text(changed, sound)
+  expect tab.stored(:unsent, aside) == text
 }
 
-test "whichever vases are damaged, and however, all the rest are kept in order" (
-  open: Fate,
-  kept: Fates,
-) {
-  set_time_limit(240s)
-  expect_sound_vases_kept(open, kept)
+test "changing a link's vase keeps what's left of a damaged shelf, and so does Undo" {
+  tab = open_saved(six_with_damage_to("Di"), "/#{links.fragment_for(vase_of("Bea"))}")
+  expect notices(tab) == [some_lost_notice]
+  tab.click("Craggy")
+  expect menu(tab) == ["Ann", "Bea", "Cy", "Ed", "Flo"] and tab.count(css(".toast")) == 1
+  for _ in 0..2 { tab.click("Undo") }
+  expect tab.value("Name") == "Ann" and menu(tab) == ["Bea", "Cy", "Ed", "Flo"]
 }
 
-test "a sound vase is kept between every kind of damage" {
-  kept = Damage.all.flat_map(damage => [Fate.damaged(damage), :sound]) + [Fate.null]
-  expect_sound_vases_kept(each(Fate.sound, Fate.null), kept)
+test "every tab follows a shelf that's damaged while it's open, and a change in one mends both" {
+  (one, other) = (open_page(), open_page())
+  one.type("Throat", "10")
+  one.store(:unsent, "shelf", six_with_damage_to("Di"))
+  expect menu(one) == ["Bea", "Cy", "Ed", "Flo"] and one.is_disabled("Undo")
+  one.store(:unsent, "shelf", six_with_damage_to("Cy"))
+  expect menu(one) == ["Bea", "Di", "Ed", "Flo"] and notices(one) == [some_lost_notice]
+  other.click("My other vases")
+  other.click("Remove {vase_of("Ed").title()}")
+  for tab in [one, other] {
+    expect tab.value("Name") == "Ann" and menu(tab) == ["Bea", "Di", "Flo"]
+  }
 }
