@@ -1,6 +1,6 @@
 #!/usr/bin/env python3
 """Films a turn on the built site, and plays the film back, which a page test can't do."""
-import functools, http.server, json, os, shutil, signal, subprocess, sys, tempfile, threading
+import functools, http.server, itertools, json, os, shutil, signal, subprocess, sys, tempfile, threading
 
 # This runs in the page. It gives the color of each spot in every frame that a player shows.
 FILM_AND_PLAY = """async spots => {
@@ -35,17 +35,26 @@ FILM_AND_PLAY = """async spots => {
 
 # The vase is 560 px tall, and stands at (400, 656). The first pair's noses are 441 thousandths of
 # the way up, and come to 77 from the axis. The second pair's stop short of NOSE.
-ROOM, VASE, NOSE = (30, 30), (400, 200), (400 + 52, 409)
+ROOM, VASE, NOSE, CHEEK = (30, 30), (400, 200), (400 + 52, 409), (400 + 170, 409)
 
 
-def is_room(color): return color[3] == 255 and 20 < color[0] < 100
-def is_cobalt(color): return color[3] == 255 and color[2] > color[0] + 30
-def is_face(color): return color[3] == 255 and color[0] > 200 and color[0] > color[2]
+def is_opaque(color): return color[3] >= 250  # The film's opacity is compressed too, and can be 254.
+def is_room(color): return is_opaque(color) and 20 < color[0] < 100
+def is_cobalt(color): return is_opaque(color) and color[2] > color[0] + 30
+def is_face(color): return is_opaque(color) and color[0] > 200 and color[0] > color[2]
 
 
 def check(frames):
-    room, vase, nose = frames[0]
-    assert is_room(room) and is_cobalt(vase) and is_face(nose), f"the first frame has {frames[0]}"
+    blank = [i for i, (room, vase, _, _) in enumerate(frames) if not (is_room(room) and is_cobalt(vase))]
+    assert not blank, f"of {len(frames)} frames, these lack the room or the vase: {blank}"
+
+    # The faces only show near a mark, and the film ends as it comes back to the first.
+    pairs = ["first" if nose[0] > 150 else "second" for _, _, nose, cheek in frames if is_face(cheek)]
+    marks = [pair for pair, _ in itertools.groupby(pairs)]
+    assert marks in (["first", "second"] * 2, ["first", "second"] * 2 + ["first"]), f"it shows {marks}"
+
+    _, _, nose, _ = frames[0]
+    assert is_face(nose), f"the first frame has {frames[0]}"
 
 
 class QuietHandler(http.server.SimpleHTTPRequestHandler):
@@ -83,7 +92,7 @@ def frames_of_film(chromium, profile):
         call("Page.setBypassCSP", tab, enabled=True)
         call("Page.navigate", tab, url=f"http://127.0.0.1:{server.server_port}/")
         receive(lambda it: it.get("method") == "Page.loadEventFired")
-        code = f"({FILM_AND_PLAY})({json.dumps([ROOM, VASE, NOSE])})"
+        code = f"({FILM_AND_PLAY})({json.dumps([ROOM, VASE, NOSE, CHEEK])})"
         answer = call("Runtime.evaluate", tab, expression=code, awaitPromise=True, returnByValue=True)
         assert "exceptionDetails" not in answer, answer
         return answer["result"]["value"]
