@@ -6,6 +6,7 @@ only been tried in Chromium.
 
     stet run --watch    # serves the page, and prints its address
     stet test           # runs the tests, which need Chromium
+    stet test --scripts # also plays a saved film back, which needs Python
     stet prove          # proves the claims
 
 ## Using it
@@ -57,6 +58,8 @@ shows a link's vase, or one that an earlier version saved.
 - The dowel is wood, and the foot doesn't allow for a heavier one. A dowel over 6 mm gets a wider foot
   if its weight, or its holes with no dowel in them, would keep the stack from leaning 23°.
 - The glazed vase shares the stack's foot, so that the two look alike.
+- The film is one whole turn. Its first frame shows the vase at its first mark, and no frame is blank.
+  That's tested on the frames that Chromium shows when it plays one.
 - A traced photo doesn't outlast a reload, so that none is left on the device.
 - With fewer than 45 slices, the Slices tab warns that the lips may be lost. It names the thickest
   cardboard, in whole tenths of a millimeter, that gives at least 45 at that height. That's only

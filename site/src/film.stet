@@ -2,10 +2,12 @@
 import browser
 import icons { Icon }
 import widgets/toasts
+import ./design { Design }
 import ./kiln { Kiln }
 import ./scene
 import ./surface { Surface }
 import ./turntable { Turntable }
+import ./vase { Vase }
 import ./viewing
 import ./workshop
 
@@ -34,10 +36,14 @@ action film() {
 
   canvas = document.create_element("canvas")
   picture = surface.sized(canvas, film_size, film_size, 1.0)
+  kiln = Kiln()
+
+  // Recording starts with whatever is on the canvas.
+  draw_frame(picture, kiln, workshop.design, workshop.vase, Turntable(true), viewing.shows_faces)
   recorder = MediaRecorder(canvas.capture_stream(30), video_bits_per_second: 4_000_000)
   recorder.start()
   @is_canceled = false
-  await play_one_turn(picture)
+  await play_one_turn(picture, kiln)
   recorder.stop()
   if @is_canceled { return }
   recording = (await recorder.next_dataavailable()).data
@@ -46,18 +52,28 @@ action film() {
 }
 
 // The film is of the design as it was at the start.
-fn play_one_turn(picture: Surface) {
+fn play_one_turn(picture: Surface, kiln: Kiln) {
   (design, vase, shows_faces) = (workshop.design, workshop.vase, viewing.shows_faces)
-  kiln = Kiln()
   @percent_filmed = 0
   var wheel = Turntable(true), last_frame = await Window.next_frame()
   while not @is_canceled {
-    scene.draw_fired(picture, kiln, design, vase, wheel, shows_faces)
-    scene.draw_name(picture, design, wheel)
+    draw_frame(picture, kiln, design, vase, wheel, shows_faces)
     (now, before) = (await Window.next_frame(), wheel.angle)
     wheel.advance(min(now - last_frame, 250.0) / 1000.0 * speed)
     if wheel.angle < before { return }
     @percent_filmed = (wheel.angle / 3.6).to_int_clamped(0, 100)
     last_frame = now
   }
+}
+
+fn draw_frame(
+  picture: Surface,
+  kiln: Kiln,
+  design: Design,
+  vase: Vase,
+  wheel: Turntable,
+  shows_faces: Bool,
+) {
+  scene.draw_fired(picture, kiln, design, vase, wheel, shows_faces)
+  scene.draw_name(picture, design, wheel)
 }
