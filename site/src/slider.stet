@@ -65,8 +65,8 @@ pub view Track(amount: Int, on.slide: Int, on.let_go, ...input) {
   }
 
   fn lift() {
-    @landing = none
-    on.let_go()
+    has_slid = @landing.take() is none
+    if has_slid { on.let_go() }
   }
 
   <input

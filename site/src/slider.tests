@@ -183,6 +183,16 @@ test "a second finger that lands on a slider while the first scrolls changes not
   expect state_of(tab) == before
 }
 
+test "a swipe in the middle of typing a name leaves that one step for Undo" {
+  tab = open_phone()
+  tab.type("Name", "An")
+  swipe(tab, "Forehead")
+  tab.press("n")
+  expect tab.value("Name") == "Ann"
+  tab.click("Undo")
+  expect tab.value("Name") == "" and tab.is_disabled("Undo")
+}
+
 test "a touch that's interrupted changes nothing, and the keys still work" {
   tab = open_phone()
   tab.finger_down("Nose length", 100.0, 10.0)
