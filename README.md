@@ -51,7 +51,7 @@ shows a link's vase, or one that an earlier version saved.
   and saved vases open at 6 mm. A link with a width out of range is damaged.
 - Each slice on the dowel has a hole of exactly that width, and its mark starts there. The picture of
   the stack shows the dowel to scale, with the latest slice's number in front of it, or beside it if
-  it would be covered there.
+  it would be covered there. The sheets' caption doesn't name the dowel.
 - Every hole has at least 7 mm of cardboard all round it. So wherever a dowel over 6 mm runs, the
   vase is at least 14 mm wider than the dowel, and the faces move apart if they must.
 - Every slice rests on the one below, or on the dowel's end, over a ring that's at least 7 mm wide.
@@ -68,8 +68,8 @@ shows a link's vase, or one that an earlier version saved.
   No button covers a previewed sheet.
 - Scrolling never changes a design. A finger sets a slider when it lifts without having scrolled, or
   once it has gone over 16 px further sideways than up or down, and either is one step for Undo. It
-  has to go that far to turn the vase too. A tap that only stops a coasting page sets nothing. All of
-  this is only tested, with emulated touch, and that last tap was only tried by hand.
+  has to go that far to turn the vase too. That's only tested, with emulated touch and no real phone.
+  A tap that stops a coasting page sets nothing, which was only tried by hand, in the same way.
 
 With "Hold a flower" on, it has these too. With it off, the tube changes nothing.
 
@@ -111,8 +111,8 @@ stack that's only partly built.
 | The foot and the rim add no more than they must. | A foot is widened only if the vase or its stack falls short of those figures, and by the fewest whole millimeters that will do. It spreads only where it's too narrow, never overhangs and never touches a face. The rim goes straight up from the foreheads. | The curve of the foot's slope, which the proof takes from the code, and the report of how much wider. |
 | Every layer has exactly one numbered slice, with an alignment mark. | Every height is in exactly one slice, which has the vase's shape at the middle of its layer, not counting any part above the rim. The sheets hold each slice once, numbered in order from 1. Each has the dowel's hole or the well's, a mark from there to its edge along the first face's radius, and room for its number on the other side. | Drawing them from those measurements, on the screen, on paper and in the SVG file, and that real digits fit that room. |
 | The sheets can be cut out. | Each slice is placed once, inside a sheet's margins, and at least 3 mm from any other. No sheet is blank. | That the sheets come out at their true size. |
-| Taking up another vase loses none of your own. | Taking up a link's vase leaves every kept vase in its place, and puts the open one on top, unless it's the untouched one that the page starts with. After opening a kept vase, you have all that you had before, except that untouched one, and extra copies of the vase that you opened. | That changing a link's vase takes it up first, Undo, and that your vases are saved. Surviving a crash was tried only by hand. |
-| Damage to one saved vase costs no other. | Every vase that could be read is on the shelf, in its order, and the open one stays open. The shelf is given up only if none could be read. | Splitting the saved text into vases and reading each, the notice, and what's then saved. |
+| Taking up another vase loses none of your own. | Taking up a link's vase leaves every kept vase in its place, and puts the open one on top, unless it's the untouched one that the page starts with. After opening a kept vase, you still have every design that you had, except that untouched one, though copies of the one that you opened leave the menu with it. | That changing a link's vase takes it up first, Undo, and that your vases are saved. Surviving a crash was tried only by hand. |
+| Damage to one saved vase costs no other. | Once damaged text has been split into vases, every one that could be read is kept, in its order, and the open one stays open unless it's damaged. Nothing is kept only if none could be read. | Splitting the saved text into vases and reading each, the notice, and what's then saved. |
 | Removing a kept vase removes it alone. | The vase that's open, and all the others in their order, stay as they were. | That each button removes its own line, and Undo, Redo, reloads and other tabs. |
 | Kept vases can be told apart. | Lines of the menu that are found to read the same are numbered from the top, and no two of them share a number. | Finding which read the same, writing their numbers, and the pictures. |
 | Too few slices get a warning. | There's advice exactly when there are fewer than 45 slices. It's in whole tenths of a millimeter. At that height, that cardboard or any thinner gives at least 45, and a tenth more doesn't. | Showing it, and its words. That 45 slices nearly always keep the lips is the owner's finding, and isn't checked. |
