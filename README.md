@@ -112,7 +112,7 @@ stack that's only partly built.
 | Every layer has exactly one numbered slice, with an alignment mark. | Every height is in exactly one slice, which has the vase's shape at the middle of its layer, not counting any part above the rim. The sheets hold each slice once, numbered in order from 1. Each has the dowel's hole or the well's, a mark from there to its edge along the first face's radius, and room for its number on the other side. | Drawing them from those measurements, on the screen, on paper and in the SVG file, and that real digits fit that room. |
 | The sheets can be cut out. | Each slice is placed once, inside a sheet's margins, and at least 3 mm from any other. No sheet is blank. | That the sheets come out at their true size. |
 | Taking up another vase loses none of your own. | Taking up a link's vase leaves every kept vase in its place, and puts the open one on top, unless it's the untouched one that the page starts with. After opening a kept vase, you still have every design that you had, except that untouched one, though copies of the one that you opened leave the menu with it. | That changing a link's vase takes it up first, Undo, and that your vases are saved. Surviving a crash was tried only by hand. |
-| Damage to one saved vase costs no other. | Once damaged text has been split into vases, every one that could be read is kept, in its order, and the open one stays open unless it's damaged. Nothing is kept only if none could be read. | Splitting the saved text into vases and reading each, the notice, and what's then saved. |
+| Damage to one saved vase costs no other. | Once damaged text has been split into vases, every one that could be read is kept, in its order, and the open one stays open unless it's damaged. The text is given up on only if none of them could be read. | Splitting the saved text into vases and reading each, the notice, and what's then saved. |
 | Removing a kept vase removes it alone. | The vase that's open, and all the others in their order, stay as they were. | That each button removes its own line, and Undo, Redo, reloads and other tabs. |
 | Kept vases can be told apart. | Lines of the menu that are found to read the same are numbered from the top, and no two of them share a number. | Finding which read the same, writing their numbers, and the pictures. |
 | Too few slices get a warning. | There's advice exactly when there are fewer than 45 slices. It's in whole tenths of a millimeter. At that height, that cardboard or any thinner gives at least 45, and a tenth more doesn't. | Showing it, and its words. That 45 slices nearly always keep the lips is the owner's finding, and isn't checked. |
