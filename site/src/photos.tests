@@ -95,3 +95,17 @@ test "wherever a drag puts a photo, Tab and the arrow keys can put it too" {
   expect keyboard.color_at(portrait, 200.0, 260.0) == dragged
   expect keyboard.is_disabled("Undo")
 }
+
+test "a photo isn't saved, isn't a step for Undo, and doesn't outlast a reload" {
+  tab = open_page()
+  tab.type("Throat", "10")
+  saved = tab.stored(:unsent, "shelf") else panic("the change was saved")
+  tab.add_file("me.png", "image/png", codec.from_base64(flag) else panic("it's base64"))
+  tab.type(css("input[type=file]"), "me.png")
+  tab.type("Zoom", "200")
+  expect tab.stored(:unsent, "shelf") == saved and not tab.is_visible("Trace a photo")
+  tab.click("Undo")
+  expect tab.value("Throat") == "0" and tab.value("Zoom") == "200"
+  tab.reload()
+  expect tab.is_visible("Trace a photo")
+}

@@ -508,3 +508,30 @@ test "every tab follows a shelf that's damaged while it's open, and a change in 
     expect tab.value("Name") == "Ann" and menu(tab) == ["Bea", "Di", "Flo"]
   }
 }
+
+test "Undo and Redo are off while a link's vase shows, and come back with your own" {
+  tab = open_page()
+  tab.type("Throat", "10")
+  tab.type("Throat", "20")
+  tab.click("Undo")
+  tab.visit("/#{links.fragment_for(vase_of("Bea"))}")
+  expect tab.is_disabled("Undo") and tab.is_disabled("Redo")
+  before = tab.stored(:unsent, "shelf")
+  tab.press_in("Throat", "ctrl+z")
+  expect tab.value("Name") == "Bea" and tab.is_visible("A shared vase")
+  expect tab.stored(:unsent, "shelf") == before
+  tab.click("Back to mine")
+  expect tab.value("Throat") == "10" and tab.is_enabled("Undo") and tab.is_enabled("Redo")
+  tab.click("Redo")
+  expect tab.value("Throat") == "20"
+}
+
+test "opening a kept vase takes its copies off the menu, and one Undo puts them back" {
+  (ann, bea, cy) = (vase_of("Ann"), vase_of("Bea"), vase_of("Cy"))
+  tab = open_saved(saved_text(ann, [bea, cy, bea]))
+  tab.click("My other vases")
+  tab.click("{bea.title()} (2)")
+  expect tab.value("Name") == "Bea" and menu(tab) == ["Ann", "Cy"]
+  tab.click("Undo")
+  expect tab.value("Name") == "Ann" and menu(tab) == ["Bea", "Cy", "Bea"]
+}
