@@ -1,364 +1,210 @@
-// Works out whether a stack of rings stands steadily on its lowest one, solid or with a well, and
-// on a thick dowel.
+// Works out whether a stack stands steadily on its lowest layer, and how far it can lean.
 import ./dowel { Dowel }
-import ./layers { Thickness }
+import ./layers { max_thickness }
 import ./lengths { Radius, max_radius }
-import ./outline { max_height_mm }
+import ./outline { level_count }
 import ./ring { Ring }
 import ./well { Well }
 
-// A steady vase can lean this far and still fall back on its foot. A foot that fits on a sheet of
+// A steady stack can lean this far and still fall back on its foot. A foot that fits on a sheet of
 // paper can manage that for the tallest vase, wherever its weight is.
 pub const steady_degrees = 23
 
-// That angle's tangent, rounded up.
-pub const steady_slope_percent = 43
+// What's weighed. The smooth vase is a stack too, of very thin layers with no holes.
+pub data Stack { layers: [Ring], thickness: Size, dowel: Dowel? = none, well: Well? = none }
+  where 0 < layers.size <= level_count and thickness <= max_thickness
 
-// A ring's weight is in proportion to its area.
-fn weight(ring: Ring) -> Int { Int(ring.first) * ring.second }
-
-// An ellipse's area, but for pi. The claims don't use `weight`, so a slip there can't change them.
-spec fn area(ring: Ring) -> Int { ring.first * ring.second }
-
-pub spec fn total_weight(rings: [Ring]) -> Int { rings.sum(area) }
-
-// Each ring's weight times the height of its middle, which is counted in half levels.
-pub spec fn total_moment(rings: [Ring]) -> Int {
-  if rings.is_empty() { return 0 }
-  top = rings.size - 1
-  total_moment(rings[..top]) + area(rings[top]) * (2 * top + 1)
+// What's in the dowel's holes, how many times as dense as the cardboard that is, and the slope that
+// the stack must then meet, which is its foot's narrower radius over its center of gravity's
+// height. The tangent of 23° is just under 425 per mille. What 430 has to spare covers a dowel of
+// up to 6 mm, so only a thicker one is weighed in the other two ways.
+table Core  | density: u8 | slope_per_mille: u16 {
+  cardboard | 1           | 430
+  empty     | 0           | 425
+  hardwood  | 6           | 425
 }
 
-// The center of gravity is still over the foot when the stack leans across the foot's narrow way.
-pub spec fn stands_steadily(rings: [Ring], level_height: Int) -> Bool {
-  rings.size > 0
-    and steady_slope_percent * total_moment(rings) * level_height
-      <= 100 * min(rings[0].first, rings[0].second) * 2 * total_weight(rings)
+// What's in a well. Each core is weighed with each of these.
+table Filling | density: u8 {
+  empty       | 0
+  full_tube   | 8
 }
 
-spec fn has_widest_foot(rings: [Ring]) -> Bool {
-  rings.size > 1 and rings[0] == Ring { first: max_radius, second: max_radius }
+pub fn Stack.is_steady(self) -> Bool {
+  claim result == stands(self)
+
+  has_thick_dowel = @dowel is some(dowel) and dowel.is_thick()
+  @is_steady_on(:cardboard)
+    and (not has_thick_dowel or (@is_steady_on(:empty) and @is_steady_on(:hardwood)))
 }
 
-// The center of gravity is `moment / weight` half levels up.
-data Load { weight: Int, moment: Int }
+fn Stack.is_steady_on(self, core: Core) -> Bool {
+  claim result == stands_on(self, core.density, core.slope_per_mille)
 
-fn load_of(rings: [Ring]) -> Load {
-  claim result.weight == total_weight(rings) and result.moment == total_moment(rings)
-  claim 0 <= result.weight and 0 <= result.moment <= 2 * rings.size * result.weight
-
-  // On the widest foot, it's below the top ring.
-  claim if has_widest_foot(rings) { result.moment <= 2 * (rings.size - 1) * result.weight }
-
-  var total = 0, moment = 0
-  for level, ring in rings {
-    invariant total == total_weight(rings[..level]) and moment == total_moment(rings[..level])
-    invariant 0 <= total and 0 <= moment <= 2 * level * total
-    invariant level == 0 or total >= area(rings[0])
-    invariant if level > 1 and has_widest_foot(rings) { moment <= 2 * (level - 1) * total }
-
-    total += weight(ring)
-    moment += weight(ring) * (2 * level + 1)
-  }
-
-  Load { weight: total, moment }
+  layers = @mass_of_layers(core)
+  Filling.all.all(filling => @is_within_slope(@with_tube(layers, filling), core))
 }
 
 // Nothing is rounded here, since that would widen a foot that only just stands.
-pub fn is_steady(rings: [Ring], level_height: Size) -> Bool {
-  require rings.size > 0
-  claim result == stands_steadily(rings, level_height)
-
-  // A foot that's wide enough is steady wherever the weight is.
-  claim if 100 * rings[0].narrowest() >= steady_slope_percent * rings.size * level_height { result }
-
-  // The tallest stacks rise above the tallest vase, and need this closer bound.
-  claim if has_widest_foot(rings) {
-    result or 100 * max_radius < steady_slope_percent * (rings.size - 1) * level_height
-  }
-
-  load = load_of(rings)
-  i128(load.moment) * steady_slope_percent * level_height
-    <= i128(load.weight) * 2 * 100 * rings[0].narrowest()
+fn Stack.is_within_slope(self, mass: Mass, core: Core) -> Bool {
+  mass.moment * core.slope_per_mille <= mass.weight * 2 * 1000 * @layers[0].narrowest()
 }
 
-// How far the stack can lean before it topples, in whole degrees.
-pub fn tipping_degrees(rings: [Ring], level_height: Size) -> Int {
-  load = load_of(rings)
-  lean_of(rings[0], F64(load.moment) / F64(load.weight) * F64(level_height) / 2.0)
+// How far the stack can lean before it topples, in whole degrees, with any well empty or full. Any
+// dowel counts as cardboard.
+pub fn Stack.tipping_degrees(self) -> Int {
+  empty = @mass_of_layers(:cardboard)
+  min(@lean_with(empty), @lean_with(@with_tube(empty, :full_tube)))
 }
 
-fn lean_of(foot: Ring, center_height: F64) -> Int {
-  F64(foot.narrowest()).atan2(center_height).to_degrees().floor().to_int_clamped(0, 90)
+fn Stack.lean_with(self, mass: Mass) -> Int {
+  center_height = F64(mass.moment) / F64(mass.weight) / 2.0
+  F64(@layers[0].narrowest()).atan2(center_height).to_degrees().floor().to_int_clamped(0, 90)
 }
 
-// What a well has in it, and how many times as dense as the cardboard that is.
-pub table Filling | density: u8 {
-  empty           | 0
-  full_tube       | 8
-}
-
-// What's left of a layer's area. The dowel's hole counts as filled.
-spec fn area_left(ring: Ring, layer: Int, well: Well) -> Int {
-  area(ring) - (if layer < well.slices_below { 0 } else { well.radius() * well.radius() })
-}
-
-spec fn hollow_weight(layers: [Ring], well: Well) -> Int {
-  if layers.is_empty() { return 0 }
-  top = layers.size - 1
-  hollow_weight(layers[..top], well) + area_left(layers[top], top, well)
-}
-
-spec fn hollow_moment(layers: [Ring], well: Well) -> Int {
-  if layers.is_empty() { return 0 }
-  top = layers.size - 1
-  hollow_moment(layers[..top], well) + area_left(layers[top], top, well) * (2 * top + 1)
-}
-
-// As `stands_steadily`, with the well cut out, and a tube of this density standing on its floor.
-pub spec fn stands_with_tube(layers: [Ring], well: Well, density: Int) -> Bool {
-  (radius, length) = (well.tube.width_mm * 500, well.tube.length_mm * 1000)
-  tube = density * radius * radius * length
-  weight_in_all = hollow_weight(layers, well) * well.thickness + tube
-  moment = hollow_moment(layers, well) * well.thickness * well.thickness
-    + tube * (2 * well.floor() + length)
-  layers.size > 0
-    and steady_slope_percent * moment
-      <= 100 * min(layers[0].first, layers[0].second) * 2 * weight_in_all
-}
-
-// A tube isn't a whole number of levels long, so here the center of gravity is `moment / weight`
-// half microns up.
+// A weight is in cubic microns of cardboard, but for pi. A moment is that times the height of the
+// center of gravity, in half microns.
 data Mass { weight: i128, moment: i128 }
 
-fn cylinder(radius: Radius, bottom: Int, length: Int, density: u8) -> Mass {
-  weighs = i128(radius) * radius * length * density
-  Mass { weight: weighs, moment: weighs * (2 * bottom + length) }
-}
+// No layer's area counts for more than this, even with its dowel.
+const max_area = 2 * max_radius * max_radius
 
-fn mass_of(layers: [Ring], well: Well, filling: Filling) -> Mass {
-  solid = load_of(layers)
-  hole = cylinder(well.radius(), well.floor(), well.depth(), 1)
-  tube = cylinder(well.tube.radius(), well.floor(), well.tube.length(), filling.density)
-  Mass {
-    weight: i128(solid.weight) * well.thickness - hole.weight + tube.weight,
-    moment: i128(solid.moment) * well.thickness * well.thickness - hole.moment + tube.moment,
-  }
-}
+// The layers, with this core in the dowel's holes and nothing in the well.
+fn Stack.mass_of_layers(self, core: Core) -> Mass {
+  claim result.weight == weight_below(self, @layers.size, core.density) * @thickness
+  claim result.moment == moment_below(self, @layers.size, core.density) * @thickness * @thickness
 
-pub fn is_steady_with(layers: [Ring], well: Well, filling: Filling) -> Bool {
-  require layers.size == well.top_slice
-  claim result == stands_with_tube(layers, well, filling.density)
+  (dowel_radius, well_radius) = (Int(@dowel?.radius() else 0), Int(@well?.radius() else 0))
+  for_core = (Int(core.density) - 1) * dowel_radius * dowel_radius
+  for_well = -well_radius * well_radius
+  on_dowel = @well?.slices_below else @layers.size
+  var total = 0, moment = 0
+  for layer, ring in @layers {
+    invariant total == weight_below(self, layer, core.density)
+    invariant moment == moment_below(self, layer, core.density)
+    invariant total.abs() <= layer * max_area and moment.abs() <= layer * 2 * level_count * max_area
 
-  proof well_is_a_cylinder(layers, well)
-  mass = mass_of(layers, well, filling)
-  mass.moment * steady_slope_percent <= mass.weight * 2 * 100 * layers[0].narrowest()
-}
-
-pub fn tipping_degrees_with(layers: [Ring], well: Well, filling: Filling) -> Int {
-  require layers.size == well.top_slice
-
-  mass = mass_of(layers, well, filling)
-  lean_of(layers[0], F64(mass.moment) / F64(mass.weight) / 2.0)
-}
-
-// Taking the hole out of each layer is the same as taking one cylinder out of the stack.
-proof fn well_is_a_cylinder(layers: [Ring], well: Well) {
-  spec (hole, below) = (well.radius() * well.radius(), min(well.slices_below, layers.size))
-  claim hollow_weight(layers, well) == total_weight(layers) - hole * (layers.size - below)
-  claim hollow_moment(layers, well)
-    == total_moment(layers) - hole * (layers.size * layers.size - below * below)
-
-  if layers.size > 0 { well_is_a_cylinder(layers[..layers.size - 1], well) }
-}
-
-spec fn surrounds(layers: [Ring], well: Well) -> Bool {
-  every layer in well.slices_below..layers.size {
-    layers[layer].first >= well.radius() and layers[layer].second >= well.radius()
-  }
-}
-
-// As in a solid stack on the widest foot, the center of gravity is below the top layer.
-proof fn hollow_center_is_low(layers: [Ring], well: Well) {
-  require layers.size > 0 and layers[0] == Ring { first: max_radius, second: max_radius }
-  require surrounds(layers, well)
-  claim hollow_weight(layers, well) >= max_radius * max_radius
-  claim if layers.size > 1 {
-    hollow_moment(layers, well) <= 2 * (layers.size - 1) * hollow_weight(layers, well)
+    area = Int(ring.first) * ring.second + (if layer < on_dowel { for_core } else { for_well })
+    total += area
+    moment += area * (2 * layer + 1)
   }
 
-  if layers.size > 1 { hollow_center_is_low(layers[..layers.size - 1], well) }
+  Mass { weight: i128(total) * @thickness, moment: i128(moment) * @thickness * @thickness }
 }
 
-// The widest foot does wherever the cardboard's weight and the tube's are both under 220 mm up.
-pub proof fn widest_foot_holds_any_tube(layers: [Ring], well: Well, density: Size) {
-  require has_widest_foot(layers) and surrounds(layers, well)
-  require (layers.size - 1) * well.thickness <= 220_000
-  require 2 * well.floor() + well.tube.length() <= 2 * 220_000
-  claim stands_with_tube(layers, well, density)
-
-  hollow_center_is_low(layers, well)
-  spec cardboard = hollow_weight(layers, well) * well.thickness
-  prove hollow_moment(layers, well) * well.thickness <= 2 * (layers.size - 1) * cardboard
+// The tube is a cylinder that stands on the well's floor.
+fn Stack.with_tube(self, mass: Mass, filling: Filling) -> Mass {
+  well = @well else return mass
+  (radius, length) = (well.tube.radius(), well.tube.length())
+  tube = i128(radius) * radius * length * filling.density
+  Mass { weight: mass.weight + tube, moment: mass.moment + tube * (2 * well.floor() + length) }
 }
 
-// The 43% has a little to spare, which covers a dowel of up to 6 mm. A thicker one is weighed, and
-// then the stack only has to meet the tangent itself, rounded up to this.
-const weighed_slope_per_mille = 425
+// The rest of this file is for the proofs. It has its own figures and sums, so that a slip in those
+// above can't change what's claimed.
 
-// What the dowel's holes have in them. Hardwood is about six times as dense as the cardboard.
-table Core | density: u8 {
-  empty    | 0
-  hardwood | 6
+// With a dowel over 6 mm wide, the stack also has to stand with no dowel, and on hardwood.
+pub spec fn stands(stack: Stack) -> Bool {
+  stands_on(stack, 1, 430)
+    and if stack.dowel is some(dowel) and dowel.width_tenths > 60 {
+      stands_on(stack, 0, 425) and stands_on(stack, 6, 425)
+    }
 }
 
-// What a layer weighs once its hole is cut. Below any well, a dowel of this density fills that.
-spec fn threaded_area(ring: Ring, layer: Int, dowel: Dowel, density: Int, well: Well?) -> Int {
-  if well is some(it) and layer >= it.slices_below { return area(ring) - it.radius() * it.radius() }
-  area(ring) + (density - 1) * dowel.radius() * dowel.radius()
+// Any well may be empty, or have a tube that's eight times as dense as the cardboard.
+spec fn stands_on(stack: Stack, dowel_density: Int, per_mille: Int) -> Bool {
+  meets_slope(stack, dowel_density, 0, per_mille)
+    and meets_slope(stack, dowel_density, 8, per_mille)
 }
 
-spec fn threaded_weight(layers: [Ring], dowel: Dowel, density: Int, well: Well?) -> Int {
-  if layers.is_empty() { return 0 }
-  top = layers.size - 1
-  threaded_weight(layers[..top], dowel, density, well)
-    + threaded_area(layers[top], top, dowel, density, well)
-}
-
-spec fn threaded_moment(layers: [Ring], dowel: Dowel, density: Int, well: Well?) -> Int {
-  if layers.is_empty() { return 0 }
-  top = layers.size - 1
-  threaded_moment(layers[..top], dowel, density, well)
-    + threaded_area(layers[top], top, dowel, density, well) * (2 * top + 1)
-}
-
-// As `stands_with_tube`, with the dowel weighed too. There's no tube unless there's a well.
-spec fn stands_threaded(
-  layers: [Ring],
-  thickness: Thickness,
-  dowel: Dowel,
-  density: Int,
-  well: Well?,
-  tube_density: Int,
-) -> Bool {
-  (tube, tube_moment) = if well is some(it) {
-    (radius, length) = (it.tube.width_mm * 500, it.tube.length_mm * 1000)
+// The center of gravity is still over the foot when the stack leans across the foot's narrow way.
+spec fn meets_slope(stack: Stack, dowel_density: Int, tube_density: Int, per_mille: Int) -> Bool {
+  (tube, tube_moment) = if stack.well is some(well) {
+    (radius, length) = (well.tube.width_mm * 500, well.tube.length_mm * 1000)
     weighs = tube_density * radius * radius * length
-    (weighs, weighs * (2 * it.floor() + length))
+    (weighs, weighs * (2 * well.floor() + length))
   } else {
     (0, 0)
   }
 
-  weight_in_all = threaded_weight(layers, dowel, density, well) * thickness + tube
-  moment = threaded_moment(layers, dowel, density, well) * thickness * thickness + tube_moment
-  layers.size > 0
-    and 425 * moment <= 1000 * min(layers[0].first, layers[0].second) * 2 * weight_in_all
+  (count, thickness, foot) = (stack.layers.size, stack.thickness, stack.layers[0])
+  weight = weight_below(stack, count, dowel_density) * thickness + tube
+  moment = moment_below(stack, count, dowel_density) * thickness * thickness + tube_moment
+  per_mille * moment <= 1000 * min(foot.first, foot.second) * 2 * weight
 }
 
-// The stack stands with no dowel and with a hardwood one, whether a well is empty or has its tube.
-pub spec fn stands_on_dowel(
-  layers: [Ring],
-  thickness: Thickness,
-  dowel: Dowel,
-  well: Well?,
-) -> Bool {
-  stands_threaded(layers, thickness, dowel, 0, well, 0)
-    and stands_threaded(layers, thickness, dowel, 0, well, 8)
-    and stands_threaded(layers, thickness, dowel, 6, well, 0)
-    and stands_threaded(layers, thickness, dowel, 6, well, 8)
+// An ellipse's area, but for pi, once its hole is cut. Below any well, a dowel fills that.
+spec fn layer_weight(stack: Stack, layer: Int, dowel_density: Int) -> Int {
+  require 0 <= layer < stack.layers.size
+
+  area = stack.layers[layer].first * stack.layers[layer].second
+  if stack.well is some(well) and layer >= well.slices_below {
+    return area - well.radius() * well.radius()
+  }
+
+  dowel = stack.dowel else return area
+  area + (dowel_density - 1) * dowel.radius() * dowel.radius()
 }
 
-// No layer weighs more than this, even with its dowel.
-const max_layer_weight = 2 * max_radius * max_radius
+spec fn weight_below(stack: Stack, count: Int, dowel_density: Int) -> Int {
+  require count <= stack.layers.size
 
-fn threaded_load(layers: [Ring], dowel: Dowel, core: Core, well: Well?) -> Load {
-  require layers.size <= max_height_mm
-  claim result.weight == threaded_weight(layers, dowel, core.density, well)
-  claim result.moment == threaded_moment(layers, dowel, core.density, well)
+  if count <= 0 { return 0 }
+  weight_below(stack, count - 1, dowel_density) + layer_weight(stack, count - 1, dowel_density)
+}
 
-  var total = 0, moment = 0
-  for layer, ring in layers {
-    invariant moment.abs() <= layer * 2 * max_height_mm * max_layer_weight
+// Each layer's weight times the height of its middle, which is counted in half layers.
+spec fn moment_below(stack: Stack, count: Int, dowel_density: Int) -> Int {
+  require count <= stack.layers.size
 
-    (hole, density) = if well is some(it) and layer >= it.slices_below {
-      (it.radius(), 0)
-    } else {
-      (dowel.radius(), Int(core.density))
+  if count <= 0 { return 0 }
+  moment_below(stack, count - 1, dowel_density)
+    + layer_weight(stack, count - 1, dowel_density) * (2 * count - 1)
+}
+
+// The foot is the widest that fits on paper, and every hole is inside its layer. The top layer's
+// bottom and the tube's middle are at most 220 mm up.
+spec fn is_on_widest_foot(stack: Stack) -> Bool {
+  stack.layers[0] == Ring { first: max_radius, second: max_radius }
+    and stack.layers.size > 2
+    and (stack.layers.size - 1) * stack.thickness <= 220_000
+    and (if stack.well is some(well) { 2 * well.floor() + well.tube.length() <= 2 * 220_000 })
+    and every layer, ring in stack.layers {
+      (if stack.dowel is some(dowel) { ring.narrowest() >= dowel.radius() })
+        and if stack.well is some(well) and layer >= well.slices_below {
+          ring.narrowest() >= well.radius()
+        }
     }
-
-    weighs = weight(ring) + (density - 1) * hole * hole
-    total += weighs
-    moment += weighs * (2 * layer + 1)
-  }
-
-  Load { weight: total, moment }
 }
 
-fn is_steady_threaded(
-  layers: [Ring],
-  thickness: Thickness,
-  dowel: Dowel,
-  core: Core,
-  well: Well?,
-  filling: Filling,
-) -> Bool {
-  require 0 < layers.size <= max_height_mm
-  claim result == stands_threaded(layers, thickness, dowel, core.density, well, filling.density)
+pub proof fn widest_foot_stands(stack: Stack) {
+  require is_on_widest_foot(stack)
+  claim stands(stack)
 
-  load = threaded_load(layers, dowel, core, well)
-  tube = well.map(it => cylinder(it.tube.radius(), it.floor(), it.tube.length(), filling.density))
-    else Mass { weight: 0, moment: 0 }
-  (i128(load.moment) * thickness * thickness + tube.moment) * weighed_slope_per_mille
-    <= (i128(load.weight) * thickness + tube.weight) * 2 * 1000 * layers[0].narrowest()
+  center_is_under_220_mm(stack, 1)
+  center_is_under_220_mm(stack, 0)
+  center_is_under_220_mm(stack, 6)
 }
 
-pub fn is_steady_on_dowel(layers: [Ring], thickness: Thickness, dowel: Dowel, well: Well?) -> Bool {
-  require 0 < layers.size <= max_height_mm
-  claim result == stands_on_dowel(layers, thickness, dowel, well)
+proof fn center_is_under_220_mm(stack: Stack, dowel_density: Size) {
+  require is_on_widest_foot(stack) and dowel_density <= 6
 
-  Core.all.all(core => {
-    Filling.all.all(filling => is_steady_threaded(layers, thickness, dowel, core, well, filling))
-  })
+  spec (count, thickness) = (stack.layers.size, stack.thickness)
+  spec weight = weight_below(stack, count, dowel_density) * thickness
+  spec moment = moment_below(stack, count, dowel_density) * thickness * thickness
+  claim weight >= 0 and moment <= 2 * 220_000 * weight
+
+  center_is_below_top_layer(stack, count, dowel_density)
+  prove moment <= 2 * (count - 1) * thickness * weight
 }
 
-// Every hole is inside its layer.
-spec fn surrounds_holes(layers: [Ring], dowel: Dowel, well: Well?) -> Bool {
-  (every ring in layers {
-    ring.first >= dowel.radius() and ring.second >= dowel.radius()
-  }) and if well is some(it) { surrounds(layers, it) }
-}
+// The foot outweighs whatever the top layer has above its own bottom.
+proof fn center_is_below_top_layer(stack: Stack, count: Size, dowel_density: Size) {
+  require is_on_widest_foot(stack) and 2 < count <= stack.layers.size and dowel_density <= 6
 
-// No layer weighs less than nothing, so the center of gravity is no higher than the top one's
-// middle.
-proof fn threaded_center_is_low(layers: [Ring], dowel: Dowel, density: Size, well: Well?) {
-  require surrounds_holes(layers, dowel, well)
+  spec weight = weight_below(stack, count, dowel_density)
+  claim 4 * weight >= 3 * max_radius * max_radius
+  claim moment_below(stack, count, dowel_density) <= 2 * (count - 1) * weight
 
-  spec weighs = threaded_weight(layers, dowel, density, well)
-  claim weighs >= 0
-  claim threaded_moment(layers, dowel, density, well) <= (2 * layers.size - 1) * weighs
-
-  if layers.size > 0 {
-    threaded_center_is_low(layers[..layers.size - 1], dowel, density, well)
-  }
-}
-
-// The widest foot does for a weight that's 223 mm up, which no layer's middle is above.
-pub proof fn widest_foot_holds_any_dowel(
-  layers: [Ring],
-  thickness: Thickness,
-  dowel: Dowel,
-  density: Size,
-  well: Well?,
-) {
-  require has_widest_foot(layers) and surrounds_holes(layers, dowel, well)
-  require (layers.size - 1) * thickness <= 220_000
-  require if well is some(it) { 2 * it.floor() + it.tube.length() <= 2 * 220_000 }
-  claim stands_threaded(layers, thickness, dowel, density, well, 0)
-  claim stands_threaded(layers, thickness, dowel, density, well, 8)
-
-  threaded_center_is_low(layers, dowel, density, well)
-  spec weighs = threaded_weight(layers, dowel, density, well)
-  spec moment = threaded_moment(layers, dowel, density, well)
-  prove (2 * layers.size - 1) * thickness <= 2 * 223_000
-  prove moment * thickness <= (2 * layers.size - 1) * thickness * weighs
+  if count > 3 { center_is_below_top_layer(stack, count - 1, dowel_density) }
 }

@@ -1,4 +1,5 @@
 // What's drawn on a sheet, in microns from its top left corner.
+import ./balance { Stack, stands }
 import ./dowel { usual_dowel_radius }
 import ./lengths { exact_mm_text, in_mm, mm }
 import ./ring { Ring }
@@ -6,7 +7,7 @@ import ./sheets {
   Paper, Placement, fills_sheets_in_order, margin, on_sheet, sheet_count, up_to_sheet,
 }
 import ./slices { has_wall, hole_width_at, is_markable, slices_of }
-import ./vase { Vase, is_solid, stack_stands }
+import ./vase { Vase, is_solid }
 
 // The mark and the number are level with the hole, which is at `x` and `y`.
 pub data Cutout {
@@ -136,5 +137,10 @@ pub proof fn the_cutouts_build_the_vase(vase: Vase, paper: Paper) {
   }
 
   claim every piece in pieces { is_solid(piece.ring) and is_ready_to_stack(piece) }
-  claim stack_stands(pieces.map(piece => piece.ring), vase.thickness, vase.dowel, vase.well)
+  claim stands(Stack {
+    layers: pieces.map(piece => piece.ring),
+    thickness: vase.thickness,
+    dowel: vase.dowel,
+    well: vase.well,
+  })
 }

@@ -1,6 +1,6 @@
 import codec
 import sha256
-import ./balance
+import ./balance { Stack }
 import ./cutouts { sheets_of }
 import ./design { Design, Person }
 import ./dowel { Dowel }
@@ -228,7 +228,9 @@ test "with a well, the angle is the least of the smooth vase's, the empty stack'
 ) {
   design = Design { ..dry, holds_flower: true }
   (vase, drawing, thickness) = (design.vase(), drawing_of(design), F64(design.thickness) / 1000.0)
-  smooth = F64(balance.tipping_degrees(vase.rings, design.proportions.level_height()))
+  smooth = F64(
+    Stack { layers: vase.rings, thickness: design.proportions.level_height() }.tipping_degrees()
+  )
   empty = drawing.tipping_degrees(thickness, count_on_dowel(design), 1.0)
   full = drawing.tipping_degrees(thickness, count_on_dowel(design), 1.0, design.tube)
   expect F64(vase.tipping_degrees()) == min(smooth, min(empty, full)).floor()

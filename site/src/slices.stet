@@ -1,10 +1,11 @@
 // Cuts the vase into layers of cardboard.
+import ./balance { Stack, stands }
 import ./dowel { Dowel }
 import ./layers { Thickness }
 import ./lengths { Radius, mm }
 import ./outline { level_count }
 import ./ring { Ring }
-import ./vase { Vase, is_solid, stack_stands }
+import ./vase { Vase, is_solid }
 import ./well { Well }
 
 // An alignment mark is a line along a ring's first radius. Its ends are measured from the middle.
@@ -96,7 +97,12 @@ pub fn slices_of(vase: Vase) -> List<Slice> {
   claim every i in 1..result.size { rests_on(result[i], result[i - 1]) }
 
   // The stack is what gets built, so it has to be steady too.
-  claim stack_stands(result.map(slice => slice.ring), thickness, vase.dowel, vase.well)
+  claim stands(Stack {
+    layers: result.map(slice => slice.ring),
+    thickness,
+    dowel: vase.dowel,
+    well: vase.well,
+  })
 
   layers = vase.layers()
   List.filled_by(

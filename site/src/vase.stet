@@ -1,7 +1,5 @@
 // Builds the vase from two profiles. From the bottom up, it has a foot, the faces and a rim.
-import ./balance {
-  is_steady, is_steady_on_dowel, is_steady_with, stands_on_dowel, stands_steadily, stands_with_tube,
-}
+import ./balance { Stack, stands }
 import ./dowel { Dowel }
 import ./layers { Thickness, layers_of }
 import ./lengths { Radius, max_radius, mm }
@@ -98,21 +96,9 @@ spec fn stands_both_ways(
 ) -> Bool {
   require rings.size == level_count
 
-  stands_steadily(rings, proportions.level_height())
-    and stack_stands(layers_of(rings, proportions, thickness), thickness, dowel, well)
-}
-
-// A stack with a well is steady when that's empty, and with a tube that's eight times as dense.
-// A dowel that's over 6 mm wide has to be weighed as well.
-pub spec fn stack_stands(layers: [Ring], thickness: Thickness, dowel: Dowel, well: Well?) -> Bool {
-  if dowel.width_tenths > 60 and not stands_on_dowel(layers, thickness, dowel, well) {
-    return false
-  }
-
-  match well {
-    none => stands_steadily(layers, thickness)
-    some(it) => stands_with_tube(layers, it, 0) and stands_with_tube(layers, it, 8)
-  }
+  layers = layers_of(rings, proportions, thickness)
+  stands(Stack { layers: rings, thickness: proportions.level_height() })
+    and stands(Stack { layers, thickness, dowel, well })
 }
 
 pub spec fn is_solid(ring: Ring) -> Bool {
@@ -296,29 +282,18 @@ fn on_steady_foot(
 
     rings = foot(body[0], sole) + body
     layers = layers_of(rings, proportions, thickness)
+    smooth = Stack { layers: rings, thickness: proportions.level_height() }
+    cardboard = Stack { layers, thickness, dowel, well }
 
     // The widest foot always does, since the lowest layer is cut from the sole.
     prove layers[0] == rings[0]
-    prove layers.size > 1 and (layers.size - 1) * thickness < proportions.height()
-    proof if sole == max_radius and well is some(it) {
-      balance.widest_foot_holds_any_tube(layers, it, 0)
-      balance.widest_foot_holds_any_tube(layers, it, 8)
-    }
-
+    prove layers.size > 2 and (layers.size - 1) * thickness < proportions.height()
     proof if sole == max_radius {
-      balance.widest_foot_holds_any_dowel(layers, thickness, dowel, 0, well)
-      balance.widest_foot_holds_any_dowel(layers, thickness, dowel, 6, well)
+      balance.widest_foot_stands(smooth)
+      balance.widest_foot_stands(cardboard)
     }
 
-    is_stack_steady = match well {
-      none => is_steady(layers, thickness)
-      some(it) => is_steady_with(layers, it, :empty) and is_steady_with(layers, it, :full_tube)
-    }
-
-    if is_steady(rings, proportions.level_height()) and is_stack_steady {
-      if not dowel.is_thick() or is_steady_on_dowel(layers, thickness, dowel, well) { return rings }
-    }
-
+    if smooth.is_steady() and cardboard.is_steady() { return rings }
     sole = min(sole + mm / 2, max_radius)
   }
 }
@@ -363,11 +338,10 @@ pub fn Vase.layers(self) -> List<Ring> { layers_of(@rings, @proportions, @thickn
 
 // How far both the smooth vase and its stack can lean, with any well empty or full.
 pub fn Vase.tipping_degrees(self) -> Int {
-  smooth = balance.tipping_degrees(@rings, @proportions.level_height())
+  smooth = Stack { layers: @rings, thickness: @proportions.level_height() }
   layers = @layers()
-  well = @well else return min(smooth, balance.tipping_degrees(layers, @thickness))
-  empty = balance.tipping_degrees_with(layers, well, :empty)
-  min(smooth, min(empty, balance.tipping_degrees_with(layers, well, :full_tube)))
+  cardboard = Stack { layers, thickness: @thickness, dowel: @dowel, well: @well }
+  min(smooth.tipping_degrees(), cardboard.tipping_degrees())
 }
 
 pub fn Vase.ring_at(self, height: Int) -> Ring {

@@ -14,6 +14,8 @@ fn vase_of(
   Vase(profile_of(first), profile_of(second), proportions, thickness, tube, dowel)
 }
 
+fn lean_of(layers: [Ring], thickness: Size) -> Int { Stack { layers, thickness }.tipping_degrees() }
+
 test "two average faces need no help to stand" {
   vase = vase_of(Face {}, Face {})
   expect (vase.first_shift, vase.second_shift, vase.foot_widening()) == (0, 0, 0)
@@ -50,13 +52,13 @@ test "a stack that's taller than its vase gets a wider foot" {
   top_heavy = Face { forehead: -50, chin_jut: 50, throat: 50 }
   proportions = Proportions { height_mm: 115, spacing: 0 }
   thin = vase_of(top_heavy, top_heavy, proportions, 1 * mm)
-  expect balance.tipping_degrees(layers_of(thin.rings, proportions, 6 * mm), 6 * mm) == 21
+  expect lean_of(layers_of(thin.rings, proportions, 6 * mm), 6 * mm) == 21
   thick = vase_of(top_heavy, top_heavy, proportions, 6 * mm)
   expect (thin.foot_widening(), thick.foot_widening()) == (5 * mm, 10 * mm)
   expect thick.rings[foot_levels..] == thin.rings[foot_levels..]
 
   // The angle that's reported is the stack's, since that's the first to fall.
-  expect balance.tipping_degrees(thick.rings, proportions.level_height()) == 25
+  expect lean_of(thick.rings, proportions.level_height()) == 25
   expect thick.tipping_degrees() == 23
 }
 
@@ -69,7 +71,7 @@ test "a plate on a stalk can be made to stand" {
 
   proportions = Proportions { height_mm: 220 }
   layers = layers_of(on_steady_foot(plate, proportions, 5945, Dowel {}, none), proportions, 5945)
-  expect layers.size == 38 and balance.tipping_degrees(layers, 5945) == 23
+  expect layers.size == 38 and lean_of(layers, 5945) == 23
 }
 
 fn first_design_with(width_mm: Int, length_mm: Int, height_mm: Int) -> Vase {
