@@ -1,12 +1,13 @@
-// Works out whether a stack stands steadily on its lowest layer, and how far it can lean.
+// Works out whether a vase stands steadily on its foot, and how far it can lean.
 import ./dowel { Dowel }
-import ./layers { max_thickness }
-import ./lengths { Radius, max_radius }
+import ./layers { layers_of, max_thickness }
+import ./lengths { max_radius }
 import ./outline { level_count }
+import ./plan { Plan }
 import ./ring { Ring }
 import ./well { Well }
 
-// A steady stack can lean this far and still fall back on its foot. A foot that fits on a sheet of
+// A steady vase can lean this far and still fall back on its foot. A foot that fits on a sheet of
 // paper can manage that for the tallest vase, wherever its weight is.
 pub const steady_degrees = 23
 
@@ -30,7 +31,30 @@ table Filling | density: u8 {
   full_tube   | 8
 }
 
-pub fn Stack.is_steady(self) -> Bool {
+// The smooth vase has to stand, and so does its cardboard stack, whose weight may be higher.
+pub fn is_steady(rings: [Ring], plan: Plan) -> Bool {
+  require rings.size == level_count
+  claim result == stands_both_ways(rings, plan)
+
+  layers = layers_of(rings, plan.proportions, plan.thickness)
+  smooth_stack(rings, plan).is_steady() and cardboard_stack(layers, plan).is_steady()
+}
+
+// How far both of them can lean, in whole degrees.
+pub fn tipping_degrees(rings: [Ring], plan: Plan) -> Int {
+  layers = layers_of(rings, plan.proportions, plan.thickness)
+  min(smooth_stack(rings, plan).tipping_degrees(), cardboard_stack(layers, plan).tipping_degrees())
+}
+
+fn smooth_stack(rings: [Ring], plan: Plan) -> Stack {
+  Stack { layers: rings, thickness: plan.proportions.level_height() }
+}
+
+fn cardboard_stack(layers: [Ring], plan: Plan) -> Stack {
+  Stack { layers, thickness: plan.thickness, dowel: plan.dowel, well: plan.well }
+}
+
+fn Stack.is_steady(self) -> Bool {
   claim result == stands(self)
 
   has_thick_dowel = @dowel is some(dowel) and dowel.is_thick()
@@ -50,8 +74,7 @@ fn Stack.is_within_slope(self, mass: Mass, core: Core) -> Bool {
   mass.moment * core.slope_per_mille <= mass.weight * 2 * 1000 * @layers[0].narrowest()
 }
 
-// How far the stack can lean before it topples, in whole degrees, with any well empty or full. Any
-// dowel counts as cardboard.
+// How far it can lean before it topples, with any well empty or full. A dowel counts as cardboard.
 pub fn Stack.tipping_degrees(self) -> Int {
   empty = @mass_of_layers(:cardboard)
   min(@lean_with(empty), @lean_with(@with_tube(empty, :full_tube)))
@@ -103,8 +126,21 @@ fn Stack.with_tube(self, mass: Mass, filling: Filling) -> Mass {
 // The rest of this file is for the proofs. It has its own figures and sums, so that a slip in those
 // above can't change what's claimed.
 
+pub spec fn stands_both_ways(rings: [Ring], plan: Plan) -> Bool {
+  require rings.size == level_count
+
+  stands(Stack { layers: rings, thickness: plan.proportions.level_height() })
+    and cardboard_stands(layers_of(rings, plan.proportions, plan.thickness), plan)
+}
+
+pub spec fn cardboard_stands(layers: [Ring], plan: Plan) -> Bool {
+  require 0 < layers.size <= level_count
+
+  stands(Stack { layers, thickness: plan.thickness, dowel: plan.dowel, well: plan.well })
+}
+
 // With a dowel over 6 mm wide, the stack also has to stand with no dowel, and on hardwood.
-pub spec fn stands(stack: Stack) -> Bool {
+spec fn stands(stack: Stack) -> Bool {
   stands_on(stack, 1, 430)
     and if stack.dowel is some(dowel) and dowel.width_tenths > 60 {
       stands_on(stack, 0, 425) and stands_on(stack, 6, 425)
@@ -162,6 +198,21 @@ spec fn moment_below(stack: Stack, count: Int, dowel_density: Int) -> Int {
     + layer_weight(stack, count - 1, dowel_density) * (2 * count - 1)
 }
 
+// The widest foot always does, so the search for one has an end.
+pub proof fn widest_foot_stands_both_ways(rings: [Ring], plan: Plan) {
+  require rings.size == level_count
+
+  spec layers = layers_of(rings, plan.proportions, plan.thickness)
+
+  require is_on_widest_foot(smooth_stack(rings, plan))
+  require is_on_widest_foot(cardboard_stack(layers, plan))
+
+  claim stands_both_ways(rings, plan)
+
+  widest_foot_stands(smooth_stack(rings, plan))
+  widest_foot_stands(cardboard_stack(layers, plan))
+}
+
 // The foot is the widest that fits on paper, and every hole is inside its layer. The top layer's
 // bottom and the tube's middle are at most 220 mm up.
 spec fn is_on_widest_foot(stack: Stack) -> Bool {
@@ -177,7 +228,7 @@ spec fn is_on_widest_foot(stack: Stack) -> Bool {
     }
 }
 
-pub proof fn widest_foot_stands(stack: Stack) {
+proof fn widest_foot_stands(stack: Stack) {
   require is_on_widest_foot(stack)
   claim stands(stack)
 

@@ -1,5 +1,5 @@
 // What's drawn on a sheet, in microns from its top left corner.
-import ./balance { Stack, stands }
+import ./balance { cardboard_stands }
 import ./dowel { usual_dowel_radius }
 import ./lengths { exact_mm_text, in_mm, mm }
 import ./ring { Ring }
@@ -125,22 +125,17 @@ pub fn Sheet.ruler_path(self) -> Text {
 pub proof fn the_cutouts_build_the_vase(vase: Vase, paper: Paper) {
   spec placed = sheets.lay_out(slices_of(vase), paper)
   spec pieces = all_cutouts(sheets_of(placed, paper))
-  claim (pieces.size - 1) * vase.thickness
-    < vase.proportions.height()
-    <= pieces.size * vase.thickness
+  claim (pieces.size - 1) * vase.plan.thickness
+    < vase.plan.proportions.height()
+    <= pieces.size * vase.plan.thickness
   claim every i, piece in pieces {
     piece.number == i + 1 and piece.ring == slices_of(vase)[i].ring
   }
 
   claim every i, piece in pieces {
-    2 * piece.hole_radius == hole_width_at(i * vase.thickness, vase.dowel, vase.well)
+    2 * piece.hole_radius == hole_width_at(i * vase.plan.thickness, vase.plan)
   }
 
   claim every piece in pieces { is_solid(piece.ring) and is_ready_to_stack(piece) }
-  claim stands(Stack {
-    layers: pieces.map(piece => piece.ring),
-    thickness: vase.thickness,
-    dowel: vase.dowel,
-    well: vase.well,
-  })
+  claim cardboard_stands(pieces.map(piece => piece.ring), vase.plan)
 }

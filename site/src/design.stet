@@ -7,6 +7,7 @@ import ./glaze { Glaze }
 import ./layers { Thickness }
 import ./lengths { mm }
 import ./outline { Proportions }
+import ./plan { Plan }
 import ./presets { Preset }
 import ./profile { profile_of, row_count }
 import ./sheets { Paper }
@@ -77,9 +78,9 @@ pub fn Design.title(self) -> Text {
 }
 
 pub fn Design.vase(self) -> Vase {
-  claim result.proportions == @proportions and result.thickness == @thickness
-  claim result.dowel == @dowel
-  claim result.well?.tube == (if @holds_flower { some(@tube) } else { none })
+  claim result.plan.proportions == @proportions and result.plan.thickness == @thickness
+  claim result.plan.dowel == @dowel
+  claim result.plan.well?.tube == (if @holds_flower { some(@tube) } else { none })
 
   // Each person's profile is along their own radius, and the move that's reported is their own.
   claim every row in 0..row_count {
@@ -91,5 +92,6 @@ pub fn Design.vase(self) -> Vase {
   }
 
   tube = if @holds_flower { some(@tube) } else { none }
-  Vase(profile_of(@first.face), profile_of(@second.face), @proportions, @thickness, tube, @dowel)
+  plan = Plan(@proportions, @thickness, tube, @dowel)
+  Vase(profile_of(@first.face), profile_of(@second.face), plan)
 }

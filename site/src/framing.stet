@@ -22,7 +22,7 @@ pub fn camera_for(
   Camera {
     x: width / 2.0,
     y: 0.47 * height + vase_height / 2.0,
-    scale: vase_height / F64(vase.proportions.height()),
+    scale: vase_height / F64(vase.plan.proportions.height()),
     turn: wheel.angle.to_radians(),
     tilt: if is_whole { wheel.tilt().to_radians() } else { building_tilt },
   }

@@ -37,7 +37,7 @@ test "after any moves, turning to a person shows their own profile, straight on"
     (oval, point) = (camera.oval(vase.rings[34 + row]), profile.point(row))
     expect oval.half_width.is_near(front + point.back, 0.011)
     expect oval.skew == 0.0 and oval.bulge == 0.0
-    middle = (34.5 + F64(row)) * F64(vase.proportions.level_height())
+    middle = (34.5 + F64(row)) * F64(vase.plan.proportions.level_height())
     expect camera.y_at(middle).is_near(472.0 + point.down, 1e-6)
   }
 }

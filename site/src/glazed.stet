@@ -19,7 +19,7 @@ pub fn draw_glazed(
   glaze: Glaze,
   is_turning: Bool,
 ) {
-  height = F64(vase.proportions.height()) * camera.scale
+  height = F64(vase.plan.proportions.height()) * camera.scale
   half_width = (F64(vase.width()) / 2.0 * camera.scale + 1.0).ceil()
   overhang = (half_width * camera.tilt.sin() + 2.0).ceil()
   tallest = if is_turning { tallest_while_turning } else { tallest_painting }
@@ -35,7 +35,7 @@ pub fn draw_glazed(
     height: ((height + 2.0 * overhang) * zoom).to_int_clamped(1, 4096),
   }
 
-  form = Form { rings: vase.rings, level_height: vase.proportions.level_height() }
+  form = Form { rings: vase.rings, level_height: vase.plan.proportions.level_height() }
   image = ImageData(kiln.paint(shot, form, glaze), shot.width, sh: shot.height)
   painting = OffscreenCanvas(shot.width, shot.height)
   brush = painting.get_context("2d") else panic("a new canvas has a 2D context")

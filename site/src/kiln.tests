@@ -1,5 +1,6 @@
 import ./face { Face }
 import ./outline { Proportions }
+import ./plan { Plan }
 import ./profile { profile_of }
 import ./vase { Vase }
 
@@ -12,7 +13,7 @@ const snub = profile_of(Face { nose_length: -50, mouth_height: 50, chin_jut: 50 
 
 // The vase is 200 mm tall, and a pixel is one level, which is 0.4 mm.
 fn picture(degrees: F64, tilt: F64) -> List<u8> {
-  vase = Vase(beaky, snub, Proportions { height_mm: 200, spacing: 60 }, 3000)
+  vase = Vase(beaky, snub, Plan(Proportions { height_mm: 200, spacing: 60 }, 3000))
   camera = Camera { x: 220.0, y: F64(base), scale: 1.0 / 400.0, turn: degrees.to_radians(), tilt }
   Kiln()
     .paint(Shot { camera, width, height }, Form { rings: vase.rings, level_height: 400 }, :cobalt)

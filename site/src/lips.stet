@@ -15,19 +15,19 @@ pub fn advised_thickness(vase: Vase) -> Thickness? {
   claim if result is some(advice) { advice % 100 == 0 }
 
   // The last slice only has to start below the rim.
-  thickest = (vase.proportions.height() - 1) / (enough_slices - 1)
-  if vase.thickness <= thickest { none } else { thickest / tenth * tenth }
+  thickest = (vase.plan.proportions.height() - 1) / (enough_slices - 1)
+  if vase.plan.thickness <= thickest { none } else { thickest / tenth * tenth }
 }
 
 // The advised cardboard or any thinner clears the warning, and a tenth of a millimeter more
 // doesn't.
 pub proof fn advice_works(warned: Vase, recut: Vase) {
-  require recut.proportions.height_mm == warned.proportions.height_mm
-  claim if advised_thickness(warned) is some(advice) and recut.thickness <= advice {
+  require recut.plan.proportions.height_mm == warned.plan.proportions.height_mm
+  claim if advised_thickness(warned) is some(advice) and recut.plan.thickness <= advice {
     slices_of(recut).size >= 45 and advised_thickness(recut) is none
   }
 
-  claim if advised_thickness(warned) is some(advice) and recut.thickness >= advice + 100 {
+  claim if advised_thickness(warned) is some(advice) and recut.plan.thickness >= advice + 100 {
     slices_of(recut).size < 45
   }
 }

@@ -101,8 +101,8 @@ fn draw_faces(
 ) {
   (side, opacity) = (wheel.nearest_side(), wheel.face_opacity())
   if opacity == 0.0 { return }
-  front = F64(vase.proportions.asked_radius(0) + side.shift_in(vase)) * camera.scale
-  level = F64(vase.proportions.level_height()) * camera.scale
+  front = F64(vase.plan.proportions.asked_radius(0) + side.shift_in(vase)) * camera.scale
+  level = F64(vase.plan.proportions.level_height()) * camera.scale
   unit = level / F64(row_height)
   for direction in [-1.0, 1.0] {
     pen.save()

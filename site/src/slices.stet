@@ -1,12 +1,10 @@
 // Cuts the vase into layers of cardboard.
-import ./balance { Stack, stands }
-import ./dowel { Dowel }
-import ./layers { Thickness }
+import ./balance { cardboard_stands }
 import ./lengths { Radius, mm }
 import ./outline { level_count }
+import ./plan { Plan }
 import ./ring { Ring }
 import ./vase { Vase, is_solid }
-import ./well { Well }
 
 // An alignment mark is a line along a ring's first radius. Its ends are measured from the middle.
 pub data Mark { from: Radius, to: Radius }
@@ -43,33 +41,35 @@ spec fn rests_on(upper: Slice, lower: Slice) -> Bool {
 }
 
 // How wide the hole is in a slice that starts at this height.
-pub spec fn hole_width_at(bottom: Int, dowel: Dowel, well: Well?) -> Int {
-  if well is some(it) and bottom >= it.floor() {
+pub spec fn hole_width_at(bottom: Int, plan: Plan) -> Int {
+  if plan.well is some(it) and bottom >= it.floor() {
     (it.tube.width_mm + 1) * mm
   } else {
-    dowel.width_tenths * 100
+    plan.dowel.width_tenths * 100
   }
 }
 
 pub fn slices_of(vase: Vase) -> List<Slice> {
-  spec thickness = vase.thickness
+  spec thickness = vase.plan.thickness
 
   // The stack reaches the vase's height, with no slice to spare.
-  claim (result.size - 1) * thickness < vase.proportions.height_mm * mm <= result.size * thickness
+  claim (result.size - 1) * thickness
+    < vase.plan.proportions.height_mm * mm
+    <= result.size * thickness
   claim every i, slice in result {
     slice.number == i + 1 and slice.bottom == i * thickness and slice.top == (i + 1) * thickness
   }
 
   // Each slice has the shape that the vase has somewhere in its layer.
   claim every slice in result {
-    any height in slice.bottom..min(slice.top, vase.proportions.height()) {
+    any height in slice.bottom..min(slice.top, vase.plan.proportions.height()) {
       slice.ring == vase.ring_at(height)
     }
   }
 
   // That's at the middle of as much of the layer as the vase fills, so no feature slips up or down.
   claim every slice in result {
-    filled = min(thickness, vase.proportions.height() - slice.bottom)
+    filled = min(thickness, vase.plan.proportions.height() - slice.bottom)
     every level, ring in vase.rings {
       if is_in_level(slice.bottom + filled / 2, level, vase) { slice.ring == ring }
     }
@@ -77,12 +77,12 @@ pub fn slices_of(vase: Vase) -> List<Slice> {
 
   // A well is unbroken from its floor to the top, and no hole comes near an edge.
   claim every slice in result {
-    2 * slice.hole_radius == hole_width_at(slice.bottom, vase.dowel, vase.well)
+    2 * slice.hole_radius == hole_width_at(slice.bottom, vase.plan)
       and has_wall(slice.ring, slice.hole_radius)
   }
 
   claim every slice in result {
-    slice.is_in_well == (vase.well is some(well) and slice.bottom >= well.floor())
+    slice.is_in_well == (vase.plan.well is some(well) and slice.bottom >= well.floor())
   }
 
   // Each mark runs from the hole to the edge, and is long enough to see.
@@ -97,32 +97,24 @@ pub fn slices_of(vase: Vase) -> List<Slice> {
   claim every i in 1..result.size { rests_on(result[i], result[i - 1]) }
 
   // The stack is what gets built, so it has to be steady too.
-  claim stands(Stack {
-    layers: result.map(slice => slice.ring),
-    thickness,
-    dowel: vase.dowel,
-    well: vase.well,
-  })
+  claim cardboard_stands(result.map(slice => slice.ring), vase.plan)
 
   layers = vase.layers()
-  List.filled_by(
-    layers.size,
-    layer => slice_for(layers[layer], vase.thickness, vase.dowel, vase.well, layer),
-  )
+  List.filled_by(layers.size, layer => slice_for(layers[layer], vase.plan, layer))
 }
 
 // The levels share the vase's height equally. This says so without `ring_at`, which the code uses.
 spec fn is_in_level(height: Int, level: Int, vase: Vase) -> Bool {
-  whole = vase.proportions.height_mm * mm
+  whole = vase.plan.proportions.height_mm * mm
   level * whole <= height * level_count < (level + 1) * whole
 }
 
-fn slice_for(ring: Ring, thickness: Thickness, dowel: Dowel, well: Well?, layer: Int) -> Slice {
-  (bottom, top) = (layer * thickness, (layer + 1) * thickness)
-  (is_in_well, hole_radius) = if well is some(it) and layer >= it.slices_below {
+fn slice_for(ring: Ring, plan: Plan, layer: Int) -> Slice {
+  (bottom, top) = (layer * plan.thickness, (layer + 1) * plan.thickness)
+  (is_in_well, hole_radius) = if plan.well is some(it) and layer >= it.slices_below {
     (true, it.radius())
   } else {
-    (false, dowel.radius())
+    (false, plan.dowel.radius())
   }
 
   mark = Mark { from: hole_radius, to: ring.first }
@@ -130,9 +122,9 @@ fn slice_for(ring: Ring, thickness: Thickness, dowel: Dowel, well: Well?, layer:
 }
 
 pub proof fn every_height_has_one_slice(vase: Vase, height: Int) {
-  require 0 <= height < vase.proportions.height_mm * mm
-  claim height / vase.thickness < slices_of(vase).size
+  require 0 <= height < vase.plan.proportions.height_mm * mm
+  claim height / vase.plan.thickness < slices_of(vase).size
   claim every i, slice in slices_of(vase) {
-    (slice.bottom <= height < slice.top) == (i == height / vase.thickness)
+    (slice.bottom <= height < slice.top) == (i == height / vase.plan.thickness)
   }
 }

@@ -1,4 +1,5 @@
 import ./face { Face }
+import ./layers { Thickness }
 import ./outline { Proportions }
 import ./profile { profile_of }
 
@@ -7,8 +8,7 @@ fn sample_vase(thickness: Thickness) -> Vase {
   Vase(
     profile_of(Face {}),
     profile_of(Face { nose_length: -50 }),
-    Proportions { height_mm: 200 },
-    thickness,
+    Plan(Proportions { height_mm: 200 }, thickness),
   )
 }
 

@@ -98,7 +98,7 @@ view Outlines() {
     <p id="totals">
       "{@count} slices make a stack {mm_text(@count * workshop.design.thickness)} tall."
     </p>
-    if workshop.vase.well is some(well) { <WellSize well={well}/> }
+    if workshop.vase.plan.well is some(well) { <WellSize well={well}/> }
     if advised_thickness(workshop.vase) is some(advice) {
       <p id="few-slices" class="alert warning" role="status">
         "With only {@count} slices, the lips may be lost. "
@@ -147,7 +147,7 @@ view Instructions() {
       <li>"Print at 100%, and measure the ruler."</li>
       <li>"Paste the sheets on cardboard. Cut out each slice and its hole."</li>
       <li>"Carry each arrow over the cut edge with a pencil."</li>
-      if workshop.vase.well is some(well) {
+      if workshop.vase.plan.well is some(well) {
         <li>"Thread slices 1 to {well.slices_below} {threading}"</li>
         <li>
           "Cut the dowel off level with the top of slice {well.slices_below}, and with the bottom."

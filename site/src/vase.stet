@@ -1,12 +1,12 @@
 // Builds the vase from two profiles. From the bottom up, it has a foot, the faces and a rim.
-import ./balance { Stack, stands }
-import ./dowel { Dowel }
-import ./layers { Thickness, layers_of }
+import ./balance { is_steady, stands_both_ways }
+import ./layers { layers_of }
 import ./lengths { Radius, max_radius, mm }
 import ./outline { Clearance, Outline, Proportions, level_count, min_neck_width, outline_of }
+import ./plan { Plan }
 import ./profile { Profile, row_count }
 import ./ring { Ring }
-import ./well { Tube, Well, min_wall, well_for }
+import ./well { Well, min_wall, well_for }
 
 pub const foot_levels = 34
 pub const rim_levels = level_count - foot_levels - row_count
@@ -15,12 +15,7 @@ pub const rim_levels = level_count - foot_levels - row_count
 const sole_levels = 16
 
 pub type Vase {
-  pub readonly proportions: Proportions,
-  // The cardboard that it's to be built from.
-  pub readonly thickness: Thickness,
-  pub readonly dowel: Dowel,
-  // This is none unless it holds a flower.
-  pub readonly well: Well?,
+  pub readonly plan: Plan,
   // There's a ring for each level, from the bottom up.
   pub readonly rings: List<Ring>,
   // How far the faces of each pair stepped back to leave a solid neck, and each hole's wall.
@@ -29,20 +24,16 @@ pub type Vase {
 }
   claim @rings.size == level_count
   claim every ring in @rings { is_solid(ring) }
-  claim if @well is some(well) { has_well(@rings, @proportions, @thickness, well) }
-  claim has_room_for_dowel(@rings, @proportions, @dowel, @well)
-  claim stands_both_ways(@rings, @proportions, @thickness, @dowel, @well)
+  claim has_room_for_well(@rings, @plan) and has_room_for_dowel(@rings, @plan)
+  claim stands_both_ways(@rings, @plan)
 
-// The well is the one for this stack, and is walled in at each level that reaches above its floor.
-// The slice that the tube stands on has room for all of that wall.
-spec fn has_well(
-  rings: [Ring],
-  proportions: Proportions,
-  thickness: Thickness,
-  well: Well,
-) -> Bool {
-  well == well_for(well.tube, proportions, thickness) and every level, ring in rings {
-    if carries_wall(level, proportions, well) { wall_of(ring, well) >= 7 * mm }
+// A well is walled in at each level that reaches above its floor. The slice that the tube stands on
+// has room for all of that wall.
+spec fn has_room_for_well(rings: [Ring], plan: Plan) -> Bool {
+  every level, ring in rings {
+    if plan.well is some(well) and carries_wall(level, plan.proportions, well) {
+      wall_of(ring, well) >= 7 * mm
+    }
   }
 }
 
@@ -61,23 +52,16 @@ spec fn is_above_floor(level: Int, proportions: Proportions, well: Well) -> Bool
 }
 
 // The dowel is walled in at each level that it reaches.
-spec fn has_room_for_dowel(
-  rings: [Ring],
-  proportions: Proportions,
-  dowel: Dowel,
-  well: Well?,
-) -> Bool {
+spec fn has_room_for_dowel(rings: [Ring], plan: Plan) -> Bool {
   every level, ring in rings {
-    if is_on_dowel(level, proportions, well) {
-      min(ring.first, ring.second) - dowel.radius() >= 7 * mm
-    }
+    if is_on_dowel(level, plan) { min(ring.first, ring.second) - plan.dowel.radius() >= 7 * mm }
   }
 }
 
 // The dowel ends at a well's floor, which may be partway up a level.
-spec fn is_on_dowel(level: Int, proportions: Proportions, well: Well?) -> Bool {
-  if well is some(it) {
-    level * proportions.height_mm * mm < it.floor() * level_count
+spec fn is_on_dowel(level: Int, plan: Plan) -> Bool {
+  if plan.well is some(it) {
+    level * plan.proportions.height_mm * mm < it.floor() * level_count
   } else {
     true
   }
@@ -86,35 +70,12 @@ spec fn is_on_dowel(level: Int, proportions: Proportions, well: Well?) -> Bool {
 // An ellipse comes nearest to its middle along its narrower radius.
 pub spec fn wall_of(ring: Ring, well: Well) -> Int { min(ring.first, ring.second) - well.radius() }
 
-// The smooth vase is steady, and so is its cardboard stack, whose weight may be higher.
-spec fn stands_both_ways(
-  rings: [Ring],
-  proportions: Proportions,
-  thickness: Thickness,
-  dowel: Dowel,
-  well: Well?,
-) -> Bool {
-  require rings.size == level_count
-
-  layers = layers_of(rings, proportions, thickness)
-  stands(Stack { layers: rings, thickness: proportions.level_height() })
-    and stands(Stack { layers, thickness, dowel, well })
-}
-
 pub spec fn is_solid(ring: Ring) -> Bool {
   2 * ring.first >= min_neck_width and 2 * ring.second >= min_neck_width
 }
 
-pub fn Vase.new(
-  first: Profile,
-  second: Profile,
-  proportions: Proportions,
-  thickness: Thickness,
-  tube: Tube? = none,
-  dowel: Dowel = Dowel {},
-) -> Vase {
-  claim result.proportions == proportions and result.thickness == thickness
-  claim result.well?.tube == tube and result.dowel == dowel
+pub fn Vase.new(first: Profile, second: Profile, plan: Plan) -> Vase {
+  claim result.plan == plan
 
   // Any two profiles make a vase, with any tube and any dowel.
   claim never panics
@@ -123,17 +84,17 @@ pub fn Vase.new(
   // Each profile is in the vase, row for row, whatever the other one and the foot are like.
   claim every row in 0..row_count {
     ring = result.rings[foot_levels + row]
-    ring.first == proportions.asked_radius(first.depths[row]) + result.first_shift
-      and ring.second == proportions.asked_radius(second.depths[row]) + result.second_shift
+    ring.first == plan.proportions.asked_radius(first.depths[row]) + result.first_shift
+      and ring.second == plan.proportions.asked_radius(second.depths[row]) + result.second_shift
   }
 
   // A pair only moves if it has to, and no further.
   claim result.first_shift == 0 or any level in foot_levels..foot_levels + row_count {
-    is_tight(result.rings[level].first, level, proportions, dowel, result.well)
+    is_tight(result.rings[level].first, level, plan)
   }
 
   claim result.second_shift == 0 or any level in foot_levels..foot_levels + row_count {
-    is_tight(result.rings[level].second, level, proportions, dowel, result.well)
+    is_tight(result.rings[level].second, level, plan)
   }
 
   // The rim goes straight up from the tops of the foreheads.
@@ -142,7 +103,7 @@ pub fn Vase.new(
   }
 
   // The foot is only widened if it has to be, and by the fewest whole millimeters that will do.
-  claim has_least_foot(result.rings, proportions, thickness, dowel, result.well)
+  claim has_least_foot(result.rings, plan)
 
   // It only spreads in a direction that's too narrow, and never overhangs.
   spec throats = result.rings[foot_levels]
@@ -151,36 +112,20 @@ pub fn Vase.new(
     and sole.second == max(throats.second, sole.narrowest())
   claim every level in 0..foot_levels { covers(result.rings[level], result.rings[level + 1]) }
 
-  well = tube.map(it => well_for(it, proportions, thickness))
-  round_well = well.map(it => clearance_for(it, proportions)) else Clearance {}
-  round_dowel = dowel_clearance(dowel, well, proportions)
-  under_well = well.map(it => floor_clearance(it, proportions)) else Clearance {}
-  one = outline_of(first, proportions, round_well, round_dowel, under_well)
-  other = outline_of(second, proportions, round_well, round_dowel, under_well)
-  rings = on_steady_foot(body(one, other), proportions, thickness, dowel, well)
-  Vase {
-    proportions,
-    thickness,
-    dowel,
-    well,
-    rings,
-    first_shift: one.shift,
-    second_shift: other.shift,
-  }
+  round_well = plan.well.map(it => clearance_for(it, plan.proportions)) else Clearance {}
+  under_well = plan.well.map(it => floor_clearance(it, plan.proportions)) else Clearance {}
+  one = outline_of(first, plan.proportions, round_well, dowel_clearance(plan), under_well)
+  other = outline_of(second, plan.proportions, round_well, dowel_clearance(plan), under_well)
+  rings = on_steady_foot(body(one, other), plan)
+  Vase { plan, rings, first_shift: one.shift, second_shift: other.shift }
 }
 
 // Any less than this radius would leave too thin a neck or wall, or too little under a wall.
-spec fn is_tight(
-  radius: Int,
-  level: Int,
-  proportions: Proportions,
-  dowel: Dowel,
-  well: Well?,
-) -> Bool {
+spec fn is_tight(radius: Int, level: Int, plan: Plan) -> Bool {
   2 * radius == 20 * mm
-    or (is_on_dowel(level, proportions, well) and radius == dowel.radius() + 7 * mm)
-    or (well is some(it)
-      and carries_wall(level, proportions, it)
+    or (is_on_dowel(level, plan) and radius == plan.dowel.radius() + 7 * mm)
+    or (plan.well is some(it)
+      and carries_wall(level, plan.proportions, it)
       and radius == it.radius() + 7 * mm)
 }
 
@@ -203,15 +148,13 @@ fn floor_clearance(well: Well, proportions: Proportions) -> Clearance {
 }
 
 // A dowel can be wider than the well, and needs no room above its floor.
-fn dowel_clearance(dowel: Dowel, well: Well?, proportions: Proportions) -> Clearance {
-  proved require if well is some(it) { it == well_for(it.tube, proportions, it.thickness) }
-  claim result.from == 0 and result.radius == dowel.radius() + 7 * mm
-  claim every row in 0..row_count {
-    (row < result.to) == is_on_dowel(foot_levels + row, proportions, well)
-  }
+fn dowel_clearance(plan: Plan) -> Clearance {
+  claim result.from == 0 and result.radius == plan.dowel.radius() + 7 * mm
+  claim every row in 0..row_count { (row < result.to) == is_on_dowel(foot_levels + row, plan) }
 
-  to = well.map(it => it.floor().ceil_div(proportions.level_height()) - foot_levels) else row_count
-  Clearance { to, radius: dowel.radius() + min_wall }
+  to = plan.well.map(it => it.floor().ceil_div(plan.proportions.level_height()) - foot_levels)
+    else row_count
+  Clearance { to, radius: plan.dowel.radius() + min_wall }
 }
 
 spec fn covers(ring: Ring, other: Ring) -> Bool {
@@ -219,24 +162,12 @@ spec fn covers(ring: Ring, other: Ring) -> Bool {
 }
 
 // Any narrower foot would be unsteady, down to one that isn't widened at all.
-spec fn has_least_foot(
-  rings: [Ring],
-  proportions: Proportions,
-  thickness: Thickness,
-  dowel: Dowel,
-  well: Well?,
-) -> Bool {
+spec fn has_least_foot(rings: [Ring], plan: Plan) -> Bool {
   require rings.size == level_count
 
   throats = rings[foot_levels]
   every sole in throats.narrowest()..rings[0].narrowest() by mm / 2 {
-    not stands_both_ways(
-      foot(throats, sole) + rings[foot_levels..],
-      proportions,
-      thickness,
-      dowel,
-      well,
-    )
+    not stands_both_ways(foot(throats, sole) + rings[foot_levels..], plan)
   }
 }
 
@@ -249,26 +180,20 @@ fn body(first: Outline, second: Outline) -> List<Ring> {
 }
 
 // Widens the foot, a millimeter at a time, until the vase and its stack are steady.
-fn on_steady_foot(
-  body: [Ring],
-  proportions: Proportions,
-  thickness: Thickness,
-  dowel: Dowel,
-  well: Well?,
-) -> List<Ring> {
+fn on_steady_foot(body: [Ring], plan: Plan) -> List<Ring> {
   proved require body.size == level_count - foot_levels and every ring in body { is_solid(ring) }
-  proved require if well is some(it) {
-    it == well_for(it.tube, proportions, thickness) and every row, ring in body {
-      if is_above_floor(foot_levels + row, proportions, it) { wall_of(ring, it) >= 7 * mm }
+  proved require every row, ring in body {
+    if plan.well is some(well) and is_above_floor(foot_levels + row, plan.proportions, well) {
+      wall_of(ring, well) >= 7 * mm
     }
   }
 
   claim result.size == level_count and result[foot_levels..] == body
   claim every ring in result { is_solid(ring) }
-  claim stands_both_ways(result, proportions, thickness, dowel, well)
+  claim stands_both_ways(result, plan)
   claim result[..foot_levels] == foot(body[0], result[0].narrowest())
   claim every level in 0..foot_levels { covers(result[level], result[level + 1]) }
-  claim has_least_foot(result, proportions, thickness, dowel, well)
+  claim has_least_foot(result, plan)
   claim terminates
 
   var sole = body[0].narrowest()
@@ -277,23 +202,12 @@ fn on_steady_foot(
     invariant sole >= body[0].narrowest()
     invariant sole == max_radius or (sole - body[0].narrowest()) % (mm / 2) == 0
     invariant every tried in body[0].narrowest()..sole by mm / 2 {
-      not stands_both_ways(foot(body[0], tried) + body, proportions, thickness, dowel, well)
+      not stands_both_ways(foot(body[0], tried) + body, plan)
     }
 
     rings = foot(body[0], sole) + body
-    layers = layers_of(rings, proportions, thickness)
-    smooth = Stack { layers: rings, thickness: proportions.level_height() }
-    cardboard = Stack { layers, thickness, dowel, well }
-
-    // The widest foot always does, since the lowest layer is cut from the sole.
-    prove layers[0] == rings[0]
-    prove layers.size > 2 and (layers.size - 1) * thickness < proportions.height()
-    proof if sole == max_radius {
-      balance.widest_foot_stands(smooth)
-      balance.widest_foot_stands(cardboard)
-    }
-
-    if smooth.is_steady() and cardboard.is_steady() { return rings }
+    proof if sole == max_radius { balance.widest_foot_stands_both_ways(rings, plan) }
+    if is_steady(rings, plan) { return rings }
     sole = min(sole + mm / 2, max_radius)
   }
 }
@@ -334,20 +248,15 @@ pub fn Vase.foot_widening(self) -> Int {
   2 * (Int(@rings[0].narrowest()) - @rings[foot_levels].narrowest())
 }
 
-pub fn Vase.layers(self) -> List<Ring> { layers_of(@rings, @proportions, @thickness) }
+pub fn Vase.layers(self) -> List<Ring> { layers_of(@rings, @plan.proportions, @plan.thickness) }
 
 // How far both the smooth vase and its stack can lean, with any well empty or full.
-pub fn Vase.tipping_degrees(self) -> Int {
-  smooth = Stack { layers: @rings, thickness: @proportions.level_height() }
-  layers = @layers()
-  cardboard = Stack { layers, thickness: @thickness, dowel: @dowel, well: @well }
-  min(smooth.tipping_degrees(), cardboard.tipping_degrees())
-}
+pub fn Vase.tipping_degrees(self) -> Int { balance.tipping_degrees(@rings, @plan) }
 
 pub fn Vase.ring_at(self, height: Int) -> Ring {
-  require 0 <= height < @proportions.height()
+  require 0 <= height < @plan.proportions.height()
 
-  @rings[height / @proportions.level_height()]
+  @rings[height / @plan.proportions.level_height()]
 }
 
 // The harm would be a face that its owner doesn't recognize. So this says, without the formula for
@@ -356,25 +265,22 @@ pub fn Vase.ring_at(self, height: Int) -> Ring {
 pub proof fn faces_keep_their_shape(
   first: Profile,
   second: Profile,
-  proportions: Proportions,
-  thickness: Thickness,
-  tube: Tube?,
-  dowel: Dowel,
+  plan: Plan,
   row: Size,
   other_row: Size,
 ) {
   require row < row_count, other_row < row_count
 
-  spec rings = Vase(first, second, proportions, thickness, tube, dowel).rings[foot_levels..]
+  spec rings = Vase(first, second, plan).rings[foot_levels..]
   claim is_to_scale(
     rings[row].first - rings[other_row].first,
     first.depths[row] - first.depths[other_row],
-    proportions,
+    plan.proportions,
   )
   claim is_to_scale(
     rings[row].second - rings[other_row].second,
     second.depths[row] - second.depths[other_row],
-    proportions,
+    plan.proportions,
   )
 }
 

@@ -1,7 +1,11 @@
+import ./balance { Stack }
+import ./dowel { Dowel }
 import ./face { Face }
+import ./layers { Thickness }
 import ./lengths { mm_text }
 import ./presets { Preset }
 import ./profile { profile_of }
+import ./well { Tube }
 
 fn vase_of(
   first: Face,
@@ -11,7 +15,7 @@ fn vase_of(
   tube: Tube? = none,
   dowel: Dowel = Dowel {},
 ) -> Vase {
-  Vase(profile_of(first), profile_of(second), proportions, thickness, tube, dowel)
+  Vase(profile_of(first), profile_of(second), Plan(proportions, thickness, tube, dowel))
 }
 
 fn lean_of(layers: [Ring], thickness: Size) -> Int { Stack { layers, thickness }.tipping_degrees() }
@@ -70,7 +74,7 @@ test "a plate on a stalk can be made to stand" {
   })
 
   proportions = Proportions { height_mm: 220 }
-  layers = layers_of(on_steady_foot(plate, proportions, 5945, Dowel {}, none), proportions, 5945)
+  layers = layers_of(on_steady_foot(plate, Plan(proportions, 5945)), proportions, 5945)
   expect layers.size == 38 and lean_of(layers, 5945) == 23
 }
 
@@ -102,7 +106,7 @@ test "the deepest face there could be still fits on paper round the widest well"
   }
 
   tube = Tube { width_mm: 25, length_mm: 150 }
-  vase = Vase(deepest, deepest, Proportions { height_mm: 220, spacing: 0 }, 6 * mm, tube)
+  vase = Vase(deepest, deepest, Plan(Proportions { height_mm: 220, spacing: 0 }, 6 * mm, tube))
   expect (vase.neck_width(), vase.width()) == (40 * mm, 185_200)
 }
 
