@@ -6,12 +6,12 @@ import ./face { Face }
 import ./glaze { Glaze }
 import ./layers { Thickness }
 import ./lengths { mm }
-import ./outline { Proportions }
+import ./outline { Proportions, foot_levels }
 import ./plan { Plan }
 import ./presets { Preset }
 import ./profile { profile_of, row_count }
 import ./sheets { Paper }
-import ./vase { Vase, foot_levels }
+import ./vase { Vase }
 import ./well { Tube }
 
 pub table Side | label: Str {
@@ -27,7 +27,8 @@ pub spec fn Side.has_mark_at(self, degrees: F64) -> Bool {
   }
 }
 
-// How far each of this side's two faces stepped back to leave a solid neck, and each hole's wall.
+// How far each of this side's two faces stepped back to leave a solid neck, each hole's wall, and a
+// slice under the well that's wide enough to carry its wall.
 pub fn Side.shift_in(self, vase: Vase) -> Int {
   if self == :first { vase.first_shift } else { vase.second_shift }
 }

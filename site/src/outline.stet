@@ -10,8 +10,10 @@ pub const min_neck_width = 20 * mm
 // The widest well needs this much room, with its wall.
 const max_clearance = 20 * mm
 
-// The vase is measured at this many levels, and each row of a profile takes one of them.
+// The vase is measured at this many levels. The lowest are its foot, and then each row of a profile
+// takes one.
 pub const level_count = 500
+pub const foot_levels = 34
 
 pub const min_height_mm = 100
 pub const max_height_mm = 220
@@ -42,21 +44,15 @@ pub data Outline { radii: List<Radius>, shift: Radius } where radii.size == row_
 
 // The room that a face has to leave beside the axis, from one row up to, but not including,
 // another.
-pub data Clearance { from: Size = 0, to: Size = row_count, radius: Size = 0 }
+pub data Clearance { from: Size = 0, to: Size = row_count, radius: Size }
   where from < to <= row_count and radius <= max_clearance
 
-pub fn outline_of(
-  profile: Profile,
-  proportions: Proportions,
-  well: Clearance = Clearance {},
-  dowel: Clearance = Clearance {},
-  floor: Clearance = Clearance {},
-) -> Outline {
+pub fn outline_of(profile: Profile, proportions: Proportions, clearances: [Clearance]) -> Outline {
   // The neck is solid, and each clearance is left.
   claim every radius in result.radii { 2 * radius >= min_neck_width }
-  claim every row in well.from..well.to { result.radii[row] >= well.radius }
-  claim every row in dowel.from..dowel.to { result.radii[row] >= dowel.radius }
-  claim every row in floor.from..floor.to { result.radii[row] >= floor.radius }
+  claim every it in clearances {
+    every row in it.from..it.to { result.radii[row] >= it.radius }
+  }
 
   // Every row moves by the same distance, so the face isn't reshaped.
   claim every row, depth in profile.depths {
@@ -66,14 +62,13 @@ pub fn outline_of(
   // The faces only move if they have to, and no further.
   claim result.shift == 0
     or (any radius in result.radii { 2 * radius == min_neck_width })
-    or (any row in well.from..well.to { result.radii[row] == well.radius })
-    or (any row in dowel.from..dowel.to { result.radii[row] == dowel.radius })
-    or (any row in floor.from..floor.to { result.radii[row] == floor.radius })
+    or (any it in clearances {
+      any row in it.from..it.to { result.radii[row] == it.radius }
+    })
 
   asked = profile.depths.map(depth => proportions.asked_radius(depth))
-  narrowest = asked.min() else panic("a profile has rows")
-  for_holes = max(max(shortfall(asked, well), shortfall(asked, dowel)), shortfall(asked, floor))
-  shift = max(max(min_neck_width / 2 - narrowest, for_holes), 0)
+  var shift = max(shortfall(asked, Clearance { radius: min_neck_width / 2 }), 0)
+  for clearance in clearances { shift = max(shift, shortfall(asked, clearance)) }
   Outline { radii: asked.map(radius => Radius(radius + shift)), shift }
 }
 

@@ -8,12 +8,13 @@ import ./glaze { color_of }
 import ./glazed { draw_glazed }
 import ./head { draw_head }
 import ./kiln { Kiln }
+import ./outline { foot_levels }
 import ./profile { row_count, row_height }
 import ./slices { Slice }
 import ./stack { draw_stack }
 import ./surface { Surface }
 import ./turntable { Turntable }
-import ./vase { Vase, foot_levels }
+import ./vase { Vase }
 
 pub fn draw_fired(
   surface: Surface,

@@ -1,5 +1,6 @@
 // Cuts the vase into layers of cardboard.
 import ./balance { cardboard_stands }
+import ./holes { has_wall }
 import ./lengths { Radius, mm }
 import ./outline { level_count }
 import ./plan { Plan }
@@ -24,11 +25,6 @@ pub data Slice {
 pub spec fn is_markable(slice: Slice) -> Bool {
   has_wall(slice.ring, slice.hole_radius)
     and slice.mark == Mark { from: slice.hole_radius, to: slice.ring.first }
-}
-
-// There's 7 mm of cardboard all round the hole.
-pub spec fn has_wall(ring: Ring, hole_radius: Int) -> Bool {
-  ring.first - hole_radius >= 7 * mm and ring.second - hole_radius >= 7 * mm
 }
 
 // Two slices meet over a ring that's 7 mm wide, from the upper one's hole outward. Where the lower

@@ -1,15 +1,14 @@
 // Builds the vase from two profiles. From the bottom up, it has a foot, the faces and a rim.
 import ./balance { is_steady, stands_both_ways }
+import ./holes { clearances_for, has_room_for_holes, is_tight_round_hole }
 import ./layers { layers_of }
 import ./lengths { Radius, max_radius, mm }
-import ./outline { Clearance, Outline, Proportions, level_count, min_neck_width, outline_of }
+import ./outline { Outline, Proportions, foot_levels, level_count, min_neck_width, outline_of }
 import ./plan { Plan }
 import ./profile { Profile, row_count }
 import ./ring { Ring }
-import ./well { Well, min_wall, well_for }
 
-pub const foot_levels = 34
-pub const rim_levels = level_count - foot_levels - row_count
+const rim_levels = level_count - foot_levels - row_count
 
 // The lowest part of the foot has straight sides.
 const sole_levels = 16
@@ -18,57 +17,15 @@ pub type Vase {
   pub readonly plan: Plan,
   // There's a ring for each level, from the bottom up.
   pub readonly rings: List<Ring>,
-  // How far the faces of each pair stepped back to leave a solid neck, and each hole's wall.
+  // How far the faces of each pair stepped back to leave a solid neck, each hole's wall, and a
+  // slice under the well that's wide enough to carry its wall.
   pub readonly first_shift: Radius,
   pub readonly second_shift: Radius,
 }
   claim @rings.size == level_count
   claim every ring in @rings { is_solid(ring) }
-  claim has_room_for_well(@rings, @plan) and has_room_for_dowel(@rings, @plan)
+  claim every level, ring in @rings { has_room_for_holes(ring, level, @plan) }
   claim stands_both_ways(@rings, @plan)
-
-// A well is walled in at each level that reaches above its floor. The slice that the tube stands on
-// has room for all of that wall.
-spec fn has_room_for_well(rings: [Ring], plan: Plan) -> Bool {
-  every level, ring in rings {
-    if plan.well is some(well) and carries_wall(level, plan.proportions, well) {
-      wall_of(ring, well) >= 7 * mm
-    }
-  }
-}
-
-spec fn carries_wall(level: Int, proportions: Proportions, well: Well) -> Bool {
-  is_above_floor(level, proportions, well) or shapes_floor(level, proportions, well)
-}
-
-// The slice that the tube stands on has the shape of the level at its middle.
-spec fn shapes_floor(level: Int, proportions: Proportions, well: Well) -> Bool {
-  (middle, whole) = (well.floor() - well.thickness + well.thickness / 2, proportions.height_mm * mm)
-  level * whole <= middle * level_count < (level + 1) * whole
-}
-
-spec fn is_above_floor(level: Int, proportions: Proportions, well: Well) -> Bool {
-  (level + 1) * proportions.height_mm * mm > well.floor() * level_count
-}
-
-// The dowel is walled in at each level that it reaches.
-spec fn has_room_for_dowel(rings: [Ring], plan: Plan) -> Bool {
-  every level, ring in rings {
-    if is_on_dowel(level, plan) { min(ring.first, ring.second) - plan.dowel.radius() >= 7 * mm }
-  }
-}
-
-// The dowel ends at a well's floor, which may be partway up a level.
-spec fn is_on_dowel(level: Int, plan: Plan) -> Bool {
-  if plan.well is some(it) {
-    level * plan.proportions.height_mm * mm < it.floor() * level_count
-  } else {
-    true
-  }
-}
-
-// An ellipse comes nearest to its middle along its narrower radius.
-pub spec fn wall_of(ring: Ring, well: Well) -> Int { min(ring.first, ring.second) - well.radius() }
 
 pub spec fn is_solid(ring: Ring) -> Bool {
   2 * ring.first >= min_neck_width and 2 * ring.second >= min_neck_width
@@ -112,49 +69,16 @@ pub fn Vase.new(first: Profile, second: Profile, plan: Plan) -> Vase {
     and sole.second == max(throats.second, sole.narrowest())
   claim every level in 0..foot_levels { covers(result.rings[level], result.rings[level + 1]) }
 
-  round_well = plan.well.map(it => clearance_for(it, plan.proportions)) else Clearance {}
-  under_well = plan.well.map(it => floor_clearance(it, plan.proportions)) else Clearance {}
-  one = outline_of(first, plan.proportions, round_well, dowel_clearance(plan), under_well)
-  other = outline_of(second, plan.proportions, round_well, dowel_clearance(plan), under_well)
+  clearances = clearances_for(plan)
+  one = outline_of(first, plan.proportions, clearances)
+  other = outline_of(second, plan.proportions, clearances)
   rings = on_steady_foot(body(one, other), plan)
   Vase { plan, rings, first_shift: one.shift, second_shift: other.shift }
 }
 
 // Any less than this radius would leave too thin a neck or wall, or too little under a wall.
 spec fn is_tight(radius: Int, level: Int, plan: Plan) -> Bool {
-  2 * radius == 20 * mm
-    or (is_on_dowel(level, plan) and radius == plan.dowel.radius() + 7 * mm)
-    or (plan.well is some(it)
-      and carries_wall(level, plan.proportions, it)
-      and radius == it.radius() + 7 * mm)
-}
-
-// A well's floor is always level with the faces, above the foot and below the rim.
-fn clearance_for(well: Well, proportions: Proportions) -> Clearance {
-  from = well.floor() / proportions.level_height() - foot_levels
-  Clearance { from, radius: well.radius() + min_wall }
-}
-
-// The well's wall is glued to the slice below it, which is cut from the one row at its middle.
-fn floor_clearance(well: Well, proportions: Proportions) -> Clearance {
-  proved require well == well_for(well.tube, proportions, well.thickness)
-  claim result.to == result.from + 1 and result.radius == well.radius() + 7 * mm
-  claim every level in 0..level_count {
-    (level == foot_levels + result.from) == shapes_floor(level, proportions, well)
-  }
-
-  row = (2 * well.floor() - well.thickness) / 2 / proportions.level_height() - foot_levels
-  Clearance { from: row, to: row + 1, radius: well.radius() + min_wall }
-}
-
-// A dowel can be wider than the well, and needs no room above its floor.
-fn dowel_clearance(plan: Plan) -> Clearance {
-  claim result.from == 0 and result.radius == plan.dowel.radius() + 7 * mm
-  claim every row in 0..row_count { (row < result.to) == is_on_dowel(foot_levels + row, plan) }
-
-  to = plan.well.map(it => it.floor().ceil_div(plan.proportions.level_height()) - foot_levels)
-    else row_count
-  Clearance { to, radius: plan.dowel.radius() + min_wall }
+  2 * radius == 20 * mm or is_tight_round_hole(radius, level, plan)
 }
 
 spec fn covers(ring: Ring, other: Ring) -> Bool {
@@ -182,11 +106,7 @@ fn body(first: Outline, second: Outline) -> List<Ring> {
 // Widens the foot, a millimeter at a time, until the vase and its stack are steady.
 fn on_steady_foot(body: [Ring], plan: Plan) -> List<Ring> {
   proved require body.size == level_count - foot_levels and every ring in body { is_solid(ring) }
-  proved require every row, ring in body {
-    if plan.well is some(well) and is_above_floor(foot_levels + row, plan.proportions, well) {
-      wall_of(ring, well) >= 7 * mm
-    }
-  }
+  proved require every row, ring in body { has_room_for_holes(ring, foot_levels + row, plan) }
 
   claim result.size == level_count and result[foot_levels..] == body
   claim every ring in result { is_solid(ring) }

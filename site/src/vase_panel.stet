@@ -1,13 +1,12 @@
 // The controls for the vase as a whole.
 import ./balance { steady_degrees }
 import ./glaze { Glaze, color_of }
+import ./holes { min_wall }
 import ./keepsake { Keepsake }
 import ./lengths { mm_text }
 import ./outline { max_height_mm, max_spacing, min_height_mm, min_neck_width }
 import ./slider { Slider }
-import ./well {
-  max_tube_length_mm, max_tube_width_mm, min_tube_length_mm, min_tube_width_mm, min_wall,
-}
+import ./well { max_tube_length_mm, max_tube_width_mm, min_tube_length_mm, min_tube_width_mm }
 import ./workshop
 
 pub view VasePanel() {

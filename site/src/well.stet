@@ -22,9 +22,6 @@ pub fn Tube.length(self) -> Int { @length_mm * mm }
 // The hole is this much wider than the tube.
 const slack = 1 * mm
 
-// The cardboard all round the hole is at least this thick, as it is round the dowel.
-pub const min_wall = 7 * mm
-
 // At least this much of the stack stays on the dowel.
 const min_floor = 30 * mm
 
