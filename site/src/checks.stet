@@ -2,21 +2,22 @@
 import icons { Icon }
 import ./design { Side }
 import ./lengths { mm_text }
+import ./measures { foot_widening, neck_width, tipping_degrees }
 import ./workshop
 
 pub view Checks() {
   live moved = Side.all.filter(side => side.shift_in(workshop.vase) > 0)
-  live widening = workshop.vase.foot_widening()
+  live widening = foot_widening(workshop.vase)
 
   <div class="checks">
     <Check id="neck" heading="Solid neck" was_mended={not @moved.is_empty()}>
-      "{mm_text(workshop.vase.neck_width())} across at its narrowest."
+      "{mm_text(neck_width(workshop.vase))} across at its narrowest."
       for side in @moved {
         " {workshop.design.pair_name(side)} moved {mm_text(2 * side.shift_in(workshop.vase))} apart."
       }
     </Check>
     <Check id="foot" heading="Steady foot" was_mended={@widening > 0}>
-      "It can lean {workshop.vase.tipping_degrees()}° without toppling."
+      "It can lean {tipping_degrees(workshop.vase)}° without toppling."
       if @widening > 0 { " The foot was made {mm_text(@widening)} wider." }
     </Check>
   </div>

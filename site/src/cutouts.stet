@@ -3,12 +3,12 @@ import ./balance { cardboard_stands }
 import ./dowel { usual_dowel_radius }
 import ./holes { has_wall }
 import ./lengths { exact_mm_text, in_mm, mm }
-import ./ring { Ring }
+import ./ring { Ring, is_solid }
 import ./sheets {
   Paper, Placement, fills_sheets_in_order, margin, on_sheet, sheet_count, up_to_sheet,
 }
 import ./slices { hole_width_at, is_markable, slices_of }
-import ./vase { Vase, is_solid }
+import ./vase { Vase }
 
 // The mark and the number are level with the hole, which is at `x` and `y`.
 pub data Cutout {

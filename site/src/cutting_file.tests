@@ -5,6 +5,7 @@ import ./cutouts { sheets_of }
 import ./design { Design, Person }
 import ./dowel { Dowel }
 import ./face { Face }
+import ./measures { tipping_degrees }
 import ./outline { Proportions }
 import ./profile { profile_of }
 import ./reading { Drawing, Piece, corners, length, read_drawing }
@@ -208,7 +209,7 @@ test "the cardboard that each sheet names stacks up to the vase's height" (desig
 fn expect_steady_stack(design: Design) {
   (drawing, thickness) = (drawing_of(design), F64(design.thickness) / 1000.0)
   on_dowel = count_on_dowel(design)
-  reported = F64(design.vase().tipping_degrees())
+  reported = F64(tipping_degrees(design.vase()))
   fillings: List<Tube?> = if design.holds_flower { [none, design.tube] } else { [none] }
   for tube in fillings {
     expect drawing.tipping_degrees(thickness, on_dowel, 1.0, tube) >= reported >= 23.0
@@ -233,7 +234,7 @@ test "with a well, the angle is the least of the smooth vase's, the empty stack'
   )
   empty = drawing.tipping_degrees(thickness, count_on_dowel(design), 1.0)
   full = drawing.tipping_degrees(thickness, count_on_dowel(design), 1.0, design.tube)
-  expect F64(vase.tipping_degrees()) == min(smooth, min(empty, full)).floor()
+  expect F64(tipping_degrees(vase)) == min(smooth, min(empty, full)).floor()
 }
 
 // A heavy dowel does most harm where the foot is narrow and the weight is low.

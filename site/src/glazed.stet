@@ -3,6 +3,7 @@ import browser
 import ./camera { Camera }
 import ./glaze { Glaze }
 import ./kiln { Kiln, Shot }
+import ./measures { greatest_width }
 import ./vase { Vase }
 import ./wall { Form }
 
@@ -20,7 +21,7 @@ pub fn draw_glazed(
   is_turning: Bool,
 ) {
   height = F64(vase.plan.proportions.height()) * camera.scale
-  half_width = (F64(vase.width()) / 2.0 * camera.scale + 1.0).ceil()
+  half_width = (F64(greatest_width(vase)) / 2.0 * camera.scale + 1.0).ceil()
   overhang = (half_width * camera.tilt.sin() + 2.0).ceil()
   tallest = if is_turning { tallest_while_turning } else { tallest_painting }
   zoom = min(2.0, tallest / height)

@@ -4,8 +4,8 @@ import ./holes { has_wall }
 import ./lengths { Radius, mm }
 import ./outline { level_count }
 import ./plan { Plan }
-import ./ring { Ring }
-import ./vase { Vase, is_solid }
+import ./ring { Ring, is_solid }
+import ./vase { Vase }
 
 // An alignment mark is a line along a ring's first radius. Its ends are measured from the middle.
 pub data Mark { from: Radius, to: Radius }

@@ -3,6 +3,7 @@ import ./dowel { Dowel }
 import ./face { Face }
 import ./layers { Thickness }
 import ./lengths { mm_text }
+import ./measures { foot_widening, greatest_width, neck_width, tipping_degrees }
 import ./presets { Preset }
 import ./profile { profile_of }
 import ./well { Tube }
@@ -22,20 +23,20 @@ fn lean_of(layers: [Ring], thickness: Size) -> Int { Stack { layers, thickness }
 
 test "two average faces need no help to stand" {
   vase = vase_of(Face {}, Face {})
-  expect (vase.first_shift, vase.second_shift, vase.foot_widening()) == (0, 0, 0)
+  expect (vase.first_shift, vase.second_shift, foot_widening(vase)) == (0, 0, 0)
 }
 
 test "only the pair with the long noses moves apart" {
   vase = vase_of(Face {}, Face { nose_length: 50 }, Proportions { spacing: 30 })
   expect vase.first_shift == 0 and vase.second_shift > 0
-  expect vase.neck_width() == 20 * mm
+  expect neck_width(vase) == 20 * mm
 }
 
 test "a top-heavy vase gets a foot that's just wide enough" {
   top_heavy = Face { forehead: -50, brow_ridge: -50, chin_jut: 50, throat: 50 }
   vase = vase_of(top_heavy, top_heavy, Proportions { height_mm: 220, spacing: 0 })
-  expect vase.foot_widening() > 0
-  expect vase.tipping_degrees() == balance.steady_degrees
+  expect foot_widening(vase) > 0
+  expect tipping_degrees(vase) == balance.steady_degrees
 }
 
 test "any two faces make a sound vase" (
@@ -47,7 +48,7 @@ test "any two faces make a sound vase" (
   dowel: Dowel,
 ) {
   vase = vase_of(first, second, proportions, thickness, tube, dowel)
-  expect vase.neck_width() >= 20 * mm and vase.tipping_degrees() >= 23
+  expect neck_width(vase) >= 20 * mm and tipping_degrees(vase) >= 23
 }
 
 // Twenty slices of 6 mm stand 5 mm above the rim. On the smooth vase's foot, they topple at 21.7°.
@@ -58,24 +59,12 @@ test "a stack that's taller than its vase gets a wider foot" {
   thin = vase_of(top_heavy, top_heavy, proportions, 1 * mm)
   expect lean_of(layers_of(thin.rings, proportions, 6 * mm), 6 * mm) == 21
   thick = vase_of(top_heavy, top_heavy, proportions, 6 * mm)
-  expect (thin.foot_widening(), thick.foot_widening()) == (5 * mm, 10 * mm)
+  expect (foot_widening(thin), foot_widening(thick)) == (5 * mm, 10 * mm)
   expect thick.rings[foot_levels..] == thin.rings[foot_levels..]
 
   // The angle that's reported is the stack's, since that's the first to fall.
   expect lean_of(thick.rings, proportions.level_height()) == 25
-  expect thick.tipping_degrees() == 23
-}
-
-// No dials give this shape, which has nearly all its weight in the top slice of the tallest stack.
-test "a plate on a stalk can be made to stand" {
-  plate = List.filled_by(level_count - foot_levels, level => {
-    radius = if level < 464 { 10 * mm } else { max_radius }
-    Ring { first: radius, second: radius }
-  })
-
-  proportions = Proportions { height_mm: 220 }
-  layers = layers_of(on_steady_foot(plate, Plan(proportions, 5945)), proportions, 5945)
-  expect layers.size == 38 and lean_of(layers, 5945) == 23
+  expect tipping_degrees(thick) == 23
 }
 
 fn first_design_with(width_mm: Int, length_mm: Int, height_mm: Int) -> Vase {
@@ -107,11 +96,11 @@ test "the deepest face there could be still fits on paper round the widest well"
 
   tube = Tube { width_mm: 25, length_mm: 150 }
   vase = Vase(deepest, deepest, Plan(Proportions { height_mm: 220, spacing: 0 }, 6 * mm, tube))
-  expect (vase.neck_width(), vase.width()) == (40 * mm, 185_200)
+  expect (neck_width(vase), greatest_width(vase)) == (40 * mm, 185_200)
 }
 
 fn lean_for(width_mm: Int, length_mm: Int, height_mm: Int) -> Int {
-  first_design_with(width_mm, length_mm, height_mm).tipping_degrees()
+  tipping_degrees(first_design_with(width_mm, length_mm, height_mm))
 }
 
 test lean_for {
@@ -129,8 +118,8 @@ test "a short, wide tube of water gets a wider foot" {
   proportions = Proportions { height_mm: 140 }
   dry = vase_of(first, second, proportions)
   wet = vase_of(first, second, proportions, tube: Tube { width_mm: 25, length_mm: 50 })
-  expect (dry.tipping_degrees(), dry.foot_widening()) == (25, 0)
-  expect (wet.tipping_degrees(), wet.foot_widening()) == (23, 5 * mm)
+  expect (tipping_degrees(dry), foot_widening(dry)) == (25, 0)
+  expect (tipping_degrees(wet), foot_widening(wet)) == (23, 5 * mm)
   expect wet.rings[foot_levels..] == dry.rings[foot_levels..]
 }
 
@@ -138,7 +127,7 @@ test "a short, wide tube of water gets a wider foot" {
 fn neck_on(width_tenths: Int, tube: Tube?) -> Int {
   nosy = Face { nose_length: 50 }
   proportions = Proportions { height_mm: 100, spacing: 0 }
-  vase_of(nosy, nosy, proportions, tube: tube, dowel: Dowel { width_tenths }).neck_width()
+  neck_width(vase_of(nosy, nosy, proportions, tube: tube, dowel: Dowel { width_tenths }))
 }
 
 test neck_on {

@@ -4,6 +4,7 @@ import ./glaze { Glaze, color_of }
 import ./holes { min_wall }
 import ./keepsake { Keepsake }
 import ./lengths { mm_text }
+import ./measures { greatest_width }
 import ./outline { max_height_mm, max_spacing, min_height_mm, min_neck_width }
 import ./slider { Slider }
 import ./well { max_tube_length_mm, max_tube_width_mm, min_tube_length_mm, min_tube_width_mm }
@@ -64,7 +65,7 @@ view Dimensions() {
       on.slide={workshop.adjust("spacing", it => it.proportions.spacing = value)}
     />
     <p id="size">
-      "The vase is {@proportions.height_mm} mm tall and {mm_text(workshop.vase.width())} wide."
+      "The vase is {@proportions.height_mm} mm tall and {mm_text(greatest_width(workshop.vase))} wide."
     </p>
     <p class="muted">
       "If the noses would leave a neck under {mm_text(min_neck_width)}, the faces move apart and keep their shape. "
