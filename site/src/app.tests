@@ -1,9 +1,10 @@
 import test_tabs { css, role, wait }
 import ./design { Design, Person }
 import ./face { Face }
-import ./links
-import ./looking { are_apart, canvas, is_inside, open_page }
+import ./looking { are_apart, canvas, is_inside }
 import ./outline { Proportions }
+import ./samples { link_to }
+import ./visiting { open_page }
 
 with test_tabs
 
@@ -32,7 +33,7 @@ test "whatever the names and the window, the buttons that bear them are whole, a
     second: Person { name: second, face: Face {} },
   }
 
-  tab = open_page("/#{links.fragment_for(design)}")
+  tab = open_page(link_to(design))
   for width in [320, 360, 390, 1280] {
     tab.resize(width, 800)
     for toggle in ["Hide faces", "Show faces"] {
@@ -62,7 +63,7 @@ test "the list of other vases fits a phone, even with a long name" {
   tab = open_page()
   tab.resize(360, 700)
   tab.type("Name", "W".repeat(24))
-  tab.visit("/#{links.fragment_for(Design {})}")
+  tab.visit(link_to(Design {}))
   tab.click("Craggy")
   tab.click("My other vases")
   items = tab.bounding_boxes(role(:menuitem))
@@ -84,7 +85,7 @@ test "a session of random steps breaks nothing" {
 
 test "the flower's controls and its steps fit a 320 px window" {
   design = Design { proportions: Proportions { height_mm: 100 }, holds_flower: true }
-  tab = open_page("/#{links.fragment_for(design)}")
+  tab = open_page(link_to(design))
   tab.resize(320, 700)
   for (step, parts) in [("Vase", "[role=switch], .slider, .slider > *"), ("Slices", "#well, li")] {
     tab.click(role(:tab, step))

@@ -1,16 +1,14 @@
-import test_tabs { BrowserTab, css, role }
-import ./looking { hold_flower, open_page }
-import ./reading { length, read_drawing }
+import test_tabs { BrowserTab, role }
+import ./looking { reports }
+import ./reading { length }
+import ./visiting { hold_flower, open_page, saved_drawing }
 
 with test_tabs
-
-fn reports(tab: BrowserTab) -> List<Text> { tab.texts(css(".checks p")) }
 
 // How far across a slice is in the SVG file, along the first face's way and the second's.
 fn size_of_slice(tab: BrowserTab, number: Int) -> (F64, F64) {
   tab.click(role(:tab, "Slices"))
-  tab.click("Save as SVG")
-  edge = read_drawing(tab.downloads()[0].text()).pieces()[number - 1].edge
+  edge = saved_drawing(tab).pieces()[number - 1].edge
   (2.0 * length(edge, "rx"), 2.0 * length(edge, "ry"))
 }
 

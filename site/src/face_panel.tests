@@ -1,6 +1,8 @@
 import test_tabs { role, wait }
-import ./face { Face }
-import ./looking { open_page, shows_profile }
+import ./face { Dial, Face }
+import ./looking { shows_profile }
+import ./presets { Preset }
+import ./visiting { open_page }
 
 with test_tabs
 

@@ -1,5 +1,5 @@
 // Helpers for tests that look at the page.
-import test_tabs { BoundingBox, BrowserTab, css, open_tab, role }
+import test_tabs { BoundingBox, BrowserTab, css, role }
 import ./face { Face }
 import ./profile { profile_of }
 
@@ -26,19 +26,33 @@ pub fn shows_profile(tab: BrowserTab, face: Face, front: F64 = 55.0) -> Bool {
   true
 }
 
-// Every frame paints the vase, so fewer of them make a test quicker.
-pub fn open_page(address: Str = "/") -> BrowserTab {
-  tab = open_tab(address)
-  tab.set_frame_rate(5)
-  tab
+// What the page says of the neck, and of the foot.
+pub fn reports(tab: BrowserTab) -> List<Text> { tab.texts(css(".checks p")) }
+
+// The tube's width and length, or none if the switch is off.
+pub fn tube_shown(tab: BrowserTab) -> (Text, Text)? {
+  tab.click(role(:tab, "Vase"))
+  if not tab.is_checked("Hold a flower") { return none }
+  (tab.value("Tube width"), tab.value("Tube length"))
 }
 
-// Switches the flower on, and sets the tube's size in millimeters.
-pub fn hold_flower(tab: BrowserTab, width: Int, length: Int) {
-  tab.click(role(:tab, "Vase"))
-  if not tab.is_checked("Hold a flower") { tab.click("Hold a flower") }
-  tab.type("Tube width", "{width}")
-  tab.type("Tube length", "{length}")
+// What the dowel's slider reads. Its knob, and what it tells a screen reader, have to agree.
+pub fn dowel_shown(tab: BrowserTab) -> Text {
+  if not tab.is_visible("Dowel width") { tab.click(role(:tab, "Slices")) }
+  reading = tab.texts(css(".sliders .reading"))[1]
+  tenths = tab.value("Dowel width").to_float() else panic("that isn't a number")
+  expect reading == "{tenths / 10.0} mm"
+    and tab.attribute("Dowel width", "aria-valuetext") == reading
+  reading
+}
+
+// The lines of "My other vases", if it's there.
+pub fn menu(tab: BrowserTab) -> List<Text> {
+  if not tab.is_visible("My other vases") { return [] }
+  tab.click("My other vases")
+  lines = tab.texts(css(".kept .open"))
+  tab.press("escape")
+  lines
 }
 
 pub fn is_inside(inner: BoundingBox, outer: BoundingBox) -> Bool {

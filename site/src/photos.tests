@@ -1,6 +1,7 @@
 import codec
 import test_tabs { BrowserTab, TestColor, css, role }
-import ./looking { open_page }
+import ./samples { blend }
+import ./visiting { open_page, trace_photo }
 
 with test_tabs
 
@@ -14,8 +15,7 @@ const flag = "iVBORw0KGgoAAAANSUhEUgAAABAAAAAQCAIAAACQkWg2AAAAGUlEQVR42mP4"
 
 fn open_with_photo(contents: [u8]) -> BrowserTab {
   tab = open_page()
-  tab.add_file("me.png", "image/png", contents)
-  tab.type(css("input[type=file]"), "me.png")
+  trace_photo(tab, contents)
   tab
 }
 
@@ -67,16 +67,11 @@ test "a photo can be moved without a mouse" {
   expect tab.color_at(portrait, 175.0, 260.0) == red
 }
 
-// This PNG gets redder to the right and greener downward, so a pixel's color says where it is.
-const blend = "iVBORw0KGgoAAAANSUhEUgAAAAIAAAACCAIAAAD91JpzAAAAE0lEQVR42mNg"
-  + "YGD4zwAm/v9nAAAT+gP9AIvz3gAAAABJRU5ErkJggg=="
-
 test "wherever a drag puts a photo, Tab and the arrow keys can put it too" {
   set_time_limit(120s)
   (arrow, right, down) =
     each(("left", -1.0, 0.0), ("right", 1.0, 0.0), ("up", 0.0, -1.0), ("down", 0.0, 1.0))
-  photo = codec.from_base64(blend) else panic("it's base64")
-  mouse = open_with_photo(photo)
+  mouse = open_with_photo(blend())
   pixels = 88.0 * mouse.bounding_box(portrait).width / 600.0
   mouse.point_at(portrait, 200.0, 300.0)
   mouse.pointer_down()
@@ -84,7 +79,7 @@ test "wherever a drag puts a photo, Tab and the arrow keys can put it too" {
   mouse.pointer_up()
   dragged = mouse.color_at(portrait, 200.0, 260.0)
 
-  keyboard = open_with_photo(photo)
+  keyboard = open_with_photo(blend())
   expect keyboard.color_at(portrait, 200.0, 260.0) != dragged
   keyboard.focus("Name")
   for _ in 0..40 {
@@ -100,8 +95,7 @@ test "a photo isn't saved, isn't a step for Undo, and doesn't outlast a reload" 
   tab = open_page()
   tab.type("Throat", "10")
   saved = tab.stored(:unsent, "shelf") else panic("the change was saved")
-  tab.add_file("me.png", "image/png", codec.from_base64(flag) else panic("it's base64"))
-  tab.type(css("input[type=file]"), "me.png")
+  trace_photo(tab, blend())
   tab.type("Zoom", "200")
   expect tab.stored(:unsent, "shelf") == saved and not tab.is_visible("Trace a photo")
   tab.click("Undo")

@@ -1,5 +1,5 @@
 import test_tabs { BrowserTab, css }
-import ./looking { open_page }
+import ./visiting { open_page }
 
 with test_tabs
 

@@ -1,5 +1,5 @@
-import ./design { Person }
-import ./presets { Preset }
+import ./design { Design }
+import ./samples { named, shelf_with }
 
 // Each of these leaves the text as JSON, so the vases can still be told apart.
 pub table Damage | from: Str         | to: Str {
@@ -14,11 +14,8 @@ pub table Damage | from: Str         | to: Str {
 // A vase is sound, or is damaged in one way, or is something else altogether.
 pub type Fate = sound | damaged(Damage) | null
 
-// A vase that's the first design but for its first name.
-pub fn vase_of(name: Str) -> Design { Design { first: Person { name, face: Preset.roman.face() } } }
-
 fn text_after(fate: Fate, name: Str) -> Text {
-  text = json.encode(vase_of(name))
+  text = json.encode(named(name))
   match fate {
     :sound => text
     :damaged(damage) => text.replace(damage.from, damage.to)
@@ -28,23 +25,23 @@ fn text_after(fate: Fate, name: Str) -> Text {
 
 // Gives the saved text, in which Ann's vase is open and the others are numbered, and then those of
 // the others that are sound.
-pub fn saved_after(open: Fate, kept: [Fate]) -> (Text, List<Design>) {
-  others = List.filled_by(kept.size, i => text_after(kept[i], "{i}")).join(",")
+pub fn damaged_shelf(open: Fate, kept: [Fate]) -> (Text, List<Design>) {
+  others = List.filled_by(kept.size, i => text_after(kept[i], "{i}"))
   var sound = List<Design>()
   for i, fate in kept {
-    if fate == :sound { sound.push(vase_of("{i}")) }
+    if fate == :sound { sound.push(named("{i}")) }
   }
 
-  ("\{\"current\":{text_after(open, "Ann")},\"others\":[{others}]}", sound)
+  (shelf_with(text_after(open, "Ann"), others), sound)
 }
 
 test "whichever vases are damaged, and however, all the rest are read in order" (
   open: Fate,
   kept: List<Fate>,
 ) {
-  (text, sound) = saved_after(open, kept)
+  (text, sound) = damaged_shelf(open, kept)
   expected: Shelf? = if open == :sound {
-    Shelf { current: vase_of("Ann"), others: sound, is_salvaged: sound.size < kept.size }
+    Shelf { current: named("Ann"), others: sound, is_salvaged: sound.size < kept.size }
   } else if not sound.is_empty() {
     Shelf { current: Design {}, others: sound, is_salvaged: true }
   } else {

@@ -2,30 +2,18 @@ import test_tabs { BoundingBox, BrowserTab, css, role }
 import ./design { Design, Person }
 import ./dowel { Dowel }
 import ./face { Face }
-import ./links
-import ./looking { are_apart, canvas, hold_flower, is_inside, open_page }
+import ./looking { are_apart, canvas, is_inside }
 import ./outline { HeightMm, Proportions }
 import ./presets { Preset }
-import ./reading { Drawing, corners, length, read_drawing }
+import ./reading { Drawing, corners, length }
+import ./samples { link_to }
 import ./sheets { Paper }
+import ./visiting { hold_flower, open_page, open_slices, saved_drawing }
 import ./well { Tube }
 
 with test_tabs
 
-fn open_slices(address: Str = "/") -> BrowserTab {
-  tab = open_page(address)
-  tab.click(role(:tab, "Slices"))
-  tab
-}
-
-fn open_design(design: Design) -> BrowserTab { open_slices("/#{links.fragment_for(design)}") }
-
-fn saved_drawing(tab: BrowserTab) -> Drawing {
-  earlier = tab.downloads().size
-  tab.click("Save as SVG")
-  [file] = tab.downloads()[earlier..] else panic("one file was asked for")
-  read_drawing(file.text())
-}
+fn open_design(design: Design) -> BrowserTab { open_slices(link_to(design)) }
 
 fn measure(tab: BrowserTab, selector: Str, name: Str) -> F64 {
   (tab.attribute(css(selector), name) else "").to_float() else panic("that isn't a number")

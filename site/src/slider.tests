@@ -1,9 +1,9 @@
-import codec
 import test_tabs { BrowserTab, css, open_blank_tab, role, wait }
 import ./design { Design }
-import ./links
-import ./looking { canvas }
-import ./reading { length, read_drawing }
+import ./looking { canvas, dowel_shown }
+import ./reading { length }
+import ./samples { blend, link_to }
+import ./visiting { saved_drawing, trace_photo }
 
 with test_tabs
 
@@ -45,11 +45,6 @@ fn tap_track(tab: BrowserTab, slider: Str) {
 
 const dowel = "Dowel width"
 
-// What the dowel's slider reads, and where its knob is.
-fn dowel_shown(tab: BrowserTab) -> (Text, Text) {
-  (tab.texts(css(".sliders .reading"))[1], tab.value(dowel))
-}
-
 test "a swipe from the dowel's track scrolls the page, and leaves the holes 6 mm wide" {
   set_time_limit(120s)
   tab = open_phone()
@@ -61,13 +56,12 @@ test "a swipe from the dowel's track scrolls the page, and leaves the holes 6 mm
     (0.0, -150.0, 300ms),
   ] {
     swipe(tab, dowel, across: across, down: down, rest: rest)
-    expect dowel_shown(tab) == ("6 mm", "60") and tab.is_disabled("Undo")
+    expect dowel_shown(tab) == "6 mm" and tab.is_disabled("Undo")
   }
 
   tab.reload()
   tab.click(role(:tab, "Slices"))
-  tab.click("Save as SVG")
-  pieces = read_drawing(tab.downloads()[0].text()).pieces()
+  pieces = saved_drawing(tab).pieces()
   expect pieces.map(it => length(it.hole, "r")) == List.filled(60, 3.0)
 }
 
@@ -76,17 +70,17 @@ test "a tap sets a slider as one step, which Redo still has after a swipe" {
   tab = open_phone()
   tab.click(role(:tab, "Slices"))
   tap_track(tab, dowel)
-  expect dowel_shown(tab) == ("10.6 mm", "106")
+  expect dowel_shown(tab) == "10.6 mm"
   tab.click("Undo")
-  expect dowel_shown(tab) == ("6 mm", "60") and tab.is_disabled("Undo")
+  expect dowel_shown(tab) == "6 mm" and tab.is_disabled("Undo")
   swipe(tab, dowel)
   tab.click("Redo")
-  expect dowel_shown(tab) == ("10.6 mm", "106")
+  expect dowel_shown(tab) == "10.6 mm"
 }
 
 test "a swipe leaves a shared vase shared" {
   set_time_limit(120s)
-  link = "/#{links.fragment_for(Design { glaze: :honey })}"
+  link = link_to(Design { glaze: :honey })
   tab = open_phone(link)
   for (step, slider, setting) in [
     ("First face", "Nose length", "25"),
@@ -110,15 +104,10 @@ fn sliders(tab: BrowserTab) -> List<Text> {
 // All that the page shows, which includes its address and its sliders, and all that it has saved.
 fn state_of(tab: BrowserTab) -> (Text, Text?) { (tab.screen(), tab.stored(:unsent, "shelf")) }
 
-// This PNG is two pixels square.
-const photo = "iVBORw0KGgoAAAANSUhEUgAAAAIAAAACCAIAAAD91JpzAAAAE0lEQVR42mNg"
-  + "YGD4zwAm/v9nAAAT+gP9AIvz3gAAAABJRU5ErkJggg=="
-
 test "scrolling from any slider changes nothing, and a tap then sets it" {
   set_time_limit(240s)
-  tab = open_phone("/#{links.fragment_for(Design { holds_flower: true })}")
-  tab.add_file("me.png", "image/png", codec.from_base64(photo) else panic("it's base64"))
-  tab.type(css("input[type=file]"), "me.png")
+  tab = open_phone(link_to(Design { holds_flower: true }))
+  trace_photo(tab, blend())
   tab.click(role(:tab, each("First face", "Vase", "Slices")))
   tab.type("Angle", "5")
   (names, before) = (sliders(tab), state_of(tab))
@@ -221,7 +210,7 @@ test "a finger or the mouse drags a knob as it goes, and each drag is one step" 
 
     for (x, reading) in drag[1..] {
       if is_finger { tab.finger_move(dowel, x, 18.0) } else { tab.point_at(dowel, x, 18.0) }
-      expect dowel_shown(tab).0 == reading
+      expect dowel_shown(tab) == reading
     }
 
     if is_finger { tab.finger_up() } else { tab.pointer_up() }
@@ -229,7 +218,7 @@ test "a finger or the mouse drags a knob as it goes, and each drag is one step" 
 
   for reading in ["8 mm", "6 mm"] {
     tab.click("Undo")
-    expect dowel_shown(tab).0 == reading
+    expect dowel_shown(tab) == reading
   }
 
   expect tab.is_disabled("Undo")

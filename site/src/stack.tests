@@ -1,10 +1,11 @@
 import test_tabs { BrowserTab, role }
 import ./design { Design }
 import ./dowel { Dowel }
-import ./links
-import ./looking { canvas, hold_flower, open_page }
+import ./looking { canvas }
 import ./presets { Preset }
 import ./profile { profile_of }
+import ./samples { link_to }
+import ./visiting { hold_flower, open_page, open_slices }
 import ./well { Tube }
 
 with test_tabs
@@ -13,8 +14,7 @@ with test_tabs
 const slice_count = 40
 
 fn open_stack(angle: Str) -> BrowserTab {
-  tab = open_page()
-  tab.click(role(:tab, "Slices"))
+  tab = open_slices()
   tab.type("Cardboard thickness", "4500")
   tab.click("Hide faces")
   tab.type("Angle", angle)
@@ -106,8 +106,7 @@ test "a slice of the well shows its hole, its mark and its number, and no dowel 
 }
 
 fn open_on_dowel(design: Design, width_tenths: Int, count: Int, angle: Str) -> BrowserTab {
-  tab = open_page("/#{links.fragment_for(Design { ..design, dowel: Dowel { width_tenths } })}")
-  tab.click(role(:tab, "Slices"))
+  tab = open_slices(link_to(Design { ..design, dowel: Dowel { width_tenths } }))
   tab.type("Stack up to slice", "{count}")
   tab.type("Angle", angle)
   tab

@@ -1,7 +1,8 @@
 import test_tabs { BrowserTab, css, open_blank_tab, role, wait }
 import ./face { Dial }
-import ./looking { canvas, is_inside, open_page, shows_profile }
+import ./looking { canvas, is_inside, shows_profile }
 import ./presets { Preset }
+import ./visiting { open_page }
 
 with test_tabs
 

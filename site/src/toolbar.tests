@@ -1,11 +1,11 @@
-import json
 import test_tabs { BrowserTab, css, role }
 import ./design { Design, Person }
 import ./face { Face }
-import ./links
-import ./looking { are_apart, open_page }
+import ./looking { are_apart, menu }
 import ./presets { Preset }
 import ./profile { profile_of }
+import ./samples { link_to, named, shelf_text, title_for, titles_for }
+import ./visiting { open_page, open_saved }
 
 with test_tabs
 
@@ -20,7 +20,7 @@ fn open_after_four_rounds() -> BrowserTab {
       second: Person { name: "Bo", face: preset.face() },
     }
 
-    tab.visit("/#{links.fragment_for(design)}")
+    tab.visit(link_to(design))
     tab.type("Nose tilt", "33")
   }
 
@@ -29,24 +29,7 @@ fn open_after_four_rounds() -> BrowserTab {
 
 test "kept vases with the same title are numbered" {
   tab = open_after_four_rounds()
-  expect lines(tab) == [title, "{title} (2)", "{title} (3)"]
-}
-
-fn lines(tab: BrowserTab) -> List<Text> {
-  tab.click("My other vases")
-  found = tab.texts(css(".kept .open"))
-  tab.press("escape")
-  found
-}
-
-fn open_with_kept(kept: [Design]) -> BrowserTab {
-  tab = open_page()
-  tab.store(
-    :unsent,
-    "shelf",
-    `{"current":{},"others":[` + kept.map(it => json.encode(it)).join(",") + "]}",
-  )
-  tab
+  expect menu(tab) == [title, "{title} (2)", "{title} (3)"]
 }
 
 // Whether every corner of a picture's path is on this face's profile, from the throat to the crown.
@@ -80,11 +63,12 @@ fn pictured(tab: BrowserTab) -> List<Text> {
 
 test "each line shows its own two profiles, whichever they are" {
   pairs = Preset.all.flat_map(first => Preset.all.map(second => (first, second)))
-  tab = open_with_kept(pairs.map(((first, second)) => Design {
+  kept = pairs.map(((first, second)) => Design {
     first: Person { face: first.face() },
     second: Person { face: second.face() },
-  }))
+  })
 
+  tab = open_saved(shelf_text(Design {}, kept))
   expect pictured(tab) == pairs.map(((first, second)) => "{first.label} {second.label}")
 }
 
@@ -97,14 +81,13 @@ test "removing a kept vase is one step, which outlasts a reload, and the menu go
   set_time_limit(120s)
   tab = open_after_four_rounds()
   remove_line(tab, "{title} (2)")
-  expect lines(tab) == [title, "{title} (2)"]
-    and pictured(tab) == ["Another Craggy", "Another Even"]
+  expect menu(tab) == [title, "{title} (2)"] and pictured(tab) == ["Another Craggy", "Another Even"]
   expect tab.is_visible("Removed that vase. Undo puts it back.") and tab.value("Nose tilt") == "33"
   tab.click(role(:tab, "Bo"))
   expect tab.attribute("Button", "aria-pressed") == "true"
 
   tab.click("Undo")
-  expect lines(tab) == [title, "{title} (2)", "{title} (3)"]
+  expect menu(tab) == [title, "{title} (2)", "{title} (3)"]
   expect pictured(tab) == ["Another Craggy", "Another Full", "Another Even"]
   tab.click("Redo")
   tab.reload()
@@ -114,32 +97,28 @@ test "removing a kept vase is one step, which outlasts a reload, and the menu go
   expect not tab.is_visible("My other vases") and tab.value("Nose tilt") == "33"
 }
 
-fn named(name: Str) -> Design { Design { first: Person { name, face: Face {} } } }
-
-fn title_for(name: Str) -> Text { "{name} and Second face · Cobalt, 180 mm" }
-
 test "of two kept vases that are exactly alike, only the chosen one goes" {
-  tab = open_with_kept(["Ada", "Bo", "Ada"].map(name => named(name)))
+  tab = open_saved(shelf_text(Design {}, ["Ada", "Bo", "Ada"].map(name => named(name))))
   remove_line(tab, "{title_for("Ada")} (2)")
-  expect lines(tab) == ["Ada", "Bo"].map(name => title_for(name))
+  expect menu(tab) == titles_for(["Ada", "Bo"])
 }
 
 test "a kept vase can be removed by touch or by keyboard, and isn't opened" {
-  tab = open_with_kept([named("Ada"), named("Bo")])
+  tab = open_saved(shelf_text(Design {}, [named("Ada"), named("Bo")]))
   tab.tap("My other vases")
   tab.tap("Remove {title_for("Ada")}")
-  expect lines(tab) == [title_for("Bo")]
+  expect menu(tab) == [title_for("Bo")]
   tab.press_in("My other vases", "enter")
   tab.press("down")
   expect tab.is_focused("Remove {title_for("Bo")}")
   tab.press("enter")
   expect not tab.is_visible("My other vases") and tab.value("Name") == ""
   tab.press("ctrl+z")
-  expect lines(tab) == [title_for("Bo")]
+  expect menu(tab) == [title_for("Bo")]
 }
 
 test "a vase that one tab removes stays removed, whatever another goes on to do" {
-  one = open_with_kept(["Ada", "Bo", "Cy"].map(name => named(name)))
+  one = open_saved(shelf_text(Design {}, ["Ada", "Bo", "Cy"].map(name => named(name))))
   other = open_page()
   other.type("Throat", "10")
   other.click("My other vases")
@@ -148,14 +127,14 @@ test "a vase that one tab removes stays removed, whatever another goes on to do"
   expect one.is_disabled("Undo")
   one.type("Throat", "20")
   expect other.is_disabled("Undo") and other.value("Throat") == "20"
-  for tab in [one, other] { expect lines(tab) == [title_for("Cy")] }
+  for tab in [one, other] { expect menu(tab) == [title_for("Cy")] }
 }
 
 test "a menu that's longer than a phone's screen scrolls to its last vase" {
-  tab = open_with_kept(List.filled_by(30, i => named("Ada {i}")))
+  tab = open_saved(shelf_text(Design {}, List.filled_by(30, i => named("Ada {i}"))))
   tab.resize(320, 600)
   tab.click("My other vases")
   expect are_apart(tab.bounding_boxes(css(".kept .cameo, .kept .remove")))
   tab.click("Remove {title_for("Ada 29")}")
-  expect lines(tab) == List.filled_by(29, i => title_for("Ada {i}"))
+  expect menu(tab) == List.filled_by(29, i => title_for("Ada {i}"))
 }

@@ -1,7 +1,8 @@
 import test_tabs { BrowserTab, css, role, wait }
 import ./face { Face }
-import ./looking { canvas, hold_flower, open_page, shows_profile }
+import ./looking { canvas, reports, shows_profile }
 import ./presets { Preset }
+import ./visiting { hold_flower, open_page }
 
 with test_tabs
 
@@ -71,8 +72,6 @@ test "the vase takes the glaze that's chosen" {
   color = tab.color_at(canvas, 325.0, 270.0)
   expect color.r > 2 * color.b and color.r > 2 * color.g
 }
-
-fn reports(tab: BrowserTab) -> List<Text> { tab.texts(css(".checks p")) }
 
 test "holding a flower starts off, and moves the first pair apart until it's switched off again" {
   tab = open_page()

@@ -1,12 +1,12 @@
 import test_tabs { css, role }
 import ./design { Design }
-import ./links
-import ./looking { open_page }
+import ./samples { link_to }
+import ./visiting { open_page }
 
 with test_tabs
 
 test "how a shared vase is looked at doesn't take it up, and isn't saved" {
-  tab = open_page("/#{links.fragment_for(Design { glaze: :honey })}")
+  tab = open_page(link_to(Design { glaze: :honey }))
   tab.click(role(:tab, "Slices"))
   tab.click("Hide faces")
   tab.type("Stack up to slice", "23")

@@ -2,12 +2,11 @@ import codec
 import json
 import sha256
 import test_tabs { BrowserTab, css, open_blank_tab, open_tab, role, wait }
-import ./design { Design, Person }
-import ./face { Face }
-import ./links
-import ./looking { hold_flower, open_page }
-import ./presets { Preset }
-import ./shelf { Damage, Fate, saved_after, vase_of }
+import ./design { Design }
+import ./looking { dowel_shown, menu, tube_shown }
+import ./samples { craggy, link_to, link_with, named, shelf_text, shelf_with, titles_for }
+import ./shelf { Damage, Fate, damaged_shelf }
+import ./visiting { copy_address, hold_flower, open_page, open_saved }
 
 with test_tabs
 
@@ -70,11 +69,10 @@ test "two tabs share a design, and neither can undo the other's work" {
 fn open_shared() -> BrowserTab {
   sender = open_page()
   sender.type("Name", "Ada")
-  sender.click("Copy link")
-  link = sender.copied() else panic("nothing was copied")
+  link = copy_address(sender)
   tab = open_tab("/", browser: "friend")
   tab.type("Name", "Bo")
-  tab.visit("/#{link.cut('#').1 else ""}")
+  tab.visit(link)
   expect tab.value("Name") == "Ada" and tab.is_visible("A shared vase")
   tab
 }
@@ -143,7 +141,7 @@ test "every vase that you've worked on can be opened again, once Undo has forgot
   var tab = open_page()
   tab.type("Name", "Ada")
   for name in ["Bo", "Cy"] {
-    tab.visit("/#{links.fragment_for(Design { first: Person { name, face: Face {} } })}")
+    tab.visit(link_to(named(name)))
     use(control, tab)
   }
 
@@ -158,7 +156,7 @@ test "every vase that you've worked on can be opened again, once Undo has forgot
 }
 
 test "someone with no vase of their own has none put aside" {
-  tab = open_page("/#{links.fragment_for(Design { glaze: :honey })}")
+  tab = open_page(link_to(Design { glaze: :honey }))
   tab.type("Throat", "10")
   expect tab.value("Throat") == "10" and not tab.is_visible("My other vases")
 }
@@ -214,19 +212,20 @@ test "whatever was saved, the page either opens it or says that it couldn't, and
     (good_shelf.replace("[]", "[{bad_design}]"), none, "Bo", [some_lost_notice]),
     (good_shelf.replace("[]", "7"), none, "Bo", [some_lost_notice]),
     ("\{\"others\":[{good_design}]}", good_design, "", [some_lost_notice]),
-    ("\{\"current\":{bad_design},\"others\":[{bad_design}]}", good_design, "Ada", [short_notice]),
+    (shelf_with(bad_design, [bad_design]), good_design, "Ada", [short_notice]),
     (good_shelf.first_bytes(30), none, "", [lost_notice]),
     ("", none, "", [lost_notice]),
     ("null", bad_design, "", [lost_notice]),
     ("[]", good_design, "Ada", [short_notice]),
   ]
-  (shelf_text, design_text, name, expected) = each(cases)
+  (shelf_saved, design_saved, name, expected) = each(cases)
   tab = open_page()
-  tab.store(:unsent, "shelf", shelf_text, is_heard: false)
-  tab.store(:local, "design", design_text, is_heard: false)
+  tab.store(:unsent, "shelf", shelf_saved, is_heard: false)
+  tab.store(:local, "design", design_saved, is_heard: false)
   tab.reload()
   expect tab.value("Name") == name and notices(tab) == expected
-  expect tab.stored(:unsent, "shelf") == shelf_text and tab.stored(:local, "design") == design_text
+  expect tab.stored(:unsent, "shelf") == shelf_saved
+    and tab.stored(:local, "design") == design_saved
 }
 
 test "vases that another tab makes unreadable say so, until that's dismissed" {
@@ -241,7 +240,7 @@ test "vases that another tab makes unreadable say so, until that's dismissed" {
 }
 
 test "a shared vase isn't called new, but doesn't hide that yours couldn't be read" {
-  tab = open_page("/#{links.fragment_for(Design { glaze: :honey })}")
+  tab = open_page(link_to(Design { glaze: :honey }))
   tab.store(:unsent, "shelf", "[]", is_heard: false)
   tab.reload()
   expect notices(tab) == [short_notice]
@@ -249,21 +248,12 @@ test "a shared vase isn't called new, but doesn't hide that yours couldn't be re
   expect tab.is_visible(lost_notice)
 }
 
-// The tube's width and length, or none if the switch is off.
-fn tube_shown(tab: BrowserTab) -> (Text, Text)? {
-  tab.click(role(:tab, "Vase"))
-  if not tab.is_checked("Hold a flower") { return none }
-  (tab.value("Tube width"), tab.value("Tube length"))
-}
-
 test "the tube outlasts a reload, goes in a link, and is remembered while it's switched off" {
   tab = open_page()
   hold_flower(tab, 20, 75)
   tab.reload()
   expect tube_shown(tab) == ("20", "75")
-  tab.click("Copy link")
-  link = tab.copied() else panic("nothing was copied")
-  expect tube_shown(open_tab("/#{link.cut('#').1 else ""}", browser: "friend")) == ("20", "75")
+  expect tube_shown(open_tab(copy_address(tab), browser: "friend")) == ("20", "75")
 
   // This is the digest of the first design's file, from before there were tubes.
   tab.click("Hold a flower")
@@ -295,15 +285,10 @@ test "the switch and each of the tube's sizes are a step for Undo" {
 const tubeless_design = `{"first":{"name":"Ada","face":{"throat":7}},"second":{"name":"","face":{}},"proportions":{"height_mm":150,"spacing":55},"glaze":"honey","thickness":3000,"paper":"a4"}`
 
 test "links and saved vases from before there were tubes open with the switch off" {
-  tab = open_page("/#{codec.base64_url(tubeless_design)}")
+  tab = open_page(link_with(tubeless_design))
   expect tab.value("Name") == "Ada" and tube_shown(tab) is none
-  others = ["Bo", "Cy"].map(name => tubeless_design.replace("Ada", name)).join(",")
-  tab.store(
-    :unsent,
-    "shelf",
-    "\{\"current\":{tubeless_design},\"others\":[{others}]}",
-    is_heard: false,
-  )
+  others = ["Bo", "Cy"].map(name => tubeless_design.replace("Ada", name))
+  tab.store(:unsent, "shelf", shelf_with(tubeless_design, others), is_heard: false)
   tab.click("Back to mine")
   tab.reload()
   expect tube_shown(tab) is none and tab.value("Height") == "150" and notices(tab) == []
@@ -312,14 +297,9 @@ test "links and saved vases from before there were tubes open with the switch of
 
 test "a link whose tube is out of range is damaged" {
   size = each(`"width_mm":26`, `"length_mm":49`)
-  tab = open_page("/#{codec.base64_url("\{\"holds_flower\":true,\"tube\":\{{size}}}")}")
+  tab = open_page(link_with("\{\"holds_flower\":true,\"tube\":\{{size}}}"))
   expect tab.is_visible("That link is damaged, so this is your own vase.")
   expect tube_shown(tab) is none
-}
-
-fn dowel_shown(tab: BrowserTab) -> Text? {
-  tab.click(role(:tab, "Slices"))
-  tab.attribute("Dowel width", "aria-valuetext")
 }
 
 test "the dowel outlasts a reload, goes in a link, and is a step for Undo" {
@@ -328,9 +308,7 @@ test "the dowel outlasts a reload, goes in a link, and is a step for Undo" {
   tab.type("Dowel width", "95")
   tab.reload()
   expect dowel_shown(tab) == "9.5 mm"
-  tab.click("Copy link")
-  link = tab.copied() else panic("nothing was copied")
-  expect dowel_shown(open_tab("/#{link.cut('#').1 else ""}", browser: "friend")) == "9.5 mm"
+  expect dowel_shown(open_tab(copy_address(tab), browser: "friend")) == "9.5 mm"
   tab.type("Dowel width", "40")
   tab.click("Undo")
   expect dowel_shown(tab) == "9.5 mm"
@@ -343,10 +321,10 @@ test "links and saved vases from before the dowel had a width open at 6 mm" {
     `"a4"`,
     `"a4","holds_flower":true,"tube":{"width_mm":20,"length_mm":75}`,
   )
-  tab = open_page("/#{codec.base64_url(older)}")
+  tab = open_page(link_with(older))
   expect tab.value("Name") == "Ada" and dowel_shown(tab) == "6 mm"
-  others = ["Bo", "Cy"].map(name => older.replace("Ada", name)).join(",")
-  tab.store(:unsent, "shelf", "\{\"current\":{older},\"others\":[{others}]}", is_heard: false)
+  others = ["Bo", "Cy"].map(name => older.replace("Ada", name))
+  tab.store(:unsent, "shelf", shelf_with(older, others), is_heard: false)
   tab.click("Back to mine")
   tab.reload()
   expect dowel_shown(tab) == "6 mm" and tube_shown(tab) == ("20", "75") and notices(tab) == []
@@ -354,98 +332,71 @@ test "links and saved vases from before the dowel had a width open at 6 mm" {
 }
 
 test "a link whose dowel is out of range is damaged" {
-  tab = open_page("/#{codec.base64_url("\{\"dowel\":\{\"width_tenths\":{each(29, 131)}}}")}")
+  tab = open_page(link_with("\{\"dowel\":\{\"width_tenths\":{each(29, 131)}}}"))
   expect tab.is_visible("That link is damaged, so this is your own vase.")
   expect dowel_shown(tab) == "6 mm"
-}
-
-fn craggy(take changed: Design) -> Design {
-  changed.first.face = Preset.craggy.face()
-  changed
-}
-
-fn saved_text(open: Design, kept: [Design]) -> Text {
-  "\{\"current\":{json.encode(open)},\"others\":{json.encode(kept.map(it => copy it))}}"
-}
-
-fn open_saved(text: Str, address: Str = "/") -> BrowserTab {
-  tab = open_page(address)
-  tab.store(:unsent, "shelf", text, is_heard: false)
-  tab.reload()
-  tab
-}
-
-// The first name on each line of "My other vases".
-fn menu(tab: BrowserTab) -> List<Text> {
-  if not tab.is_visible("My other vases") { return [] }
-  tab.click("My other vases")
-  lines = tab.texts(css(".kept .open"))
-  tab.press("escape")
-  lines.map(line => copy line.cut_text(" and ").0)
 }
 
 test "changing a link to your own vase keeps that vase as it was" {
   tab = open_page()
   tab.type("Name", "Ann")
-  tab.click("Copy link")
-  link = tab.copied() else panic("nothing was copied")
-  tab.visit("/#{link.cut('#').1 else ""}")
+  tab.visit(copy_address(tab))
   tab.click("Craggy")
   tab.reload()
-  expect tab.attribute("Craggy", "aria-pressed") == "true" and menu(tab) == ["Ann"]
+  expect tab.attribute("Craggy", "aria-pressed") == "true" and menu(tab) == titles_for(["Ann"])
   tab.click("My other vases")
   tab.click(css(".kept .open"))
   expect tab.value("Name") == "Ann" and tab.attribute("Roman", "aria-pressed") == "true"
 }
 
 test "changing a link to a kept vase keeps that too, in its place" {
-  (ann, bea, cy) = (vase_of("Ann"), vase_of("Bea"), vase_of("Cy"))
-  tab = open_saved(saved_text(ann, [bea, cy]), "/#{links.fragment_for(bea)}")
+  (ann, bea, cy) = (named("Ann"), named("Bea"), named("Cy"))
+  tab = open_saved(shelf_text(ann, [bea, cy]), link_to(bea))
   tab.click("Craggy")
   tab.reload()
-  expect menu(tab) == ["Ann", "Bea", "Cy"]
-  expect tab.stored(:unsent, "shelf") == saved_text(craggy(bea), [ann, bea, cy])
+  expect menu(tab) == titles_for(["Ann", "Bea", "Cy"])
+  expect tab.stored(:unsent, "shelf") == shelf_text(craggy(bea), [ann, bea, cy])
 }
 
 // These few vases give every way that a link's can be like the open one, a kept one or the first.
 test "whatever the link, changing its vase keeps all that you had, and Undo takes it all back" {
   set_time_limit(240s)
-  (first, ann, bea) = (Design {}, vase_of("Ann"), vase_of("Bea"))
+  (first, ann, bea) = (Design {}, named("Ann"), named("Bea"))
   shelves: List<(Design, List<Design>)> = [
     (first, []),
     (first, [ann]),
     (ann, [bea, first, ann, bea]),
   ]
   (open, kept) = each(shelves)
-  linked = each(first, ann, bea, vase_of("Cy"))
-  tab = open_saved(saved_text(open, kept), "/#{links.fragment_for(linked)}")
+  linked = each(first, ann, bea, named("Cy"))
+  tab = open_saved(shelf_text(open, kept), link_to(linked))
   tab.click("Craggy")
   had: List<Design> = if open == first { kept } else { [open] + kept }
-  expect tab.stored(:unsent, "shelf") == saved_text(craggy(linked), had)
+  expect tab.stored(:unsent, "shelf") == shelf_text(craggy(linked), had)
   while tab.is_enabled("Undo") { tab.click("Undo") }
-  expect tab.stored(:unsent, "shelf") == saved_text(open, kept)
+  expect tab.stored(:unsent, "shelf") == shelf_text(open, kept)
 }
 
 test "a vase that's opened from the menu leaves it, and changing it keeps no copy" {
-  (ann, bea, cy) = (vase_of("Ann"), vase_of("Bea"), vase_of("Cy"))
-  tab = open_saved(saved_text(ann, [bea, cy]))
+  (ann, bea, cy) = (named("Ann"), named("Bea"), named("Cy"))
+  tab = open_saved(shelf_text(ann, [bea, cy]))
   tab.click("My other vases")
   tab.click(bea.title())
   tab.click("Craggy")
-  expect tab.stored(:unsent, "shelf") == saved_text(craggy(bea), [ann, cy])
+  expect tab.stored(:unsent, "shelf") == shelf_text(craggy(bea), [ann, cy])
 }
 
 // Ann's vase is open, and one of the six is 999 mm tall.
 fn six_with_damage_to(name: Str) -> Text {
-  whole = saved_text(vase_of("Ann"), ["Bea", "Cy", "Di", "Ed", "Flo"].map(it => vase_of(it)))
-  sound = json.encode(vase_of(name))
+  whole = shelf_text(named("Ann"), ["Bea", "Cy", "Di", "Ed", "Flo"].map(it => named(it)))
+  sound = json.encode(named(name))
   whole.replace(sound, sound.replace(`"height_mm":180`, `"height_mm":999`))
 }
 
 test "one damaged vase leaves the others in the menu, before and after the next change" {
   text = six_with_damage_to("Di")
   tab = open_saved(text)
-  expect tab.value("Name") == "Ann" and menu(tab) == ["Bea", "Cy", "Ed", "Flo"]
+  expect tab.value("Name") == "Ann" and menu(tab) == titles_for(["Bea", "Cy", "Ed", "Flo"])
   wait(1m)
   expect notices(tab) == [some_lost_notice] and tab.stored(:unsent, "shelf") == text
   tab.click("Craggy")
@@ -453,14 +404,15 @@ test "one damaged vase leaves the others in the menu, before and after the next 
   tab.click("Dismiss")
   expect notices(tab) == []
   tab.reload()
-  expect menu(tab) == ["Bea", "Cy", "Ed", "Flo"] and notices(tab) == []
+  expect menu(tab) == titles_for(["Bea", "Cy", "Ed", "Flo"]) and notices(tab) == []
 }
 
 test "if the open vase is damaged, the page starts a new one, with the rest in the menu" {
   text = six_with_damage_to("Ann")
   tab = open_saved(text)
   expect tab.value("Name") == "" and tab.attribute("Roman", "aria-pressed") == "true"
-  expect menu(tab) == ["Bea", "Cy", "Di", "Ed", "Flo"] and notices(tab) == [some_lost_notice]
+  expect menu(tab) == titles_for(["Bea", "Cy", "Di", "Ed", "Flo"])
+    and notices(tab) == [some_lost_notice]
   tab.store(:unsent, "shelf", text.first_bytes(10), is_heard: false)
   tab.reload()
   expect menu(tab) == [] and notices(tab) == [lost_notice]
@@ -471,7 +423,7 @@ test "sound vases are saved again, between every kind of damage, and the damaged
   damaged = Damage.all.map(damage => Fate.damaged(damage)) + [Fate.null]
   (open, kept) =
     (each(Fate.sound, Fate.null), each(damaged, damaged.flat_map(fate => [fate, :sound])))
-  (text, sound) = saved_after(open, kept)
+  (text, sound) = damaged_shelf(open, kept)
   (notice, aside) = if open == :sound or not sound.is_empty() {
     (some_lost_notice, "shelf.replaced")
   } else {
@@ -481,31 +433,32 @@ test "sound vases are saved again, between every kind of damage, and the damaged
   tab = open_saved(text)
   expect notices(tab) == [notice] and tab.stored(:unsent, "shelf") == text
   tab.click("Craggy")
-  changed = craggy(if open == :sound { vase_of("Ann") } else { Design {} })
-  expect tab.stored(:unsent, "shelf") == saved_text(changed, sound)
+  changed = craggy(if open == :sound { named("Ann") } else { Design {} })
+  expect tab.stored(:unsent, "shelf") == shelf_text(changed, sound)
   expect tab.stored(:unsent, aside) == text
 }
 
 test "changing a link's vase keeps what's left of a damaged shelf, and so does Undo" {
-  tab = open_saved(six_with_damage_to("Di"), "/#{links.fragment_for(vase_of("Bea"))}")
+  tab = open_saved(six_with_damage_to("Di"), link_to(named("Bea")))
   expect notices(tab) == [some_lost_notice]
   tab.click("Craggy")
-  expect menu(tab) == ["Ann", "Bea", "Cy", "Ed", "Flo"] and tab.count(css(".toast")) == 1
+  expect menu(tab) == titles_for(["Ann", "Bea", "Cy", "Ed", "Flo"])
+    and tab.count(css(".toast")) == 1
   for _ in 0..2 { tab.click("Undo") }
-  expect tab.value("Name") == "Ann" and menu(tab) == ["Bea", "Cy", "Ed", "Flo"]
+  expect tab.value("Name") == "Ann" and menu(tab) == titles_for(["Bea", "Cy", "Ed", "Flo"])
 }
 
 test "every tab follows a shelf that's damaged while it's open, and a change in one mends both" {
   (one, other) = (open_page(), open_page())
   one.type("Throat", "10")
   one.store(:unsent, "shelf", six_with_damage_to("Di"))
-  expect menu(one) == ["Bea", "Cy", "Ed", "Flo"] and one.is_disabled("Undo")
+  expect menu(one) == titles_for(["Bea", "Cy", "Ed", "Flo"]) and one.is_disabled("Undo")
   one.store(:unsent, "shelf", six_with_damage_to("Cy"))
-  expect menu(one) == ["Bea", "Di", "Ed", "Flo"] and notices(one) == [some_lost_notice]
+  expect menu(one) == titles_for(["Bea", "Di", "Ed", "Flo"]) and notices(one) == [some_lost_notice]
   other.click("My other vases")
-  other.click("Remove {vase_of("Ed").title()}")
+  other.click("Remove {named("Ed").title()}")
   for tab in [one, other] {
-    expect tab.value("Name") == "Ann" and menu(tab) == ["Bea", "Di", "Flo"]
+    expect tab.value("Name") == "Ann" and menu(tab) == titles_for(["Bea", "Di", "Flo"])
   }
 }
 
@@ -514,7 +467,7 @@ test "Undo and Redo are off while a link's vase shows, and come back with your o
   tab.type("Throat", "10")
   tab.type("Throat", "20")
   tab.click("Undo")
-  tab.visit("/#{links.fragment_for(vase_of("Bea"))}")
+  tab.visit(link_to(named("Bea")))
   expect tab.is_disabled("Undo") and tab.is_disabled("Redo")
   before = tab.stored(:unsent, "shelf")
   tab.press_in("Throat", "ctrl+z")
@@ -527,11 +480,11 @@ test "Undo and Redo are off while a link's vase shows, and come back with your o
 }
 
 test "opening a kept vase takes its copies off the menu, and one Undo puts them back" {
-  (ann, bea, cy) = (vase_of("Ann"), vase_of("Bea"), vase_of("Cy"))
-  tab = open_saved(saved_text(ann, [bea, cy, bea]))
+  (ann, bea, cy) = (named("Ann"), named("Bea"), named("Cy"))
+  tab = open_saved(shelf_text(ann, [bea, cy, bea]))
   tab.click("My other vases")
   tab.click("{bea.title()} (2)")
-  expect tab.value("Name") == "Bea" and menu(tab) == ["Ann", "Cy"]
+  expect tab.value("Name") == "Bea" and menu(tab) == titles_for(["Ann", "Cy"])
   tab.click("Undo")
-  expect tab.value("Name") == "Ann" and menu(tab) == ["Bea", "Cy", "Bea"]
+  expect tab.value("Name") == "Ann" and menu(tab) == [bea.title(), cy.title(), "{bea.title()} (2)"]
 }
