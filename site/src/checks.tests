@@ -1,16 +1,12 @@
-import test_tabs { BrowserTab, role }
+import test_tabs { css, role }
+import ./design { Design, Person }
+import ./face { Face }
 import ./looking { reports }
-import ./reading { length }
-import ./visiting { hold_flower, open_page, saved_drawing }
+import ./outline { Proportions }
+import ./samples { link_to }
+import ./visiting { hold_flower, open_page, open_slices, saved_drawing }
 
 with test_tabs
-
-// How far across a slice is in the SVG file, along the first face's way and the second's.
-fn size_of_slice(tab: BrowserTab, number: Int) -> (F64, F64) {
-  tab.click(role(:tab, "Slices"))
-  edge = saved_drawing(tab).pieces()[number - 1].edge
-  (2.0 * length(edge, "rx"), 2.0 * length(edge, "ry"))
-}
 
 test "a thick dowel moves one pair, while the slice under the well moves the other" {
   tab = open_page()
@@ -27,7 +23,7 @@ test "a thick dowel moves one pair, while the slice under the well moves the oth
     "25.1 mm across at its narrowest. The first pair moved 10.1 mm apart. The second pair moved 3.4 mm apart.",
     "It can lean 32° without toppling.",
   ]
-  expect size_of_slice(tab, 30) == (31.0, 31.0)
+  expect saved_drawing(tab).size_of_slice(30) == (31.0, 31.0)
 }
 
 test "the slice under the well moves one pair, while the well's wall moves the other" {
@@ -37,7 +33,8 @@ test "the slice under the well moves one pair, while the well's wall moves the o
     "39.8 mm across at its narrowest. The first pair moved 12.2 mm apart. The second pair moved 1.4 mm apart.",
     "It can lean 33° without toppling.",
   ]
-  expect size_of_slice(tab, 28).0 == 40.0
+  tab.click(role(:tab, "Slices"))
+  expect saved_drawing(tab).size_of_slice(28).0 == 40.0
 }
 
 test "a thick dowel can call for a wider foot, and move no faces" {
@@ -58,4 +55,22 @@ test "a thick dowel can call for a wider foot, and move no faces" {
   tab.click(role(:tab, "Slices"))
   tab.type("Dowel width", "130")
   expect reports(tab) == [neck, "It can lean 23° without toppling. The foot was made 1 mm wider."]
+}
+
+test "the slices that are saved for a top-heavy stack can lean as far as the page says" {
+  person = Person { face: Face { forehead: -50, chin_jut: 50, throat: 50 } }
+  proportions = Proportions { height_mm: 115, spacing: 0 }
+  tab = open_slices(link_to(Design { first: person, second: person, proportions }))
+  tab.type("Cardboard thickness", "6000")
+  expect tab.texts(css("#foot p"))
+    == ["It can lean 23° without toppling. The foot was made 10 mm wider."]
+  expect saved_drawing(tab).tipping_degrees(6.0, 20, 1.0).is_near(23.61, 0.01)
+}
+
+test "a neck that's too thin for the dowel is widened, and the page says so" {
+  tab = open_slices(link_to(Design { proportions: Proportions { height_mm: 150 } }))
+  expect tab.texts(css("#neck p")) == ["23.1 mm across at its narrowest."]
+  tab.type("Dowel width", "130")
+  expect tab.texts(css("#neck p"))
+    == ["27 mm across at its narrowest. The first pair moved 4 mm apart."]
 }

@@ -74,7 +74,7 @@ test "every layer has a piece, with a hole in its middle, a mark and its number"
 }
 
 // The narrowest well is 11 mm wide, so these dowels are thinner than it, the same and thicker.
-test "so has every layer of the thinnest neck, on any dowel" {
+test "every layer of the thinnest neck has a marked and numbered piece, on any dowel" {
   person = Person { face: Face { nose_length: 50 } }
   expect_marked_pieces(Design {
     first: person,
@@ -105,7 +105,7 @@ test "every piece rests on what's below it, over a ring that's 7 mm wide" (desig
 }
 
 // Few generated designs have their well's floor near the noses. These move it up past them.
-test "so does every piece of a vase with steep noses, wherever its well starts" {
+test "every piece of a vase with steep noses rests on a 7 mm ring, wherever its well starts" {
   steep = Face { nose_root: -50, nose_bridge: 50, nose_length: 50, nose_height: 50, nose_tilt: 50 }
   (first, second) = each((steep, Face {}), (Face {}, steep))
   expect_wide_joints(Design {
@@ -299,7 +299,7 @@ test "stacks that only just stand are steady on the thickest dowel, and without 
 }
 
 // These digests are of files that the page wrote before a vase could hold a flower.
-test "with the switch off, the file is as it always was, whatever tube is remembered" (tube: Tube) {
+test "with no flower, the SVG file is as it always was, whatever tube is remembered" (tube: Tube) {
   heavy = Person { face: Face { forehead: -50, chin_jut: 50, throat: 50, nose_length: 50 } }
   tall = Proportions { height_mm: 220, spacing: 0 }
   short = Proportions { height_mm: 115, spacing: 0 }
@@ -316,7 +316,7 @@ test "with the switch off, the file is as it always was, whatever tube is rememb
 }
 
 // These digests are of files that the page wrote before the dowel had a width.
-test "with a 6 mm dowel, the file of a vase with a well is as it always was" {
+test "with a 6 mm dowel, the SVG file of a vase with a well is as it always was" {
   heavy = Person { face: Face { forehead: -50, chin_jut: 50, throat: 50, nose_length: 50 } }
   proportions = Proportions { height_mm: 115, spacing: 0 }
   tube = Tube { width_mm: 10, length_mm: 50 }

@@ -65,3 +65,12 @@ pub fn is_inside(inner: BoundingBox, outer: BoundingBox) -> Bool {
 pub fn are_apart(boxes: [BoundingBox]) -> Bool {
   boxes.all(box => boxes.count(other => box.overlaps(other)) == 1)
 }
+
+pub const lost_notice: Text = "Your saved vases couldn’t be read, so this is a new one."
+pub const short_notice: Text = "Your saved vases couldn’t be read."
+pub const some_lost_notice: Text = "Some of your saved vases couldn’t be read."
+
+// Which of the notices about damaged storage are showing.
+pub fn notices(tab: BrowserTab) -> List<Text> {
+  [lost_notice, short_notice, some_lost_notice].filter(notice => tab.is_visible(notice))
+}

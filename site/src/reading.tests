@@ -63,6 +63,12 @@ fn elements_in(svg: Str) -> List<Element> {
 
 pub fn Drawing.pieces(self) -> List<Piece> { @pages.flat_map(page => page.pieces) }
 
+// How far across a slice is, along the first face's way and the second's.
+pub fn Drawing.size_of_slice(self, number: Int) -> (F64, F64) {
+  edge = @pieces()[number - 1].edge
+  (2.0 * length(edge, "rx"), 2.0 * length(edge, "ry"))
+}
+
 pub fn length(tag: Tag, name: Str) -> F64 { number_in(tag.get(name) else "") }
 
 fn number_in(word: Str) -> F64 { word.to_float() else panic("that isn't a number") }

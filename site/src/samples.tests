@@ -40,3 +40,6 @@ pub fn blend() -> List<u8> {
     + "YGD4zwAm/v9nAAAT+gP9AIvz3gAAAABJRU5ErkJggg=="
   codec.from_base64(text) else panic("it's base64")
 }
+
+// The text of a design from before there were tubes.
+pub const tubeless_design = `{"first":{"name":"Ada","face":{"throat":7}},"second":{"name":"","face":{}},"proportions":{"height_mm":150,"spacing":55},"glaze":"honey","thickness":3000,"paper":"a4"}`

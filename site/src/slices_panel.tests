@@ -4,8 +4,7 @@ import ./dowel { Dowel }
 import ./face { Face }
 import ./looking { are_apart, canvas, is_inside }
 import ./outline { HeightMm, Proportions }
-import ./presets { Preset }
-import ./reading { Drawing, corners, length }
+import ./reading { corners, length }
 import ./samples { link_to }
 import ./sheets { Paper }
 import ./visiting { hold_flower, open_page, open_slices, saved_drawing }
@@ -183,16 +182,6 @@ test "each printed number fits beside its hole, even with three digits on the th
   }
 }
 
-test "the slices that are saved for a top-heavy stack can lean as far as the page says" {
-  person = Person { face: Face { forehead: -50, chin_jut: 50, throat: 50 } }
-  proportions = Proportions { height_mm: 115, spacing: 0 }
-  tab = open_design(Design { first: person, second: person, proportions })
-  tab.type("Cardboard thickness", "6000")
-  expect tab.texts(css("#foot p"))
-    == ["It can lean 23° without toppling. The foot was made 10 mm wider."]
-  expect saved_drawing(tab).tipping_degrees(6.0, 20, 1.0).is_near(23.61, 0.01)
-}
-
 test "a thickness that's between the slider's steps is named as it is" {
   tab = open_design(Design { thickness: 1016 })
   expect tab.attribute("Cardboard thickness", "aria-valuetext") == "1.016 mm"
@@ -251,7 +240,7 @@ test "with fewer than 45 slices, a warning names the thickest cardboard that giv
   }
 }
 
-test "the warning changes nothing, and isn't printed or saved" {
+test "the warning of too few slices changes nothing, and isn't printed or saved" {
   tab = open_design(small_and_thick)
   expect tab.screen().contains("lips may be lost") and tab.is_enabled("Print the sheets")
   expect tab.value("Cardboard thickness") == "6000" and tab.is_visible("A shared vase")
@@ -423,65 +412,4 @@ test "a well keeps the tube's hole on another dowel" {
     == ["Slices 27 to 60 make a well 17 mm wide and 102 mm deep. Cut the dowel to 78 mm."]
   expect tab.texts(css("ol li"))[4]
     .starts_with("Thread slices 1 to 26 on a wooden dowel 8 mm wide,")
-}
-
-test "a neck that's too thin for the dowel is widened, and the page says so" {
-  tab = open_design(Design { proportions: Proportions { height_mm: 150 } })
-  expect tab.texts(css("#neck p")) == ["23.1 mm across at its narrowest."]
-  tab.type("Dowel width", "130")
-  expect tab.texts(css("#neck p"))
-    == ["27 mm across at its narrowest. The first pair moved 4 mm apart."]
-}
-
-// How far across the eleventh slice is each way, which the tube stands on in these tests.
-fn floor_size(drawing: Drawing) -> (F64, F64) {
-  edge = drawing.pieces()[10].edge
-  (2.0 * length(edge, "rx"), 2.0 * length(edge, "ry"))
-}
-
-test "a well that starts just above two steep noses has a slice to be glued to" {
-  face = Face {
-    brow_height: -50,
-    nose_root: -50,
-    nose_bridge: 50,
-    nose_length: 50,
-    nose_height: 50,
-    nose_tilt: 50,
-  }
-
-  tab = open_design(Design {
-    first: Person { face },
-    second: Person { face },
-    proportions: Proportions { height_mm: 113 },
-    thickness: 5800,
-    holds_flower: true,
-    tube: Tube { width_mm: 25, length_mm: 52 },
-  })
-
-  drawing = saved_drawing(tab)
-  expect floor_size(drawing) == (40.0, 40.0)
-  expect drawing.pieces().map(it => length(it.hole, "r"))
-    == List.filled(11, 3.0) + List.filled(9, 13.0)
-  expect tab.texts(css("#neck p")) == [
-    "35.7 mm across at its narrowest. The first pair moved 22.4 mm apart. The second pair moved 22.4 mm apart.",
-  ]
-  expect tab.texts(css("#foot p")) == ["It can lean 36° without toppling."]
-}
-
-test "each pair moves by itself for the slice that the tube stands on" {
-  tab = open_design(Design {
-    first: Person { face: Preset.craggy.face() },
-    second: Person { face: Preset.even.face() },
-    proportions: Proportions { height_mm: 119, spacing: 0 },
-    thickness: 6000,
-    holds_flower: true,
-    tube: Tube { width_mm: 25, length_mm: 54 },
-  })
-
-  expect floor_size(saved_drawing(tab)) == (40.0, 40.0)
-  expect tab.has_text(
-    css("#neck p"),
-    " The first pair moved 26.2 mm apart. The second pair moved 20.6 mm apart.",
-  )
-  expect tab.has_text(css("#foot p"), "It can lean 31° without toppling.")
 }

@@ -4,7 +4,7 @@ import ./face { Face }
 import ./looking { are_apart, menu }
 import ./presets { Preset }
 import ./profile { profile_of }
-import ./samples { link_to, named, shelf_text, title_for, titles_for }
+import ./samples { craggy, link_to, named, shelf_text, title_for, titles_for }
 import ./visiting { open_page, open_saved }
 
 with test_tabs
@@ -137,4 +137,23 @@ test "a menu that's longer than a phone's screen scrolls to its last vase" {
   expect are_apart(tab.bounding_boxes(css(".kept .cameo, .kept .remove")))
   tab.click("Remove {title_for("Ada 29")}")
   expect menu(tab) == List.filled_by(29, i => title_for("Ada {i}"))
+}
+
+test "a vase that's opened from the menu leaves it, and changing it keeps no copy" {
+  (ann, bea, cy) = (named("Ann"), named("Bea"), named("Cy"))
+  tab = open_saved(shelf_text(ann, [bea, cy]))
+  tab.click("My other vases")
+  tab.click(bea.title())
+  tab.click("Craggy")
+  expect tab.stored(:unsent, "shelf") == shelf_text(craggy(bea), [ann, cy])
+}
+
+test "opening a kept vase takes its copies off the menu, and one Undo puts them back" {
+  (ann, bea, cy) = (named("Ann"), named("Bea"), named("Cy"))
+  tab = open_saved(shelf_text(ann, [bea, cy, bea]))
+  tab.click("My other vases")
+  tab.click("{bea.title()} (2)")
+  expect tab.value("Name") == "Bea" and menu(tab) == titles_for(["Ann", "Cy"])
+  tab.click("Undo")
+  expect tab.value("Name") == "Ann" and menu(tab) == [bea.title(), cy.title(), "{bea.title()} (2)"]
 }

@@ -50,3 +50,18 @@ pub fn trace_photo(tab: BrowserTab, contents: [u8]) {
   tab.add_file("me.png", "image/png", contents)
   tab.type(css("input[type=file]"), "me.png")
 }
+
+// The first name on each vase that the page can still open. Each is opened in turn.
+pub fn names_kept(tab: BrowserTab) -> List<Text> {
+  tab.click(css("[role=tab]:first-of-type"))
+  var names: List<Text> = [tab.value("Name")]
+  while tab.is_visible("My other vases") {
+    tab.click("My other vases")
+    others = tab.texts(css(".kept .open"))
+    tab.click(others[others.size - 1])
+    names.push(tab.value("Name"))
+    if names.size > others.size { break }
+  }
+
+  names.sorted()
+}
