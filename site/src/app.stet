@@ -1,14 +1,14 @@
 // A vase whose outline shows one pair of faces, and then another as it turns.
 import site
 import widgets/shortcuts
-import widgets/toasts
 import ./bench { Bench }
 import ./checks { Checks }
+import ./history
+import ./notices { Notices }
 import ./slices_panel { Printout }
 import ./stage { Stage }
 import ./toolbar { Toolbar }
 import ./viewing
-import ./workshop
 
 // The kiln shades every pixel of every frame, and as JavaScript it can't keep up.
 const config = site.Config { base: "./", wasm: ["site/src/kiln"] }
@@ -25,8 +25,8 @@ view Page() {
 
   fn press(event: KeyEvent) {
     match @listener.press(event, commands) {
-      some(:undo) => workshop.step_back()
-      some(:redo) => workshop.step_forward()
+      some(:undo) => history.step_back()
+      some(:redo) => history.step_forward()
       none => {}
     }
   }
@@ -45,6 +45,6 @@ view Page() {
     </div>
     <Bench/>
     if viewing.step == :slices { <Printout/> }
-    <toasts.ToastList/>
+    <Notices/>
   </main>
 }

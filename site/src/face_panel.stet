@@ -2,6 +2,7 @@
 import ./cameo { Cameo }
 import ./design { Side, max_name_bytes }
 import ./face { Dial, Feature, max_setting }
+import ./history
 import ./photo_controls { PhotoDials }
 import ./portrait { Portrait }
 import ./presets { Preset }
@@ -23,7 +24,7 @@ pub view FacePanel(side: Side) {
             "name",
             it => it.person(side).name = value.first_bytes(max_name_bytes),
           )}
-          on.change={workshop.end_gesture()}
+          on.change={history.end_gesture()}
         />
       </label>
       <div class="presets" role="group" aria-label="Faces to start from">

@@ -6,6 +6,7 @@ import ./face { Face }
 import ./grips { Grip, grip_near }
 import ./head
 import ./photo_controls { PhotoButton }
+import ./history
 import ./photos
 import ./profile { Point }
 import ./surface
@@ -66,7 +67,7 @@ pub view Portrait(side: Side) {
   fn let_go(event: PointerEvent) {
     if @drag?.pointer != event.id { return }
     @drag = none
-    workshop.end_gesture()
+    history.end_gesture()
   }
 
   fn nudge_photo(event: KeyEvent) {

@@ -123,11 +123,11 @@ test "whatever the link, changing its vase keeps all that you had, and Undo take
     (ann, [bea, first, ann, bea]),
   ]
   (open, kept) = each(shelves)
-  linked = each(first, ann, bea, named("Cy"))
-  tab = open_saved(shelf_text(open, kept), link_to(linked))
+  sent = each(first, ann, bea, named("Cy"))
+  tab = open_saved(shelf_text(open, kept), link_to(sent))
   tab.click("Craggy")
   had: List<Design> = if open == first { kept } else { [open] + kept }
-  expect tab.stored(:unsent, "shelf") == shelf_text(craggy(linked), had)
+  expect tab.stored(:unsent, "shelf") == shelf_text(craggy(sent), had)
   while tab.is_enabled("Undo") { tab.click("Undo") }
   expect tab.stored(:unsent, "shelf") == shelf_text(open, kept)
 }

@@ -18,17 +18,16 @@ spec fn Shelf.has(self, design: Design) -> Bool { @current == design or @others.
 
 // Starts work on a vase from a link. That's about to be changed, so it can't stand in for one of
 // your own that's just like it.
-pub fn Shelf.adopt(edit self, linked: Design) {
+pub fn Shelf.take_up_link(edit self, linked: Design) {
   claim @current == linked
   claim @others
     == if old @current == Design {} { old @others } else { [old @current] + old @others }
 
-  if @current != Design {} { @others.insert(0, @current) }
-  @current = linked
+  @start_on(linked)
 }
 
 // Starts work on one of the others.
-pub fn Shelf.take_up(edit self, chosen: Design) {
+pub fn Shelf.open_kept(edit self, chosen: Design) {
   claim @current == chosen and not @others.has(chosen)
 
   // No work is lost. The vase that the page starts with is nobody's work.
@@ -36,8 +35,13 @@ pub fn Shelf.take_up(edit self, chosen: Design) {
     design == Design {} or @has(design) == (design == chosen or (old self).has(design))
   }
 
-  @adopt(chosen)
+  @start_on(chosen)
   @others.retain(other => other != chosen)
+}
+
+fn Shelf.start_on(edit self, design: Design) {
+  if @current != Design {} { @others.insert(0, @current) }
+  @current = design
 }
 
 // This goes by place, since two of the others can be alike in every way.

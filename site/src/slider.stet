@@ -1,6 +1,6 @@
 import browser
+import ./history
 import ./swipes { is_drag }
-import ./workshop
 
 // A slider for a part of the design. Letting go of it ends a step of Undo.
 pub view Slider(
@@ -22,7 +22,7 @@ pub view Slider(
       step={step}
       amount={amount}
       on.slide={on.slide(value)}
-      on.let_go={workshop.end_gesture()}
+      on.let_go={history.end_gesture()}
     />
     <span class="reading muted">{reading}</span>
   </label>

@@ -4,8 +4,11 @@ import icons { Icon }
 import widgets/menus
 import widgets/toasts
 import ./cameo { Cameo }
+import ./history
 import ./labels { labels_of }
 import ./links
+import ./saving
+import ./sharing
 import ./workshop
 
 action copy_link() {
@@ -21,16 +24,16 @@ action copy_link() {
 
 pub view Toolbar() {
   <div class="row">
-    if workshop.is_shared {
+    if sharing.is_shared {
       <span class="badge warning">"A shared vase"</span>
-      <button class="ghost" on.click={workshop.leave_shared()}>"Back to mine"</button>
-    } else if not workshop.other_designs.is_empty() {
+      <button class="ghost" on.click={sharing.leave()}>"Back to mine"</button>
+    } else if not saving.kept.is_empty() {
       <OtherVases/>
     }
-    <button class="ghost" disabled={not workshop.can_undo} on.click={workshop.step_back()}>
+    <button class="ghost" disabled={not history.can_undo} on.click={history.step_back()}>
       <Icon name={icons.undo_2}/>"Undo"
     </button>
-    <button class="ghost" disabled={not workshop.can_redo} on.click={workshop.step_forward()}>
+    <button class="ghost" disabled={not history.can_redo} on.click={history.step_forward()}>
       <Icon name={icons.redo_2}/>"Redo"
     </button>
     <button on.click={copy_link()}><Icon name={icons.link}/>"Copy link"</button>
@@ -39,18 +42,18 @@ pub view Toolbar() {
 
 // The menu has closed by now, so nothing else would show that it worked.
 fn remove(place: Size) {
-  workshop.remove_other(place)
+  workshop.remove_kept(place)
   toasts.show("Removed that vase. Undo puts it back.")
 }
 
 view OtherVases() {
-  live labels = labels_of(workshop.other_designs)
+  live labels = labels_of(saving.kept)
 
   <menus.Menu class="ghost">
     view label() { "My other vases" }
-    for i, other in workshop.other_designs key i {
+    for i, other in saving.kept key i {
       <div class="kept" role="none">
-        <menus.MenuItem class="open" on.click={workshop.take_up(other)}>
+        <menus.MenuItem class="open" on.click={workshop.open_kept(other)}>
           <span class="pair">
             <Cameo face={other.first.face}/><Cameo face={other.second.face}/>
           </span>
