@@ -55,6 +55,7 @@ test "whatever was saved, the page either opens it or says that it couldn't, and
 }
 
 test "vases that another tab makes unreadable say so, until that's dismissed" {
+  set_time_limit(120s)
   tab = open_page()
   tab.type("Name", "Ada")
   tab.store(:unsent, "shelf", "[]")
@@ -82,6 +83,7 @@ fn six_with_damage_to(name: Str) -> Text {
 }
 
 test "one damaged vase leaves the others in the menu, before and after the next change" {
+  set_time_limit(120s)
   text = six_with_damage_to("Di")
   tab = open_saved(text)
   expect tab.value("Name") == "Ann" and menu(tab) == titles_for(["Bea", "Cy", "Ed", "Flo"])

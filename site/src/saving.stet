@@ -2,7 +2,7 @@
 import storage
 import ./design { Design }
 import ./history
-import ./shelf { Shelf, shelf_in }
+import ./shelf { Reading, Shelf, read_shelf, write_shelf }
 
 // Earlier versions of the page saved a single design, which a new shelf starts with.
 live single_design = storage.slot("design", Design {})
@@ -10,14 +10,15 @@ live single_design = storage.slot("design", Design {})
 // In any other area, a browser that's killed can lose the last minute of work.
 live slot = storage.slot(
   "shelf",
-  Shelf(@single_design.value),
-  from_text: shelf_in,
+  Reading { shelf: Shelf(@single_design.value) },
+  from_text: read_shelf,
+  to_text: write_shelf,
   area: :unsent,
   on.outside_change: history.forget(),
 )
 
-pub live current = @slot.value.current
-pub live kept = @slot.value.others
+pub live current = @slot.value.shelf.current
+pub live kept = @slot.value.shelf.others
 pub live has_single_design = @single_design.found is not none
 pub live is_salvaged = @slot.value.is_salvaged
 
@@ -25,8 +26,7 @@ pub live is_unreadable =
   @slot.is_unreadable or (@slot.found is none and @single_design.is_unreadable)
 
 pub fn change(make_change: fn(edit Shelf)) {
-  var next = copy @slot.value
-  make_change(edit next)
-  next.is_salvaged = false
-  @slot.set(next)
+  var shelf = copy @slot.value.shelf
+  make_change(edit shelf)
+  @slot.set(Reading { shelf })
 }

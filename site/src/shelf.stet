@@ -6,11 +6,9 @@ pub type Shelf {
   pub current: Design,
   // This starts with the one that was put aside last.
   pub readonly others: List<Design>,
-  // Whether the saved text has more, which couldn't be read.
-  pub is_salvaged: Bool = false,
 }
 
-pub Shelf is Json { skip is_salvaged }
+pub Shelf is Json
 
 pub fn Shelf.new(current: Design) -> Shelf { Shelf { current, others: [] } }
 
@@ -53,7 +51,17 @@ pub fn Shelf.remove(edit self, place: Size) {
   _ = @others.remove(place)
 }
 
-pub fn shelf_in(text: Str) -> Shelf? { json.try_decode<Shelf>(text) else salvage(text) }
+// What one reading of the saved text found. It's salvaged if the text has more, which couldn't be
+// read.
+pub data Reading is Json { shelf: Shelf, is_salvaged: Bool = false }
+
+pub fn read_shelf(text: Str) -> Reading? {
+  if json.try_decode<Shelf>(text) is some(shelf) { return Reading { shelf } }
+  Reading { shelf: try salvage(text), is_salvaged: true }
+}
+
+// A slot's value has to be Json, but only the shelf is saved.
+pub fn write_shelf(reading: Reading) -> Text { json.encode(reading.shelf) }
 
 // A saved shelf, split into parts that can each be read by itself.
 data Parts is Json { current: RawJson?, others: RawJson? }
@@ -82,5 +90,5 @@ fn shelf_of(current: Design?, others: [Design?]) -> Shelf? {
 
   readable = others.filter_map(other => other)
   if current is none and readable.is_empty() { return none }
-  Shelf { current: current else Design {}, others: readable, is_salvaged: true }
+  Shelf { current: current else Design {}, others: readable }
 }

@@ -40,13 +40,16 @@ test "whichever vases are damaged, and however, all the rest are read in order" 
   kept: List<Fate>,
 ) {
   (text, sound) = damaged_shelf(open, kept)
-  expected: Shelf? = if open == :sound {
-    Shelf { current: named("Ann"), others: sound, is_salvaged: sound.size < kept.size }
+  expected: Reading? = if open == :sound {
+    Reading {
+      shelf: Shelf { current: named("Ann"), others: sound },
+      is_salvaged: sound.size < kept.size,
+    }
   } else if not sound.is_empty() {
-    Shelf { current: Design {}, others: sound, is_salvaged: true }
+    Reading { shelf: Shelf { current: Design {}, others: sound }, is_salvaged: true }
   } else {
     none
   }
 
-  expect shelf_in(text) == expected
+  expect read_shelf(text) == expected
 }
