@@ -1,6 +1,7 @@
 import browser
+import ./finger { Finger, Happening }
 import ./history
-import ./swipes { is_drag }
+import ./swipes { Landing }
 
 // A slider for a part of the design. Letting go of it ends a step of Undo.
 pub view Slider(
@@ -28,61 +29,45 @@ pub view Slider(
   </label>
 }
 
-// A finger that hasn't yet tapped or dragged. `amount` is what it would set if it did.
-data Landing { x: F64, y: F64, stops_scrolling: Bool, amount: Int? = none }
-
-// The browser's own slider jumps to a finger as it lands, even one that goes on to scroll. This one
-// waits until the finger lifts or goes sideways. Once the page scrolls, it hears of neither, since
-// pointer events stop and only touch events go on.
+// The browser's own slider, but one that a finger can scroll past. `Finger` decides what it does.
 pub view Track(amount: Int, on.slide: Int, on.let_go, ...input) {
-  var landing: Landing? = none
+  var finger = Finger.free
 
-  fn land(handle: EventHandle) {
-    event = browser.event_of(handle)?.as<TouchEvent>() else return
-    finger = event.changed_touches[0]
-
-    // A touch can't be canceled if it lands while the page is still coasting.
-    @landing = Landing {
-      x: finger.client_x,
-      y: finger.client_y,
-      stops_scrolling: not event.cancelable,
+  fn hear(happening: Happening, handle: EventHandle) {
+    (next, response) = @finger.after(happening)
+    @finger = next
+    match response {
+      :nothing => {}
+      :hold => put_knob_back(handle, amount)
+      :set(wanted) => on.slide(wanted)
+      :let_go => on.let_go()
     }
-  }
-
-  fn slide_or_hold(wanted: Int, handle: EventHandle) {
-    edit held = @landing else return on.slide(wanted)
-    held.amount = wanted
-
-    // The knob has already jumped.
-    if browser.event_of(handle)?.target?.as<HTMLInputElement>() is some(input) {
-      input.value = "{amount}"
-    }
-  }
-
-  fn follow_finger() {
-    held = @landing.take()?.amount else return
-    on.slide(held)
-  }
-
-  fn lift() {
-    has_slid = @landing.take() is none
-    if has_slid { on.let_go() }
   }
 
   <input
     type="range"
     ...
     value={amount}
-    on.input={slide_or_hold(value, event.handle)}
-    on.change={on.let_go()}
-    on.touchstart={land(event.handle)}
-    on.pointermove={
-      if @landing is some(it) and is_drag(event.client_x - it.x, event.client_y - it.y) {
-        follow_finger()
-      }
-    }
-    on.pointerup={if @landing is some(it) and not it.stops_scrolling { follow_finger() }}
-    on.touchend={lift()}
-    on.touchcancel={lift()}
+    on.touchstart={if landing_of(event.handle) is some(lands) { hear(lands, event.handle) }}
+    on.input={hear(:knob_jumps(value), event.handle)}
+    on.pointermove={hear(:moves_to(event.client_x, event.client_y), event.handle)}
+    on.pointerup={hear(:lifts, event.handle)}
+    on.touchend={hear(:touch_ends, event.handle)}
+    on.touchcancel={hear(:touch_ends, event.handle)}
+    on.change={hear(:knob_is_dropped, event.handle)}
   />
+}
+
+fn landing_of(handle: EventHandle) -> Happening? {
+  event = try browser.event_of(handle)?.as<TouchEvent>()
+  touch = event.changed_touches[0]
+
+  // A touch can't be canceled if it lands while the page is still coasting.
+  :lands(Landing { x: touch.client_x, y: touch.client_y }, stops_coasting: not event.cancelable)
+}
+
+fn put_knob_back(handle: EventHandle, amount: Int) {
+  if browser.event_of(handle)?.target?.as<HTMLInputElement>() is some(input) {
+    input.value = "{amount}"
+  }
 }

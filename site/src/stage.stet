@@ -7,7 +7,7 @@ import ./kiln { Kiln }
 import ./scene
 import ./slider { Track }
 import ./surface
-import ./swipes { is_drag }
+import ./swipes { Landing }
 import ./viewing
 import ./workshop
 
@@ -18,7 +18,7 @@ pub view Stage() {
   var pointers = gestures.Pointers.new()
 
   // Where a finger or a pen landed, for as long as it may only be scrolling the page.
-  var landing: (F64, F64)? = none
+  var landing: Landing? = none
   live pose = (viewing.wheel.angle, viewing.wheel.is_turning())
   live slices_shown = if viewing.step == :slices { some(viewing.stacked) } else { none }
   live subject = (@size, @pose, @slices_shown, viewing.shows_faces, workshop.design)
@@ -35,11 +35,11 @@ pub view Stage() {
 
   fn press(event: PointerEvent) {
     @pointers.press(event)
-    @landing = if event.touch or event.pen { (event.x, event.y) } else { none }
+    @landing = if event.touch or event.pen { Landing { x: event.x, y: event.y } } else { none }
   }
 
   fn move(event: PointerEvent) {
-    if @landing is some((x, y)) and not is_drag(event.x - x, event.y - y) { return }
+    if @landing is some(it) and not it.is_dragged_to(event.x, event.y) { return }
     @landing = none
     if @pointers.move(event) is some(motion) { viewing.turn_by(motion.dx * degrees_per_pixel) }
   }
@@ -48,6 +48,12 @@ pub view Stage() {
     if @pointers.count() == 0 { return }
     @pointers.cancel(event)
     if not viewing.wheel.is_spinning { viewing.let_go() }
+  }
+
+  // The browser cancels a finger when it starts to scroll. That one never held the vase, and
+  // letting go would turn the vase to a mark that's near.
+  fn cancel(event: PointerEvent) {
+    if @landing is none { let_go(event) } else { @pointers.cancel(event) }
   }
 
   <div class="stage dark">
@@ -60,7 +66,7 @@ pub view Stage() {
       on.pointerdown={press(event)}
       on.pointermove={move(event)}
       on.pointerup={let_go(event)}
-      on.pointercancel={if @landing is none { let_go(event) } else { @pointers.cancel(event) }}
+      on.pointercancel={cancel(event)}
     ></canvas>
     <Views/>
     <Turning/>
