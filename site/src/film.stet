@@ -6,13 +6,16 @@ import ./design { Design }
 import ./kiln { Kiln }
 import ./scene
 import ./surface { Surface }
-import ./turntable { Turntable }
+import ./turntable { Turntable, seconds_between }
 import ./vase { Vase }
 import ./viewing
 import ./workshop
 
 const film_size = 800.0
 const speed = 1.6
+
+// The film is of the design as it was at the start.
+data Subject { design: Design, vase: Vase, shows_faces: Bool }
 
 var percent_filmed = 0
 var is_canceled = false
@@ -36,14 +39,20 @@ action film() {
 
   canvas = document.create_element("canvas")
   picture = surface.sized(canvas, film_size, film_size, 1.0)
-  kiln = Kiln()
+  subject = Subject {
+    design: workshop.design,
+    vase: workshop.vase,
+    shows_faces: viewing.shows_faces,
+  }
+
+  (kiln, start) = (Kiln(), Turntable(true))
 
   // Recording starts with whatever is on the canvas.
-  draw_frame(picture, kiln, workshop.design, workshop.vase, Turntable(true), viewing.shows_faces)
+  draw_frame(picture, kiln, subject, start)
   recorder = MediaRecorder(canvas.capture_stream(30), video_bits_per_second: 4_000_000)
   recorder.start()
   @is_canceled = false
-  await play_one_turn(picture, kiln)
+  await play_one_turn(picture, kiln, subject, start)
   recorder.stop()
   if @is_canceled { return }
   recording = (await recorder.next_dataavailable()).data
@@ -51,29 +60,21 @@ action film() {
   Files.download(File([recording], name, type: recording.type))
 }
 
-// The film is of the design as it was at the start.
-fn play_one_turn(picture: Surface, kiln: Kiln) {
-  (design, vase, shows_faces) = (workshop.design, workshop.vase, viewing.shows_faces)
+fn play_one_turn(picture: Surface, kiln: Kiln, subject: Subject, start: Turntable) {
   @percent_filmed = 0
-  var wheel = Turntable(true), last_frame = await Window.next_frame()
+  var wheel = start, last_frame = await Window.next_frame()
   while not @is_canceled {
-    draw_frame(picture, kiln, design, vase, wheel, shows_faces)
+    draw_frame(picture, kiln, subject, wheel)
     (now, before) = (await Window.next_frame(), wheel.angle)
-    wheel.advance(min(now - last_frame, 250.0) / 1000.0 * speed)
+    wheel.advance(seconds_between(last_frame, now) * speed)
     if wheel.angle < before { return }
     @percent_filmed = (wheel.angle / 3.6).to_int_clamped(0, 100)
     last_frame = now
   }
 }
 
-fn draw_frame(
-  picture: Surface,
-  kiln: Kiln,
-  design: Design,
-  vase: Vase,
-  wheel: Turntable,
-  shows_faces: Bool,
-) {
+fn draw_frame(picture: Surface, kiln: Kiln, subject: Subject, wheel: Turntable) {
+  Subject { design, vase, shows_faces } = subject
   scene.draw_fired(picture, kiln, design, vase, wheel, shows_faces)
   scene.draw_name(picture, design, wheel)
 }

@@ -31,6 +31,11 @@ pub fn Turntable.is_stopped(self) -> Bool { @motion == :still }
 // This is false during a rest at a mark.
 pub fn Turntable.is_turning(self) -> Bool { @motion is :gliding(_) }
 
+// Frames are timed in milliseconds. A hidden tab gets none, so a long gap counts as a short one.
+pub fn seconds_between(last_frame: F64, frame: F64) -> F64 {
+  min(frame - last_frame, 250.0) / 1000.0
+}
+
 pub fn Turntable.advance(edit self, seconds: F64) {
   match @motion {
     :still => {}

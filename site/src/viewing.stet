@@ -1,6 +1,6 @@
 // How the vase is being looked at. None of this is part of the design.
 import ./design { Side }
-import ./turntable { Turntable }
+import ./turntable { Turntable, seconds_between }
 import ./workshop
 
 pub type Step = face(Side) | vase | slices
@@ -22,9 +22,7 @@ task turn {
   var last_frame = await Window.next_frame()
   loop {
     now = await Window.next_frame()
-
-    // A hidden tab gets no frames, so a long gap counts as a short one.
-    @wheel.advance(min(now - last_frame, 250.0) / 1000.0)
+    @wheel.advance(seconds_between(last_frame, now))
     last_frame = now
   }
 }
