@@ -4,8 +4,8 @@ import ./camera { Camera }
 import ./glaze { Glaze }
 import ./kiln { Kiln, Shot }
 import ./measures { greatest_width }
+import ./shading { Form }
 import ./vase { Vase }
-import ./wall { Form }
 
 // The vase is painted at up to twice its size, which smooths its edges. These limits on its height,
 // in pixels, keep a frame quick.

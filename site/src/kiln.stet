@@ -5,8 +5,7 @@ import ./camera { Camera }
 import ./glaze { Color, Glaze, coat_columns, color_of }
 import ./lighting { Light, Lighting }
 import ./outline { level_count }
-
-import ./wall { Form, ring_between, wall_at }
+import ./shading { Form, ring_between, strip_at }
 
 const gold = color_of(0xe8b84f)
 const black = color_of(0)
@@ -51,7 +50,7 @@ fn Kiln.paint_ring(self, edit pixels: [u8], shot: Shot, form: Form, colors: [Col
   camera = shot.camera
   ring = ring_between(form, level)
   oval = camera.oval(ring)
-  wall = wall_at(form, level, camera)
+  strip = strip_at(form, level, camera)
   middle = camera.y_at(level * F64(form.level_height))
   row = level.to_int_clamped(0, level_count - 1)
   is_gilded = row < gilded_levels or row >= level_count - gilded_levels
@@ -65,12 +64,12 @@ fn Kiln.paint_ring(self, edit pixels: [u8], shot: Shot, form: Form, colors: [Col
     back = shot.row(middle + right * oval.skew - near * oval.bulge)
     if shot.is_clear(pixels, x, front) {
       color = if is_gilded { gold } else { colors[@thickness(row, rightmost + arc)] }
-      shot.fill(edit pixels, x, front, back, color, wall.light(@lighting, right, near))
+      shot.fill(edit pixels, x, front, back, color, strip.light(@lighting, right, near))
     }
 
     if shot.is_clear(pixels, x, back) {
       color = if is_gilded { gold } else { colors[@thickness(row, rightmost - arc)] }
-      shot.fill(edit pixels, x, back, front, color, wall.light(@lighting, right, -near))
+      shot.fill(edit pixels, x, back, front, color, strip.light(@lighting, right, -near))
     }
   }
 }
@@ -79,7 +78,7 @@ fn Kiln.thickness(self, level: Int, column: Int) -> u8 {
   @coat[level * coat_columns + column % coat_columns]
 }
 
-// The mouth is a gilded lip round the far inside wall, which darkens as it goes down.
+// The mouth is a gilded lip round the far side of the inside, which darkens as it goes down.
 fn Kiln.paint_mouth(self, edit pixels: [u8], shot: Shot, form: Form, lining: Color) {
   oval = shot.camera.oval(form.rings[level_count - 1])
   if oval.bulge < 1.0 { return }

@@ -76,5 +76,3 @@ fn shortfall(radii: [Int], clearance: Clearance) -> Int {
   narrowest = radii[clearance.from..clearance.to].min() else panic("a clearance has rows")
   clearance.radius - narrowest
 }
-
-pub fn Outline.neck_width(self) -> Int { 2 * (@radii.min() else panic("an outline has rows")) }

@@ -9,13 +9,13 @@ fn spike(nose_depth: Depth) -> Profile {
 // In a vase of 200 mm, a unit is 0.2 mm, and so is a step of spacing.
 test "faces with room between them stay where they were put" {
   outline = outline_of(spike(4000), Proportions { height_mm: 200, spacing: 50 }, [])
-  expect outline.shift == 0 and outline.neck_width() == 36 * mm
+  expect outline.shift == 0 and outline.radii.min() == 18 * mm
   expect outline.radii[0] == 50 * mm
 }
 
 test "faces that pinch the neck step back, and keep their noses" {
   outline = outline_of(spike(1000), Proportions { height_mm: 200, spacing: 10 }, [])
-  expect outline.shift == 6 * mm and outline.neck_width() == 20 * mm
+  expect outline.shift == 6 * mm and outline.radii.min() == 10 * mm
   expect outline.radii[0] - outline.radii[200] == 38 * mm
 }
 

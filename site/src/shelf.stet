@@ -71,10 +71,10 @@ data Parts is Json { current: RawJson?, others: RawJson? }
 fn salvage(text: Str) -> Shelf? {
   parts = try json.try_decode<Parts>(text)
   others = json.try_decode<List<RawJson>>(parts.others?.text() else "") else []
-  shelf_of(design_in(parts.current), others.map(other => design_in(other)))
+  shelf_of(read_design(parts.current), others.map(other => read_design(other)))
 }
 
-fn design_in(part: RawJson?) -> Design? { json.try_decode<Design>((try part).text()) }
+fn read_design(part: RawJson?) -> Design? { json.try_decode<Design>((try part).text()) }
 
 // A vase is none if it couldn't be read.
 fn shelf_of(current: Design?, others: [Design?]) -> Shelf? {

@@ -56,14 +56,8 @@ pub fn slices_of(vase: Vase) -> List<Slice> {
     slice.number == i + 1 and slice.bottom == i * thickness and slice.top == (i + 1) * thickness
   }
 
-  // Each slice has the shape that the vase has somewhere in its layer.
-  claim every slice in result {
-    any height in slice.bottom..min(slice.top, vase.plan.proportions.height()) {
-      slice.ring == vase.ring_at(height)
-    }
-  }
-
-  // That's at the middle of as much of the layer as the vase fills, so no feature slips up or down.
+  // Each slice has the vase's shape at the middle of as much of its layer as the vase fills, so no
+  // feature slips up or down.
   claim every slice in result {
     filled = min(thickness, vase.plan.proportions.height() - slice.bottom)
     every level, ring in vase.rings {
@@ -99,7 +93,8 @@ pub fn slices_of(vase: Vase) -> List<Slice> {
   List.filled_by(layers.size, layer => slice_for(layers[layer], vase.plan, layer))
 }
 
-// The levels share the vase's height equally. This says so without `ring_at`, which the code uses.
+// The levels share the vase's height equally. This says so without `level_height`, which the code
+// divides by.
 spec fn is_in_level(height: Int, level: Int, vase: Vase) -> Bool {
   whole = vase.plan.proportions.height_mm * mm
   level * whole <= height * level_count < (level + 1) * whole

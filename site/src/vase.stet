@@ -85,12 +85,6 @@ fn body(first: Outline, second: Outline) -> List<Ring> {
 
 pub fn Vase.layers(self) -> List<Ring> { layers_of(@rings, @plan.proportions, @plan.thickness) }
 
-pub fn Vase.ring_at(self, height: Int) -> Ring {
-  require 0 <= height < @plan.proportions.height()
-
-  @rings[height / @plan.proportions.level_height()]
-}
-
 // The harm would be a face that its owner doesn't recognize. So this says, without the formula for
 // a radius, that any two rows of a profile are as far in front of each other on the vase as they
 // were on the face. That's to within a micron, at the scale that makes a row one level high.

@@ -8,7 +8,7 @@ import ./presets { Preset }
 import ./profile { profile_of }
 import ./well { Tube }
 
-fn vase_of(
+fn vase_between(
   first: Face,
   second: Face,
   proportions: Proportions = Proportions {},
@@ -22,19 +22,19 @@ fn vase_of(
 fn lean_of(layers: [Ring], thickness: Size) -> Int { Stack { layers, thickness }.tipping_degrees() }
 
 test "two average faces need no help to stand" {
-  vase = vase_of(Face {}, Face {})
+  vase = vase_between(Face {}, Face {})
   expect (vase.first_shift, vase.second_shift, foot_widening(vase)) == (0, 0, 0)
 }
 
 test "only the pair with the long noses moves apart" {
-  vase = vase_of(Face {}, Face { nose_length: 50 }, Proportions { spacing: 30 })
+  vase = vase_between(Face {}, Face { nose_length: 50 }, Proportions { spacing: 30 })
   expect vase.first_shift == 0 and vase.second_shift > 0
   expect neck_width(vase) == 20 * mm
 }
 
 test "a top-heavy vase gets a foot that's just wide enough" {
   top_heavy = Face { forehead: -50, brow_ridge: -50, chin_jut: 50, throat: 50 }
-  vase = vase_of(top_heavy, top_heavy, Proportions { height_mm: 220, spacing: 0 })
+  vase = vase_between(top_heavy, top_heavy, Proportions { height_mm: 220, spacing: 0 })
   expect foot_widening(vase) > 0
   expect tipping_degrees(vase) == balance.steady_degrees
 }
@@ -47,7 +47,7 @@ test "any two faces make a sound vase" (
   tube: Tube?,
   dowel: Dowel,
 ) {
-  vase = vase_of(first, second, proportions, thickness, tube, dowel)
+  vase = vase_between(first, second, proportions, thickness, tube, dowel)
   expect neck_width(vase) >= 20 * mm and tipping_degrees(vase) >= 23
 }
 
@@ -56,9 +56,9 @@ test "any two faces make a sound vase" (
 test "a stack that's taller than its vase gets a wider foot" {
   top_heavy = Face { forehead: -50, chin_jut: 50, throat: 50 }
   proportions = Proportions { height_mm: 115, spacing: 0 }
-  thin = vase_of(top_heavy, top_heavy, proportions, 1 * mm)
+  thin = vase_between(top_heavy, top_heavy, proportions, 1 * mm)
   expect lean_of(layers_of(thin.rings, proportions, 6 * mm), 6 * mm) == 21
-  thick = vase_of(top_heavy, top_heavy, proportions, 6 * mm)
+  thick = vase_between(top_heavy, top_heavy, proportions, 6 * mm)
   expect (foot_widening(thin), foot_widening(thick)) == (5 * mm, 10 * mm)
   expect thick.rings[foot_levels..] == thin.rings[foot_levels..]
 
@@ -69,7 +69,7 @@ test "a stack that's taller than its vase gets a wider foot" {
 
 fn first_design_with(width_mm: Int, length_mm: Int, height_mm: Int) -> Vase {
   (first, second) = (Preset.roman.face(), Preset.button.face())
-  vase_of(first, second, Proportions { height_mm }, tube: Tube { width_mm, length_mm })
+  vase_between(first, second, Proportions { height_mm }, tube: Tube { width_mm, length_mm })
 }
 
 fn moves_for(width_mm: Int, length_mm: Int, height_mm: Int) -> (Text, Text) {
@@ -116,8 +116,8 @@ test lean_for {
 test "a short, wide tube of water gets a wider foot" {
   (first, second) = (Face { ..Preset.roman.face(), throat: 50 }, Preset.button.face())
   proportions = Proportions { height_mm: 140 }
-  dry = vase_of(first, second, proportions)
-  wet = vase_of(first, second, proportions, tube: Tube { width_mm: 25, length_mm: 50 })
+  dry = vase_between(first, second, proportions)
+  wet = vase_between(first, second, proportions, tube: Tube { width_mm: 25, length_mm: 50 })
   expect (tipping_degrees(dry), foot_widening(dry)) == (25, 0)
   expect (tipping_degrees(wet), foot_widening(wet)) == (23, 5 * mm)
   expect wet.rings[foot_levels..] == dry.rings[foot_levels..]
@@ -127,7 +127,7 @@ test "a short, wide tube of water gets a wider foot" {
 fn neck_on(width_tenths: Int, tube: Tube?) -> Int {
   nosy = Face { nose_length: 50 }
   proportions = Proportions { height_mm: 100, spacing: 0 }
-  neck_width(vase_of(nosy, nosy, proportions, tube: tube, dowel: Dowel { width_tenths }))
+  neck_width(vase_between(nosy, nosy, proportions, tube: tube, dowel: Dowel { width_tenths }))
 }
 
 test neck_on {

@@ -1,4 +1,4 @@
-// Smooths the vase's levels into one wall, and works out which way that faces.
+// Smooths the vase's levels into one glazed surface, and works out the light on it.
 import ./camera { Camera }
 import ./lengths { max_radius }
 import ./lighting { Light, Lighting }
@@ -29,8 +29,8 @@ data Rotation { cos: F64, sin: F64 }
 
 fn rotation(angle: F64) -> Rotation { Rotation { cos: angle.cos(), sin: angle.sin() } }
 
-// The wall round one ring. A flare is how fast that radius grows with height.
-pub type Wall {
+// The surface round one ring. A flare is how fast that radius grows with height.
+pub type Strip {
   first: F64,
   second: F64,
   first_flare: F64,
@@ -40,11 +40,11 @@ pub type Wall {
   tilt: Rotation,
 }
 
-pub fn wall_at(form: Form, level: F64, camera: Camera) -> Wall {
+pub fn strip_at(form: Form, level: F64, camera: Camera) -> Strip {
   ring = ring_between(form, level)
   (below, above) = (ring_between(form, level - 1.0), ring_between(form, level + 1.0))
   rise = F64(2 * form.level_height)
-  Wall {
+  Strip {
     first: F64(ring.first),
     second: F64(ring.second),
     first_flare: (F64(above.first) - F64(below.first)) / rise,
@@ -55,8 +55,8 @@ pub fn wall_at(form: Form, level: F64, camera: Camera) -> Wall {
   }
 }
 
-// The light on a point of the wall, which is given as it is for an Oval.
-pub fn Wall.light(self, lighting: Lighting, right: F64, near: F64) -> Light {
+// The light on a point of the strip, which is given as it is for an Oval.
+pub fn Strip.light(self, lighting: Lighting, right: F64, near: F64) -> Light {
   cos = right * @rightmost.cos - near * @rightmost.sin
   sin = right * @rightmost.sin + near * @rightmost.cos
 
