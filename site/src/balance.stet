@@ -210,6 +210,8 @@ pub proof fn widest_foot_stands_both_ways(rings: [Ring], plan: Plan) {
   claim stands_both_ways(rings, plan)
 
   widest_foot_stands(smooth_stack(rings, plan))
+
+  // The stack may rise above the rim, but by less than its top layer.
   widest_foot_stands(cardboard_stack(layers, plan))
 }
 
@@ -232,9 +234,9 @@ proof fn widest_foot_stands(stack: Stack) {
   require is_on_widest_foot(stack)
   claim stands(stack)
 
-  center_is_under_220_mm(stack, 1)
-  center_is_under_220_mm(stack, 0)
-  center_is_under_220_mm(stack, 6)
+  center_is_under_220_mm(stack, 1)  // The dowel counts as cardboard.
+  center_is_under_220_mm(stack, 0)  // Its holes are empty.
+  center_is_under_220_mm(stack, 6)  // It's hardwood.
 }
 
 proof fn center_is_under_220_mm(stack: Stack, dowel_density: Size) {
