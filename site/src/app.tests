@@ -1,10 +1,10 @@
 import test_tabs { css, role, wait }
 import ./design { Design, Person }
 import ./face { Face }
-import ./looking { are_apart, canvas, is_inside }
+import ./looking { are_apart, canvas, is_inside, reports }
 import ./outline { Proportions }
 import ./samples { link_to }
-import ./visiting { open_page }
+import ./visiting { open_page, saved_drawing }
 
 with test_tabs
 
@@ -93,4 +93,26 @@ test "the flower's controls and its steps fit a 320 px window" {
     expect boxes.size > 8 and boxes.all(box => 0.0 <= box.x and box.x + box.width <= 320.0)
     expect not tab.overflows_horizontally(css("html"))
   }
+}
+
+test "the example in README.md runs as it's shown" {
+  tab = open_page()
+  tab.type("Name", "Ann")
+  tab.click(role(:tab, "Second face"))
+  tab.type("Name", "Bo")
+  tab.click("Craggy")
+  tab.click(role(:tab, "Vase"))
+  tab.click("Hold a flower")
+  expect reports(tab) == [
+    "31 mm across at its narrowest. Ann’s faces moved 3.4 mm apart. Bo’s faces moved 8.4 mm apart.",
+    "It can lean 32° without toppling.",
+  ]
+  tab.click(role(:tab, "Slices"))
+  expect tab.texts(css("#totals, #well")) == [
+    "60 slices make a stack 180 mm tall.",
+    "Slices 27 to 60 make a well 17 mm wide and 102 mm deep. Cut the dowel to 78 mm.",
+  ]
+  drawing = saved_drawing(tab)
+  expect drawing.pages.size == 15 and drawing.root.get("width") == "210mm"
+  expect tab.downloads()[0].name == "vase-slices.svg"
 }
