@@ -36,7 +36,8 @@ It's written in Stet, whose pages are experimental, and it has only been tried i
 
 Cut across at any height, the vase is an ellipse, and each profile sets one of its radii. The marked
 angles are 0° and 180° for the first face, and 90° and 270° for the second. The *well* is the tube's
-hole, and its *floor* is the top of the slice that the tube stands on. A *wall* is the cardboard round a hole.
+hole, and its *floor* is the top of the slice that the tube stands on. A *wall* is the cardboard round
+a hole.
 
 ### Proved, for every design
 
@@ -109,6 +110,8 @@ These are only tested, except where they say otherwise.
   until the next change, which saves only the readable vases. If the open vase is damaged, the page starts
   a new one. If none can be read, or the text isn't JSON, another notice says so. That one leaves off "so
   this is a new one" if the page shows a link's vase, or one that an earlier version saved.
+- **Reported lengths** are rounded up to 0.1 mm, but for the cardboard's thickness. It's proved that the
+  vase's narrowest and widest places are measured exactly before that.
 - **With fewer than 45 slices,** the Slices tab warns that the lips may be lost, and names the thickest
   cardboard, in tenths of a millimeter, that gives 45. When to warn and that figure are proved. The
   warning changes nothing, and isn't on the sheets.
